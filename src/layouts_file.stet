@@ -1,0 +1,199 @@
+// Reads a layouts file, whose format README.md gives.
+import decimal { Places }
+import ./amount { Scale }
+import ./catalog { Catalog, Cost, Layout, Reading, Rule, Source }
+import ./field { Field, Limits, Order, Width }
+import ./line { Line, Mistake }
+
+// The report uses these words beside the names of readings and layouts.
+const reserved_names: List<Text> = ["start", "bytes", "layout", "ambiguous", "gap"]
+
+// The lines that begin with `switch`, `gap` and `date` stand alone. Each other one begins a reading
+// or a layout, or adds to the latest.
+type Draft {
+  switch_cost: Cost? = none,
+  gap_costs: (Cost, Cost)? = none,
+  date_reading: Size? = none,
+  readings: List<Reading> = [],
+  layouts: List<LayoutDraft> = [],
+}
+
+type LayoutDraft {
+  line: Int,
+  name: Text,
+  order: Order,
+  sources: List<Source?>,
+  fields: List<Field> = [],
+  bits: Size = 0,
+}
+
+pub fn parse(text: Str) -> Catalog fails Mistake {
+  var draft = Draft {}
+  for index, content in text.lines() {
+    var line = Line(index + 1, content)
+    if line.is_finished() { continue }
+    draft.add(edit line)
+    line.finish()
+  }
+
+  switch_cost = draft.switch_cost else fail lacks("switch")
+  (gap_cost, gap_byte_cost) = draft.gap_costs else fail lacks("gap")
+  if draft.layouts.is_empty() { fail lacks("layout") }
+  Catalog {
+    switch_cost,
+    gap_cost,
+    gap_byte_cost,
+    readings: draft.readings,
+    layouts: draft.layouts.map(layout => layout.finish()),
+    date_reading: draft.date_reading,
+  }
+}
+
+fn lacks(keyword: Str) -> Mistake {
+  Mistake { line: none, message: "there's no `{keyword}` line" }
+}
+
+fn Draft.add(edit self, edit line: Line) {
+  if line.accept("switch") {
+    if @switch_cost is not none { fail line.mistake("there's already a `switch` line") }
+    @switch_cost = line.cost("cost")
+  } else if line.accept("gap") {
+    if @gap_costs is not none { fail line.mistake("there's already a `gap` line") }
+    opening = line.cost("cost")
+    @gap_costs = (opening, line.cost("per-byte"))
+  } else if line.accept("date") {
+    if @date_reading is not none { fail line.mistake("there's already a `date` line") }
+    line.demand("by")
+    @date_reading = known_reading(edit line, @readings)
+  } else if line.accept("reading") {
+    @add_reading(edit line)
+  } else if line.accept("layout") {
+    @add_layout(edit line)
+  } else if edit @layouts.last() is some(layout) {
+    layout.add_part(edit line, @readings)
+  } else if edit @readings.last() is some(reading) {
+    add_rule(edit reading, edit line)
+  } else {
+    fail line.expected("`switch`, `gap`, `reading` or `layout`")
+  }
+}
+
+fn Draft.add_reading(edit self, edit line: Line) {
+  if not @layouts.is_empty() { fail line.mistake("readings go before the first layout") }
+  name = new_name(edit line, @readings.map(reading => reading.name))
+  var decimals: Places = 0
+  if line.accept("decimals") {
+    decimals = line.next("a count from 0 to 18", word => Places.of(try word.parse_digits(10)))
+  }
+
+  @readings.push(Reading { name, decimals })
+}
+
+fn Draft.add_layout(edit self, edit line: Line) {
+  name = new_name(edit line, @layouts.map(layout => layout.name))
+  order = line.next("`big-endian` or `little-endian`", word => {
+    Order.from_name(try word.strip_suffix("-endian"))
+  })
+
+  sources = List<Source?>.filled(@readings.size, none)
+  @layouts.push(LayoutDraft { line: line.number, name, order, sources })
+}
+
+fn new_name(edit line: Line, taken: [Text]) -> Text {
+  name = line.name()
+  if reserved_names.has(name) or taken.has(name) { fail line.mistake("the name `{name}` is taken") }
+  name
+}
+
+fn known_reading(edit line: Line, readings: [Reading]) -> Size {
+  line.next("a reading that's declared above", word => {
+    Size.of(try readings.find_where(reading => reading.name == word))
+  })
+}
+
+fn add_rule(edit reading: Reading, edit line: Line) {
+  if line.accept("usually") {
+    limits = line.limits(reading.decimals)
+    reading.value_rules.push(Rule { limits, cost: line.cost("cost") })
+  } else if line.accept("rises") {
+    limits = line.limits(reading.decimals)
+    if limits.low < 0 { fail line.mistake("a rise can't be negative") }
+    reading.step_rules.push(Rule { limits, cost: line.cost("cost") })
+  } else if line.accept("drifts") {
+    most = line.amount(reading.decimals)
+    if most < 0 { fail line.mistake("a drift can't be negative") }
+    limits = Limits { low: -most, high: most }
+    reading.step_rules.push(Rule { limits, cost: line.cost("cost") })
+  } else {
+    fail line.expected("`usually`, `rises` or `drifts`")
+  }
+}
+
+fn LayoutDraft.add_part(edit self, edit line: Line, readings: [Reading]) {
+  if line.accept("field") {
+    index = known_reading(edit line, readings)
+    if @sources[index] is not none {
+      fail line.mistake("this layout already has `{readings[index].name}`")
+    }
+
+    stored = @add_field(edit line)
+    @sources[index] = read_conversion(edit line, stored, readings[index].decimals)
+  } else if line.accept("check") {
+    _ = @add_field(edit line)
+  } else if line.accept("skip") {
+    count = line.next("a count", word => word.parse_digits(10))
+    unit = line.next("`bits` or `bytes`", word => bits_in(word))
+    @advance(line, i128(count) * unit)
+  } else {
+    fail line.expected("`field`, `check` or `skip`")
+  }
+}
+
+table bits_in(unit: Str) -> Int? {
+  "bit" or "bits"   => 1
+  "byte" or "bytes" => 8
+  else              => none
+}
+
+// Reads a type and its hard limits.
+fn LayoutDraft.add_field(edit self, edit line: Line) -> Field {
+  (is_signed, width) = line.next("a type from u1 to u64 or i1 to i64", word => {
+    digits = try (word.strip_prefix("u") else word.strip_prefix("i"))
+    (word.starts_with("i"), try Width.of(try digits.parse_digits(10)))
+  })
+
+  if @bits % 8 + width > 64 {
+    fail line.mistake("a field can't spread over more than 8 bytes")
+  }
+
+  possible = field.full_range(width, is_signed)
+  hard = if line.accept("hard") { line.limits(0) } else { possible }
+  if not possible.has(hard.low) or not possible.has(hard.high) {
+    fail line.mistake("this type only holds {possible.low}..{possible.high}")
+  }
+
+  added = Field { first_bit: @bits, width, is_signed, order: @order, hard }
+  @fields.push(added)
+  @advance(line, width)
+  added
+}
+
+fn LayoutDraft.advance(edit self, line: Line, bits: i128) {
+  @bits = Size.of(@bits + bits) else fail line.mistake("the record is too long")
+}
+
+fn read_conversion(edit line: Line, stored: Field, decimals: Places) -> Source {
+  units = if line.accept("scale") { line.amount(decimals) } else { i128(10.pow(decimals)) }
+  scale = Scale.of(units) else fail line.mistake("a scale can't be 0, or have over 18 digits")
+  offset = if line.accept("offset") { line.amount(decimals) } else { 0 }
+  Source { field: stored, scale, offset, wraps: line.accept("wraps") }
+}
+
+fn LayoutDraft.finish(self) -> Layout {
+  if @bits == 0 or @bits % 8 != 0 {
+    length = @bits.with_noun("bit", "bits")
+    fail Mistake { line: @line, message: "`{@name}` has {length}, but needs 1 or more whole bytes" }
+  }
+
+  Layout { name: @name, size: @bits / 8, fields: @fields, sources: @sources }
+}

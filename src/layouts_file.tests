@@ -1,0 +1,86 @@
+const example: Str = embed "../examples/station.layouts"
+const costs = "switch cost 1\ngap cost 2 per-byte 3\n"
+
+// The mistake in these lines, which follow two lines of costs.
+fn mistake_in(lines: [Str]) -> Text {
+  _ = parse(costs + lines.join("\n")) catch e { return "{e.line else 0}: {e.message}" }
+  "none"
+}
+
+fn mistake_in_rule(rule: Str) -> Text { mistake_in(["reading t decimals 1", rule]) }
+fn mistake_in_part(part: Str) -> Text { mistake_in(["reading t", "layout a big-endian", part]) }
+
+test "the example" {
+  parsed = parse(example)
+  expect (parsed.switch_cost, parsed.gap_cost, parsed.gap_byte_cost) == (60, 30, 3)
+  expect parsed.date_reading == 0
+  expect parsed.layouts.map(layout => "{layout.name} {layout.size}") == ["v1 12", "v2 12", "v3 14"]
+  expect parsed.readings[1].step_rules == [Rule { limits: Limits { low: 1, high: 3 }, cost: 15 }]
+  expect parsed.readings[2] == Reading {
+    name: "temperature",
+    decimals: 2,
+    value_rules: [Rule { limits: Limits { low: -2500, high: 5000 }, cost: 8 }],
+    step_rules: [Rule { limits: Limits { low: -200, high: 200 }, cost: 6 }],
+  }
+
+  hard = Limits { low: 0, high: 220 }
+  stored = Field { first_bit: 64, width: 8, is_signed: false, order: :big, hard }
+  expect parsed.layouts[1].sources[2]
+    == Source { field: stored, scale: 50, offset: -4000, wraps: false }
+  expect parsed.layouts[2].fields.map(each => each.first_bit) == [0, 8, 40, 72, 88, 100]
+}
+
+test "a field with no scale counts whole units" {
+  parsed = parse(costs + "reading t decimals 3\nlayout a little-endian\nfield t i8 wraps")
+  expect parsed.layouts[0].sources[0] is some(Source { scale: 1000, offset: 0, wraps: true, .. })
+}
+
+test "mistakes in the whole file" {
+  expect parse("") fails Mistake { line: none, message: "there's no `switch` line" }
+  expect parse("switch cost 0") fails Mistake { line: none, message: "there's no `gap` line" }
+  expect parse("switch cost 1000001") fails Mistake { line: 1, .. }
+  expect mistake_in([]) == "0: there's no `layout` line"
+  expect mistake_in(["switch cost 1"]) == "3: there's already a `switch` line"
+  expect mistake_in(["gap cost 1 per-byte 1"]) == "3: there's already a `gap` line"
+  expect mistake_in(["reading t", "date by t", "date by t"]) == "5: there's already a `date` line"
+  expect mistake_in(["", "skip 1 byte"])
+    == "4: expected `switch`, `gap`, `reading` or `layout`, but found `skip`"
+}
+
+test "mistakes in a reading" {
+  expect mistake_in(["reading a,b"]).starts_with("3: expected a name")
+  expect mistake_in(["reading start"]) == "3: the name `start` is taken"
+  expect mistake_in_rule("reading t") == "4: the name `t` is taken"
+  expect mistake_in_rule("usually 2..1 cost 1") == "4: the range's low end is above its high end"
+  expect mistake_in_rule("usually 1..2") == "4: expected `cost`, but the line ends"
+  expect mistake_in_rule("rises -1..2 cost 1") == "4: a rise can't be negative"
+  expect mistake_in_rule("drifts -1 cost 1") == "4: a drift can't be negative"
+  expect mistake_in_rule("drifts 0.25 cost 1")
+    == "4: expected a number of up to 30 digits, with 1 decimal, but found `0.25`"
+}
+
+test "mistakes in a layout" {
+  expect mistake_in_part("field t u8") == "none"
+  expect mistake_in_part("") == "4: `a` has 0 bits, but needs 1 or more whole bytes"
+  expect mistake_in_part("field t u12") == "4: `a` has 12 bits, but needs 1 or more whole bytes"
+  expect mistake_in_part("layout a big-endian") == "5: the name `a` is taken"
+  expect mistake_in_part("reading u") == "5: readings go before the first layout"
+  expect mistake_in_part("field u u8")
+    == "5: expected a reading that's declared above, but found `u`"
+  expect mistake_in_part("field t u8\nfield t u8") == "6: this layout already has `t`"
+  expect mistake_in_part("check {each("u0", "u65", "f32", "8")}").starts_with("5: expected a type")
+  expect mistake_in_part("check i8 hard 0..128") == "5: this type only holds -128..127"
+  expect mistake_in_part("skip 1 bit\ncheck u64")
+    == "6: a field can't spread over more than 8 bytes"
+  expect mistake_in_part("skip {Int.max_value()} bytes") == "5: the record is too long"
+  expect mistake_in_part("field t u8 scale 0") == "5: a scale can't be 0, or have over 18 digits"
+  expect mistake_in_part("field t u8 wraps hard 1")
+    == "5: expected the end of the line, but found `hard`"
+}
+
+test "a damaged file is read or refused, and never panics" (position: u16, new_byte: u8?) {
+  var damaged = copy example.bytes
+  index = Int(position) % damaged.size
+  if new_byte is some(byte) { damaged[index] = byte } else { damaged.truncate(index) }
+  _ = parse(damaged.utf8_lossy()) catch _ { return }
+}
