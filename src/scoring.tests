@@ -1,0 +1,65 @@
+import ./layouts_file
+
+const layouts = """
+  switch cost 9
+  gap cost 1 per-byte 1
+  reading count
+    rises 1..2 cost 100
+  reading heat decimals 1
+    usually 0..30 cost 1
+    usually -10..40 cost 2
+    drifts 1.5 cost 10
+  layout narrow big-endian
+    field count u8 wraps
+    field heat u8 scale 0.5 offset -20
+  layout wide big-endian
+    field count u16 wraps
+    field heat i8
+  layout dial big-endian
+    field count u8 hard 0..59 wraps
+  layout unwrapped big-endian
+    field count u8
+  """
+
+const narrow = 0
+const wide = 1
+const dial = 2
+const unwrapped = 3
+
+fn step_cost(earlier: Size, first: List<u8>, later: Size, second: List<u8>) -> Int {
+  Scoring(layouts_file.parse(layouts)).step_cost(first + second, earlier, later, first.size)
+}
+
+test "a reading pays for each range that it's outside" {
+  scoring = Scoring(layouts_file.parse(layouts))
+  heats: List<u8> = [19, 20, 39, 40, 100, 101, 121]
+  expect heats.map(heat => scoring.value_cost([0, heat], narrow, 0)) == [3, 1, 1, 0, 0, 1, 3]
+}
+
+test "a counter has to rise, but may wrap" {
+  counts: List<u8> = [254, 255, 0, 1, 2]
+  expect counts.map(count => step_cost(narrow, [255, 0], narrow, [count, 0]))
+    == [100, 100, 0, 0, 100]
+  expect step_cost(dial, [59], dial, [0]) == 0
+  expect step_cost(unwrapped, [255], unwrapped, [0]) == 100
+}
+
+test "readings are compared in common units across a switch" {
+  expect step_cost(narrow, [7, 83], wide, [0, 8, 20]) == 0
+  expect step_cost(narrow, [7, 84], wide, [0, 8, 20]) == 10
+}
+
+test "a widened counter is compared by the part that both layouts store" {
+  expect step_cost(narrow, [7, 80], wide, [3, 8, 20]) == 0
+  expect step_cost(narrow, [7, 80], wide, [3, 7, 20]) == 100
+}
+
+test "a reading that one layout lacks isn't compared" {
+  expect step_cost(narrow, [7, 255], unwrapped, [8]) == 0
+}
+
+test "only a change of layout is a switch" {
+  scoring = Scoring(layouts_file.parse(layouts))
+  expect scoring.switch_cost(none, wide) == 0 and scoring.switch_cost(wide, wide) == 0
+  expect scoring.switch_cost(narrow, wide) == 9
+}
