@@ -1,5 +1,6 @@
 // Slow and obvious versions, written from README.md's words. They use the program's types, but call
 // none of its functions.
+import ./catalog { Catalog, Source }
 import ./field { Field }
 
 // Reads a field one bit at a time.
@@ -14,4 +15,88 @@ pub fn stored_number(field: Field, log: [u8], start: Int) -> i128 {
   }
 
   number
+}
+
+// A record, or one byte of a gap if `layout` is none.
+pub data Piece { start: Int, end: Int, layout: Size? }
+
+// Every way to read the log from `start` on.
+pub fn all_ways(catalog: Catalog, log: [u8], start: Int = 0) -> List<List<Piece>> {
+  if start == log.size { return [[]] }
+  var ways = List<List<Piece>>()
+  for first in pieces_at(catalog, log, start) {
+    for rest in all_ways(catalog, log, first.end) { ways.push([first] + rest) }
+  }
+
+  ways
+}
+
+fn pieces_at(catalog: Catalog, log: [u8], start: Int) -> List<Piece> {
+  var pieces: List<Piece> = [Piece { start, end: start + 1, layout: none }]
+  for index, layout in catalog.layouts {
+    if start + layout.size > log.size { continue }
+    if layout.fields.all(
+      each => each.hard.low <= stored_number(each, log, start) <= each.hard.high
+    ) {
+      pieces.push(Piece { start, end: start + layout.size, layout: index })
+    }
+  }
+
+  pieces
+}
+
+pub fn cost(catalog: Catalog, log: [u8], way: [Piece]) -> Int {
+  var total = 0
+  for i, piece in way {
+    previous = way.get(i - 1)
+    if piece.layout is none {
+      total += catalog.gap_byte_cost
+      if not (previous is some(Piece { layout: none, .. })) { total += catalog.gap_cost }
+    } else {
+      latest = way[..i].last_where(earlier => earlier.layout is not none)
+      if latest is some(record) and record.layout != piece.layout { total += catalog.switch_cost }
+      for index in 0..catalog.readings.size {
+        total += reading_cost(catalog, log, index, previous, piece)
+      }
+    }
+  }
+
+  total
+}
+
+fn reading_cost(catalog: Catalog, log: [u8], index: Int, previous: Piece?, record: Piece) -> Int {
+  reading = catalog.readings[index]
+  source = source_in(catalog, record, index) else return 0
+  value = converted(source, log, record.start)
+  var total = 0
+  for rule in reading.value_rules {
+    if value < rule.limits.low or value > rule.limits.high { total += rule.cost }
+  }
+
+  neighbor = previous else return total
+  earlier = source_in(catalog, neighbor, index) else return total
+  step = value - converted(earlier, log, neighbor.start)
+  cycles = [earlier, source].filter(each => each.wraps).map(each => {
+    (each.field.hard.high - each.field.hard.low + 1) * each.scale.abs()
+  })
+
+  for rule in reading.step_rules {
+    var shifted = step
+    if cycles.min() is some(cycle) {
+      while shifted > rule.limits.high { shifted -= cycle }
+      while shifted < rule.limits.low { shifted += cycle }
+    }
+
+    if shifted < rule.limits.low or shifted > rule.limits.high { total += rule.cost }
+  }
+
+  total
+}
+
+fn source_in(catalog: Catalog, piece: Piece, index: Int) -> Source? {
+  catalog.layouts[try piece.layout].sources[index]
+}
+
+fn converted(source: Source, log: [u8], start: Int) -> i128 {
+  stored_number(source.field, log, start) * source.scale + source.offset
 }

@@ -1,0 +1,141 @@
+// The dynamic program. It works from the end of the log toward its start, and finds the least that
+// the rest can cost from each byte.
+//
+// Few positions can begin a record, so it keeps a cost only for those that can. A gap's cost grows
+// evenly with its length, so the best way out of one is a running minimum over the same records.
+import ./scoring { Scoring }
+
+// All that the cost of the rest of the log depends on. Outside a gap, the latest record ends here.
+pub data Place { at: Size, latest_layout: Size?, is_in_gap: Bool }
+
+pub const beginning = Place { at: 0, latest_layout: none, is_in_gap: false }
+
+// One record, or one byte of a gap. `total` is its cost plus the least for all that follows.
+pub data Move { to: Place, cost: Int, total: Int }
+
+// A record that keeps its hard limits. `total` is the least that the log can cost from this record
+// on, leaving out the switch and the steps that lead into it.
+type Candidate { start: Size, layout: Size, value_cost: Int, total: Int }
+
+pub type Outlook {
+  top: Size,                    // the last position that it knows about
+  candidates: List<Candidate>,  // the latest first
+  later_counts: List<Size>,     // at `top - p`, how many candidates begin after position p
+
+  // Row n has the cheapest way to end a gap, using the first n candidates or the end of the log. It
+  // has a column for each layout that may come before the gap, and a last one for none. Each cost
+  // is for a gap that began at byte 0, so that it doesn't change from one byte to the next.
+  exits: List<Int>,
+  columns: Size,
+}
+
+pub fn Outlook.new(scoring: Scoring, log: [u8]) -> Outlook {
+  layouts = scoring.catalog.layouts
+  var outlook = Outlook {
+    top: log.size,
+    candidates: [],
+    later_counts: [],
+    exits: List.filled(layouts.size + 1, log.size * scoring.catalog.gap_byte_cost),
+    columns: layouts.size + 1,
+  }
+
+  for start in reverse 0..log.size {
+    for index, layout in layouts {
+      if layout.fits(log, start) { outlook.consider(scoring, log, index, start) }
+    }
+  }
+
+  outlook.reach(-1)
+  outlook
+}
+
+// Notes that every candidate that begins after this position has been added.
+fn Outlook.reach(edit self, position: Int) {
+  @later_counts.grow_to(@top - position + 1, @candidates.size)
+}
+
+fn Outlook.consider(edit self, scoring: Scoring, log: [u8], layout: Size, start: Size) {
+  @reach(start)
+  end = start + scoring.catalog.layouts[layout].size
+  value_cost = scoring.value_cost(log, layout, start)
+  rest = @least_cost(scoring, log, Place { at: end, latest_layout: layout, is_in_gap: false })
+  @add(scoring, Candidate { start, layout, value_cost, total: value_cost + rest })
+}
+
+fn Outlook.add(edit self, scoring: Scoring, candidate: Candidate) {
+  row = @candidates.size * @columns
+  exit = candidate.start * scoring.catalog.gap_byte_cost + candidate.total
+  for earlier in 0..@columns - 1 {
+    @exits.push(min(@exits[row + earlier], exit + scoring.switch_cost(earlier, candidate.layout)))
+  }
+
+  @exits.push(min(@exits[row + @columns - 1], exit))
+  @candidates.push(candidate)
+}
+
+// The least that the log can cost from this place on.
+pub inline fn Outlook.least_cost(self, scoring: Scoring, log: [u8], from: Place) -> Int {
+  if from.at == log.size { return 0 }
+  var least = @gap_move(scoring, from).total
+  for candidate in @candidates_at(from.at) {
+    if record_move(scoring, log, from, candidate, least) is some(move) { least = move.total }
+  }
+
+  least
+}
+
+// Visits each move from this place whose total is within the budget.
+pub inline fn Outlook.each_move(
+  self,
+  scoring: Scoring,
+  log: [u8],
+  from: Place,
+  budget: Int,
+  visit: fn(Move),
+) {
+  for candidate in @candidates_at(from.at) {
+    if record_move(scoring, log, from, candidate, budget) is some(move) { visit(move) }
+  }
+
+  gap = @gap_move(scoring, from)
+  if gap.total <= budget { visit(gap) }
+}
+
+inline fn Outlook.candidates_at(self, at: Size) -> [Candidate] {
+  @candidates[@later_counts[@top - at]..@later_counts[@top - at + 1]]
+}
+
+inline fn Outlook.gap_move(self, scoring: Scoring, from: Place) -> Move {
+  per_byte = scoring.catalog.gap_byte_cost
+  opening = if from.is_in_gap { 0 } else { scoring.catalog.gap_cost }
+  exit = @exits[@later_counts[@top - from.at] * @columns + (from.latest_layout else @columns - 1)]
+  Move {
+    to: Place { at: from.at + 1, latest_layout: from.latest_layout, is_in_gap: true },
+    cost: opening + per_byte,
+    total: opening + exit - from.at * per_byte,
+  }
+}
+
+// Returns none if the move's total is over the budget. That's often plain before the two records
+// are compared, which is the slow part.
+inline fn record_move(
+  scoring: Scoring,
+  log: [u8],
+  from: Place,
+  next: Candidate,
+  budget: Int,
+) -> Move? {
+  var entry: Int = scoring.switch_cost(from.latest_layout, next.layout)
+  if entry + next.total > budget { return none }
+  if not from.is_in_gap and from.latest_layout is some(earlier) {
+    entry += scoring.step_cost(log, earlier, next.layout, from.at)
+    if entry + next.total > budget { return none }
+  }
+
+  end = from.at + scoring.catalog.layouts[next.layout].size
+  Move {
+    to: Place { at: end, latest_layout: next.layout, is_in_gap: false },
+    cost: entry + next.value_cost,
+    total: entry + next.total,
+  }
+}
