@@ -2,6 +2,7 @@
 // none of its functions.
 import ./catalog { Catalog, Source }
 import ./field { Field }
+import ./timeline { Run }
 
 // Reads a field one bit at a time.
 pub fn stored_number(field: Field, log: [u8], start: Int) -> i128 {
@@ -99,4 +100,30 @@ fn source_in(catalog: Catalog, piece: Piece, index: Int) -> Source? {
 
 fn converted(source: Source, log: [u8], start: Int) -> i128 {
   stored_number(source.field, log, start) * source.scale + source.offset
+}
+
+// The cheapest way. At the first piece where two such ways differ, it keeps the latest layout if it
+// can, or else takes the one that's listed first, or else a gap.
+pub fn chosen_way(catalog: Catalog, log: [u8]) -> List<Piece> {
+  ways = all_ways(catalog, log)
+  ways.min_by(way => (cost(catalog, log, way), preferences(catalog, way))) else panic("no way")
+}
+
+fn preferences(catalog: Catalog, way: [Piece]) -> List<Int> {
+  List.filled_by(way.size, i => {
+    layout = way[i].layout else return catalog.layouts.size
+    latest = way[..i].last_where(earlier => earlier.layout is not none)
+    if latest is some(record) and record.layout == layout { -1 } else { layout }
+  })
+}
+
+pub fn runs(way: [Piece]) -> List<Run> {
+  var found = List<Run>(), start = 0
+  for i, piece in way {
+    if i + 1 < way.size and way[i + 1].layout == piece.layout { continue }
+    found.push(Run { start, end: piece.end, layout: piece.layout })
+    start = piece.end
+  }
+
+  found
 }

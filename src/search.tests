@@ -1,0 +1,68 @@
+import random
+import ./layouts_file
+import ./plain
+import ./small_worlds
+
+// The layouts differ only in which byte is the counter.
+const swapped = """
+  switch cost 5
+  gap cost 10 per-byte 2
+  reading count
+    rises 1 cost 4
+  layout first big-endian
+    check u8 hard 0xA5
+    field count u8 wraps
+    skip 1 byte
+  layout second big-endian
+    check u8 hard 0xA5
+    skip 1 byte
+    field count u8 wraps
+  """
+
+const first = 0
+const second = 1
+
+fn records(pairs: [(u8, u8)]) -> List<u8> {
+  var log = List<u8>()
+  for (a, b) in pairs { log.extend([0xA5, a, b]) }
+  log
+}
+
+fn search_swapped(log: [u8]) -> Findings { search(Scoring(layouts_file.parse(swapped)), log) }
+
+fn run(start: Size, end: Size, layout: Size?) -> Run { Run { start, end, layout } }
+
+test "finds where the firmware changed" {
+  found = search_swapped(records([(1, 9), (2, 9), (3, 9), (7, 4), (7, 5), (7, 6)]))
+  expect found.cost == 5 and found.runs == [run(0, 9, first), run(9, 18, second)]
+}
+
+test "one odd record isn't worth two switches" {
+  found = search_swapped(records([(1, 9), (2, 9), (7, 3), (4, 9), (5, 9)]))
+  expect found.cost == 8 and found.runs == [run(0, 15, first)]
+}
+
+test "damage becomes a gap, and a switch across it is still paid for" {
+  found = search_swapped(
+    records([(1, 9), (2, 9), (3, 9)]) + [0, 0] + records([(7, 50), (7, 51), (7, 52)]) + [0xA5]
+  )
+
+  expect found.cost == 14 + 5 + 12
+  expect found.runs == [run(0, 9, first), run(9, 11, none), run(11, 20, second), run(20, 21, none)]
+}
+
+test "an empty log has no runs, and one with no records is a single gap" {
+  expect search_swapped([]).runs == [] and search_swapped([]).cost == 0
+  expect search_swapped([1, 2, 3, 4]).runs == [run(0, 4, none)]
+}
+
+test "agrees with trying every way to read a small log" {
+  for seed in 0..1000 {
+    var rng = random.new(seed)
+    catalog = small_worlds.random_catalog(edit rng)
+    log = small_worlds.random_log(edit rng, seed % 8)
+    way = plain.chosen_way(catalog, log)
+    expect search(Scoring(catalog), log)
+      == Findings { cost: plain.cost(catalog, log, way), runs: plain.runs(way) }
+  }
+}
