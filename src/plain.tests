@@ -1,5 +1,6 @@
 // Slow and obvious versions, written from README.md's words. They use the program's types, but call
 // none of its functions.
+import ./ambiguity { Rival, Stretch }
 import ./catalog { Catalog, Source }
 import ./field { Field }
 import ./timeline { Run }
@@ -126,4 +127,34 @@ pub fn runs(way: [Piece]) -> List<Run> {
   }
 
   found
+}
+
+// A byte is ambiguous if a way that's within the margin has it in a piece that wasn't chosen.
+pub fn ambiguous(catalog: Catalog, log: [u8], chosen: [Piece], margin: Int) -> List<Stretch> {
+  least = cost(catalog, log, chosen)
+  var rivals_at = List.filled(log.size, List<Rival>())
+  for way in all_ways(catalog, log) {
+    extra_cost = cost(catalog, log, way) - least
+    for piece in way {
+      if extra_cost > margin or chosen.has(piece) { continue }
+      for at in piece.start..piece.end {
+        rivals_at[at].push(Rival { layout: piece.layout, extra_cost })
+      }
+    }
+  }
+
+  labels = List<Size?>.filled_by(catalog.layouts.size, index => index) + [none]
+  var stretches = List<Stretch>(), start = 0
+  for end in 0..=log.size {
+    if end < log.size and not rivals_at[end].is_empty() { continue }
+    all = rivals_at[start..end].flat_map(each => each)
+    rivals = labels.filter_map(label => {
+      all.filter(rival => rival.layout == label).sorted_by(rival => rival.extra_cost).first()
+    })
+
+    if start < end { stretches.push(Stretch { start, end, rivals }) }
+    start = end + 1
+  }
+
+  stretches
 }

@@ -1,42 +1,96 @@
-// Walks a log from its start, along the cheapest way to read it.
+// Walks a log from its start, along the cheapest way to read it, and along every rival way that
+// costs at most a margin more. The outlook says exactly what each move leads to, so the walk never
+// follows one in vain.
+import ./ambiguity { Stretch }
 import ./outlook { Move, Outlook, Place }
 import ./scoring { Scoring }
 import ./timeline { Run }
 
-pub data Findings { cost: Int, runs: List<Run> }
+pub type Margin = Int where 0 <= it <= 1_000_000_000_000
+
+pub data Findings { cost: Int, runs: List<Run>, ambiguous: List<Stretch> }
 
 // One way to read the log as far as a place, and what that has cost.
 type Trail { place: Place, spent: Int }
 
-type Walk { least_cost: Int, chosen: Trail, runs: List<Run> = [] }
+// The chosen trail goes first, and each rival moves on once the chosen one has passed it. So the
+// last chosen piece is always the one that covers the byte where a rival stands.
+type Walk {
+  least_cost: Int,
+  budget: Int,
+  chosen: Trail,
+  last_piece: Run? = none,
+  last_place: Place? = none,  // where that piece began
+  rivals: Heap<Trail> = Heap(),
+  moves: List<Move> = [],  // scratch space
+  runs: List<Run> = [],
+  ambiguous: List<Stretch> = [],
+}
 
-pub fn search(scoring: Scoring, log: [u8]) -> Findings {
+pub fn search(scoring: Scoring, log: [u8], margin: Margin) -> Findings {
   ahead = Outlook(scoring, log)
-  var walk = Walk {
-    least_cost: ahead.least_cost(scoring, log, outlook.beginning),
-    chosen: Trail { place: outlook.beginning, spent: 0 },
-  }
-
-  while walk.chosen.place.at < log.size { walk.advance_chosen(ahead, scoring, log) }
+  least_cost = ahead.least_cost(scoring, log, outlook.beginning)
+  chosen = Trail { place: outlook.beginning, spent: 0 }
+  var walk = Walk { least_cost, budget: least_cost + margin, chosen }
+  walk.advance_to(log.size, ahead, scoring, log)
   if not timeline.is_sound(walk.runs, scoring.catalog.layouts, log) {
     panic("the search chose records that break a limit, or that don't cover the log")
   }
 
-  Findings { cost: walk.chosen.spent, runs: walk.runs }
+  Findings { cost: walk.chosen.spent, runs: walk.runs, ambiguous: walk.ambiguous }
+}
+
+// Moves on every trail that stands before `end`.
+fn Walk.advance_to(edit self, end: Size, ahead: Outlook, scoring: Scoring, log: [u8]) {
+  loop {
+    if @rivals.peek() is some(rival) and rival.place.at < min(@chosen.place.at, end) {
+      @advance_rival(ahead, scoring, log)
+    } else if @chosen.place.at < end {
+      @advance_chosen(ahead, scoring, log)
+    } else {
+      return
+    }
+  }
 }
 
 fn Walk.advance_chosen(edit self, ahead: Outlook, scoring: Scoring, log: [u8]) {
   from = @chosen
-  var best: Move? = none
-  ahead.each_move(scoring, log, from.place, @least_cost - from.spent, move => {
-    if not (best is some(other) and rank(from.place, other) < rank(from.place, move)) {
-      best = move
-    }
-  })
-
-  move = best else panic("the cheapest way has no next move")
+  @moves.clear()
+  ahead.each_move(scoring, log, from.place, @budget - from.spent, move => @moves.push(move))
+  best = @moves.find_min_by(move => rank(from.place, move)) else panic("no move is within budget")
+  move = @moves.swap_remove(best)
+  chosen_piece = piece(from.place, move)
+  timeline.append(edit @runs, chosen_piece)
   @chosen = Trail { place: move.to, spent: from.spent + move.cost }
-  timeline.append(edit @runs, piece(from.place, move))
+  @last_piece = chosen_piece
+  @last_place = from.place
+  while @moves.pop() is some(other) { @follow(from, other) }
+}
+
+fn Walk.advance_rival(edit self, ahead: Outlook, scoring: Scoring, log: [u8]) {
+  from = @rivals.pop(is_before) else panic("there's no rival")
+
+  // Trails that meet have the same future, so only the cheapest goes on. That's the chosen one, if
+  // it came this way.
+  while @rivals.peek() is some(next) and next.place == from.place { @rivals.pop(is_before) }
+  if from.place == @last_place { return }
+  ahead.each_move(scoring, log, from.place, @budget - from.spent, move => @follow(from, move))
+}
+
+// Makes a move that's within the budget, but isn't the chosen trail's.
+fn Walk.follow(edit self, from: Trail, move: Move) {
+  rival_piece = piece(from.place, move)
+  if rival_piece != @last_piece {
+    ambiguity.add_rival(edit @ambiguous, rival_piece, from.spent + move.total - @least_cost)
+  }
+
+  @rivals.push(Trail { place: move.to, spent: from.spent + move.cost }, is_before)
+}
+
+// Trails come in order of position. Those at one place come together, with the cheapest first.
+fn is_before(a: Trail, b: Trail) -> Bool {
+  (a.place.at, a.place.latest_layout else -1, a.place.is_in_gap, a.spent)
+    < (b.place.at, b.place.latest_layout else -1, b.place.is_in_gap, b.spent)
 }
 
 // Orders the moves from a place: the cheapest, then the same layout again, then the other layouts

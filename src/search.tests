@@ -1,4 +1,5 @@
 import random
+import ./ambiguity { Rival }
 import ./layouts_file
 import ./plain
 import ./small_worlds
@@ -28,13 +29,16 @@ fn records(pairs: [(u8, u8)]) -> List<u8> {
   log
 }
 
-fn search_swapped(log: [u8]) -> Findings { search(Scoring(layouts_file.parse(swapped)), log) }
+fn search_swapped(log: [u8], margin: Margin = 0) -> Findings {
+  search(Scoring(layouts_file.parse(swapped)), log, margin)
+}
 
 fn run(start: Size, end: Size, layout: Size?) -> Run { Run { start, end, layout } }
 
 test "finds where the firmware changed" {
   found = search_swapped(records([(1, 9), (2, 9), (3, 9), (7, 4), (7, 5), (7, 6)]))
   expect found.cost == 5 and found.runs == [run(0, 9, first), run(9, 18, second)]
+  expect found.ambiguous == []
 }
 
 test "one odd record isn't worth two switches" {
@@ -56,13 +60,31 @@ test "an empty log has no runs, and one with no records is a single gap" {
   expect search_swapped([1, 2, 3, 4]).runs == [run(0, 4, none)]
 }
 
+test "where the change could be at several records, it's put last and the tie is disclosed" {
+  found = search_swapped(records([(1, 9), (2, 9), (3, 3), (4, 4), (7, 5), (7, 6)]))
+  expect found.runs == [run(0, 12, first), run(12, 18, second)]
+  expect found.ambiguous
+    == [Stretch { start: 6, end: 12, rivals: [Rival { layout: second, extra_cost: 0 }] }]
+}
+
+test "a near tie is disclosed once the margin reaches it" {
+  log = records([(1, 9), (2, 9)])
+  expect search_swapped(log, 3).ambiguous == []
+  expect search_swapped(log, 4).ambiguous
+    == [Stretch { start: 0, end: 6, rivals: [Rival { layout: second, extra_cost: 4 }] }]
+}
+
 test "agrees with trying every way to read a small log" {
   for seed in 0..1000 {
     var rng = random.new(seed)
     catalog = small_worlds.random_catalog(edit rng)
     log = small_worlds.random_log(edit rng, seed % 8)
+    margin = seed % 3
     way = plain.chosen_way(catalog, log)
-    expect search(Scoring(catalog), log)
-      == Findings { cost: plain.cost(catalog, log, way), runs: plain.runs(way) }
+    expect search(Scoring(catalog), log, margin) == Findings {
+      cost: plain.cost(catalog, log, way),
+      runs: plain.runs(way),
+      ambiguous: plain.ambiguous(catalog, log, way, margin),
+    }
   }
 }
