@@ -1,0 +1,55 @@
+// Describes the periods, the gaps and the ambiguous stretches, for a person to read.
+import decimal
+import ./ambiguity { Rival }
+import ./catalog { Catalog }
+import ./search { Findings }
+import ./timeline { Period }
+
+pub fn describe(catalog: Catalog, log: [u8], findings: Findings) -> Text {
+  periods = timeline.periods(findings.runs, catalog.layouts)
+  gaps = findings.runs.filter(run => run.layout is none)
+  records = periods.sum(period => period.records).with_noun("record", "records")
+  in_gaps = gaps.sum(gap => gap.end - gap.start).with_noun("byte", "bytes")
+  var text = "{records} and {in_gaps} of gaps, at a cost of {findings.cost}\n"
+
+  add_heading(edit text, "Periods", periods.size)
+  for period in periods {
+    name = catalog.layouts[period.layout].name
+    count = period.records.with_noun("record", "records")
+    text.add("{span(period.start, period.end)}: {name}, {count}{dates(catalog, log, period)}\n")
+  }
+
+  add_heading(edit text, "Gaps", gaps.size)
+  for gap in gaps { text.add("{span(gap.start, gap.end)}\n") }
+
+  add_heading(edit text, "Ambiguous stretches", findings.ambiguous.size)
+  for stretch in findings.ambiguous {
+    rivals = stretch.rivals.map(rival => describe_rival(catalog, rival)).join(" or ")
+    text.add("{span(stretch.start, stretch.end)}: could be {rivals}\n")
+  }
+
+  text
+}
+
+fn add_heading(edit text: Text, title: Str, count: Size) {
+  text.add(if count == 0 { "\n{title}: none\n" } else { "\n{title}:\n" })
+}
+
+// People see the first byte and the last, as in a layouts file's ranges.
+fn span(start: Size, end: Size) -> Text { "  bytes {start}..{end - 1}" }
+
+// This is empty unless the period's layout has the reading that dates it.
+fn dates(catalog: Catalog, log: [u8], period: Period) -> Text {
+  index = catalog.date_reading else return ""
+  layout = catalog.layouts[period.layout]
+  source = layout.sources[index] else return ""
+  reading = catalog.readings[index]
+  first = decimal.text(source.value(log, period.start), reading.decimals)
+  last = decimal.text(source.value(log, period.end - layout.size), reading.decimals)
+  ", {reading.name} {first} to {last}"
+}
+
+fn describe_rival(catalog: Catalog, rival: Rival) -> Text {
+  name = if rival.layout is some(index) { catalog.layouts[index].name } else { "a gap" }
+  if rival.extra_cost == 0 { "{name} (tie)" } else { "{name} (+{rival.extra_cost})" }
+}
