@@ -5,6 +5,7 @@ import cli
 import io
 import system
 import ./layouts_file
+import ./records
 import ./scoring { Scoring }
 import ./search { Margin }
 import ./summary
@@ -14,10 +15,13 @@ data Options {
   layouts: cli.File,    // the candidate layouts, and the scoring
   log: cli.FileOrDash,  // the raw log, or - for standard input
   margin: Margin = 0,   // besides ties, disclose what costs up to this much more
+  show: Show = :all,    // what to print
 }
 
+type Show = all | summary | records
+
 Options is cli.Cli {
-  layouts as "LAYOUTS", log as "LOG", margin as "--margin COST"
+  layouts as "LAYOUTS", log as "LOG", margin as "--margin COST", show as "--show"
 }
 
 // The ways that a run can fail. Each one holds the message for the user.
@@ -41,7 +45,11 @@ fn run(options: Options) {
   scoring = read_scoring(options.layouts)
   log = read_log(options.log)
   findings = search.search(scoring, log, options.margin)
-  io.with_stdout(add => add(summary.describe(scoring.catalog, log, findings))) catch e {
+  io.with_stdout(add => {
+    if options.show is :all | :summary { add(summary.describe(scoring.catalog, log, findings)) }
+    if options.show is :all { add("\nRecords:\n") }
+    if options.show is :all | :records { records.write_csv(scoring.catalog, log, findings, add) }
+  }) catch e {
     fail Failure.write_failed("the output is incomplete: {e.text()}")
   }
 }

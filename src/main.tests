@@ -37,6 +37,17 @@ const log_summary = """
 
   """
 
+const log_records = """
+  start,bytes,layout,ambiguous,count,heat
+  0,1,gap,no,,
+  1,3,old,no,1,-0.5
+  4,3,old,no,2,20.5
+  7,3,old,yes,3,-3.5
+  10,3,new,no,4,20.0
+  13,3,new,no,5,-1.0
+
+  """
+
 fn with_tool(scene: fn()) {
   scenarios.run(main, autostart: false, files: [("layouts", layouts)], () => {
     write_file("log", log)
@@ -48,9 +59,12 @@ fn refusal(message: Str) -> CommandResult {
   CommandResult { exit_code: 2, stderr: "unmarked: {message}\n" }
 }
 
-test "prints the periods, the gaps and the ties" with scenarios {
+test "prints the summary, the records or both" with scenarios {
   with_tool(() => {
-    expect run_command("layouts log") == CommandResult { stdout: log_summary }
+    expect run_command("layouts log --show summary") == CommandResult { stdout: log_summary }
+    expect run_command("layouts log --show records") == CommandResult { stdout: log_records }
+    expect run_command("layouts log")
+      == CommandResult { stdout: "{log_summary}\nRecords:\n{log_records}" }
   })
 }
 
@@ -63,11 +77,29 @@ test "a margin discloses near ties too" with scenarios {
   })
 }
 
+test "a gap that may hide a record is flagged, and a missing reading is blank" with scenarios {
+  with_tool(() => {
+    write_file(
+      "tie",
+      "switch cost 0\ngap cost 1 per-byte 1\nreading t\nlayout v big-endian\ncheck u8 hard 65",
+    )
+    expect run_command("tie - --show records", input: ".A.AA").stdout
+      == "start,bytes,layout,ambiguous,t\n0,1,gap,no,\n1,1,v,yes,\n2,1,gap,no,\n3,1,v,no,\n4,1,v,no,\n"
+    write_file(
+      "near",
+      "switch cost 0\ngap cost 2 per-byte 1\nlayout v big-endian\ncheck u8 hard 65",
+    )
+    expect run_command("near - --show records --margin 1", input: ".A.").stdout
+      == "start,bytes,layout,ambiguous\n0,3,gap,yes\n"
+  })
+}
+
 test "an empty log, on standard input" with scenarios {
   with_tool(() => {
     expect run_command("layouts -", input: "") == CommandResult {
       stdout: "0 records and 0 bytes of gaps, at a cost of 0\n\n"
-        + "Periods: none\n\nGaps: none\n\nAmbiguous stretches: none\n",
+        + "Periods: none\n\nGaps: none\n\nAmbiguous stretches: none\n\n"
+        + "Records:\nstart,bytes,layout,ambiguous,count,heat\n",
     }
   })
 }
