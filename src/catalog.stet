@@ -37,6 +37,10 @@ pub data Catalog {
   date_reading: Size?,  // the reading that says when a period began and ended
 }
 
+pub fn Catalog.longest_record(self) -> Size {
+  @layouts.map(layout => layout.size).max() else panic("a catalog has a layout")
+}
+
 // The converted reading of the record that begins at `start`.
 pub inline fn Source.value(self, log: [u8], start: Size) -> i128 {
   @field.read(log, start) * @scale + @offset

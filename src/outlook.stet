@@ -3,6 +3,9 @@
 //
 // Few positions can begin a record, so it keeps a cost only for those that can. A gap's cost grows
 // evenly with its length, so the best way out of one is a running minimum over the same records.
+//
+// An outlook covers one block of the log. It's built from a small checkpoint that the next block
+// left, so it can be dropped, and built again when it's needed.
 import ./scoring { Scoring }
 
 // All that the cost of the rest of the log depends on. Outside a gap, the latest record ends here.
@@ -18,7 +21,9 @@ pub data Move { to: Place, cost: Int, total: Int }
 type Candidate { start: Size, layout: Size, value_cost: Int, total: Int }
 
 pub type Outlook {
-  top: Size,                    // the last position that it knows about
+  start: Size,
+  pub readonly end: Size,
+  top: Size,                    // the last position that it knows about, which may be past `end`
   candidates: List<Candidate>,  // the latest first
   later_counts: List<Size>,     // at `top - p`, how many candidates begin after position p
 
@@ -29,23 +34,56 @@ pub type Outlook {
   columns: Size,
 }
 
-pub fn Outlook.new(scoring: Scoring, log: [u8]) -> Outlook {
-  layouts = scoring.catalog.layouts
+// All that a block needs to know about the log after it.
+pub type Checkpoint {
+  pub readonly end: Size,       // where the block ends
+  top: Size,                    // the farthest that one of the block's records can end
+  candidates: List<Candidate>,  // those that begin from `end` to `top`
+  exits: List<Int>,             // the row for the candidates after those
+}
+
+pub fn last_checkpoint(scoring: Scoring, log: [u8]) -> Checkpoint {
+  catalog = scoring.catalog
+  exits = List.filled(catalog.layouts.size + 1, log.size * catalog.gap_byte_cost)
+  Checkpoint { end: log.size, top: log.size, candidates: [], exits }
+}
+
+// The checkpoint for the block before this one.
+pub fn Outlook.checkpoint(self, scoring: Scoring) -> Checkpoint {
+  top = min(@start + scoring.catalog.longest_record() - 1, @top)
+  later = @later_counts[@top - top]
+  Checkpoint {
+    end: @start,
+    top,
+    candidates: copy @candidates[later..],
+    exits: copy @exits[later * @columns..(later + 1) * @columns],
+  }
+}
+
+// Works back from the checkpoint to `start`.
+pub fn Outlook.new(scoring: Scoring, log: [u8], start: Size, after: Checkpoint) -> Outlook {
   var outlook = Outlook {
-    top: log.size,
+    start,
+    end: after.end,
+    top: after.top,
     candidates: [],
     later_counts: [],
-    exits: List.filled(layouts.size + 1, log.size * scoring.catalog.gap_byte_cost),
-    columns: layouts.size + 1,
+    exits: after.exits,
+    columns: after.exits.size,
   }
 
-  for start in reverse 0..log.size {
-    for index, layout in layouts {
-      if layout.fits(log, start) { outlook.consider(scoring, log, index, start) }
+  for candidate in after.candidates {
+    outlook.reach(candidate.start)
+    outlook.add(scoring, candidate)
+  }
+
+  for at in reverse start..after.end {
+    for index, layout in scoring.catalog.layouts {
+      if layout.fits(log, at) { outlook.consider(scoring, log, index, at) }
     }
   }
 
-  outlook.reach(-1)
+  outlook.reach(start - 1)
   outlook
 }
 

@@ -2,9 +2,11 @@
 // costs at most a margin more. The outlook says exactly what each move leads to, so the walk never
 // follows one in vain.
 import ./ambiguity { Stretch }
-import ./outlook { Move, Outlook, Place }
+import ./outlook { Checkpoint, Move, Outlook, Place }
 import ./scoring { Scoring }
 import ./timeline { Run }
+
+const min_block_size = 1 << 14
 
 pub type Margin = Int where 0 <= it <= 1_000_000_000_000
 
@@ -28,11 +30,29 @@ type Walk {
 }
 
 pub fn search(scoring: Scoring, log: [u8], margin: Margin) -> Findings {
-  ahead = Outlook(scoring, log)
-  least_cost = ahead.least_cost(scoring, log, outlook.beginning)
+  // At this size, all the checkpoints take about as much memory as one block's outlook.
+  balanced = log.size.isqrt() * scoring.catalog.longest_record().isqrt()
+  search_in_blocks(scoring, log, margin, max(balanced, min_block_size))
+}
+
+// The first pass goes backward, and keeps only the checkpoints. The second goes forward, and builds
+// each block's outlook again for the walk.
+fn search_in_blocks(scoring: Scoring, log: [u8], margin: Margin, block_size: Size) -> Findings {
+  var blocks = List<(Size, Checkpoint)>()
+  var earliest = Outlook(scoring, log, log.size, outlook.last_checkpoint(scoring, log))
+  for index in reverse 0..log.size.ceil_div(block_size) {
+    checkpoint = earliest.checkpoint(scoring)
+    earliest = Outlook(scoring, log, index * block_size, checkpoint)
+    blocks.push((index * block_size, checkpoint))
+  }
+
+  least_cost = earliest.least_cost(scoring, log, outlook.beginning)
   chosen = Trail { place: outlook.beginning, spent: 0 }
   var walk = Walk { least_cost, budget: least_cost + margin, chosen }
-  walk.advance_to(log.size, ahead, scoring, log)
+  for (start, checkpoint) in reverse blocks {
+    walk.cross(Outlook(scoring, log, start, checkpoint), scoring, log)
+  }
+
   if not timeline.is_sound(walk.runs, scoring.catalog.layouts, log) {
     panic("the search chose records that break a limit, or that don't cover the log")
   }
@@ -40,12 +60,12 @@ pub fn search(scoring: Scoring, log: [u8], margin: Margin) -> Findings {
   Findings { cost: walk.chosen.spent, runs: walk.runs, ambiguous: walk.ambiguous }
 }
 
-// Moves on every trail that stands before `end`.
-fn Walk.advance_to(edit self, end: Size, ahead: Outlook, scoring: Scoring, log: [u8]) {
+// Moves on every trail that stands in the outlook's block.
+fn Walk.cross(edit self, ahead: Outlook, scoring: Scoring, log: [u8]) {
   loop {
-    if @rivals.peek() is some(rival) and rival.place.at < min(@chosen.place.at, end) {
+    if @rivals.peek() is some(rival) and rival.place.at < min(@chosen.place.at, ahead.end) {
       @advance_rival(ahead, scoring, log)
-    } else if @chosen.place.at < end {
+    } else if @chosen.place.at < ahead.end {
       @advance_chosen(ahead, scoring, log)
     } else {
       return

@@ -88,3 +88,15 @@ test "agrees with trying every way to read a small log" {
     }
   }
 }
+
+test "the size of the blocks makes no difference" {
+  for seed in 0..300 {
+    var rng = random.new(seed)
+    scoring = Scoring(small_worlds.random_catalog(edit rng))
+    log = small_worlds.random_log(edit rng, seed % 100)
+    whole = search(scoring, log, seed % 3)
+    for block_size in [1, 2, 3, 7, 32] {
+      expect search_in_blocks(scoring, log, seed % 3, block_size) == whole
+    }
+  }
+}
