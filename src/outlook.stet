@@ -7,6 +7,7 @@
 // An outlook covers one block of the log. It's built from a small checkpoint that the next block
 // left, so it can be dropped, and built again when it's needed.
 import ./scoring { Scoring }
+import ./sieve
 
 // All that the cost of the rest of the log depends on. Outside a gap, the latest record ends here.
 pub data Place { at: Size, latest_layout: Size?, is_in_gap: Bool }
@@ -77,10 +78,8 @@ pub fn Outlook.new(scoring: Scoring, log: [u8], start: Size, after: Checkpoint) 
     outlook.add(scoring, candidate)
   }
 
-  for at in reverse start..after.end {
-    for index, layout in scoring.catalog.layouts {
-      if layout.fits(log, at) { outlook.consider(scoring, log, index, at) }
-    }
+  for fit in reverse sieve.fits_between(scoring.catalog.layouts, log, start, after.end) {
+    outlook.consider(scoring, log, fit.layout, fit.start)
   }
 
   outlook.reach(start - 1)
