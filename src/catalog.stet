@@ -24,8 +24,8 @@ pub data Source { field: Field, scale: Scale, offset: Amount, wraps: Bool }
 pub data Layout {
   name: Text,
   size: Size,
-  fields: List<Field>,     // every field, whether or not it holds a reading
-  sources: List<Source?>,  // one for each of the catalog's readings
+  limited_fields: List<Field>,  // those whose hard limits rule something out
+  sources: List<Source?>,       // one for each of the catalog's readings
 } where size > 0
 
 pub data Catalog {
@@ -48,13 +48,13 @@ pub inline fn Source.value(self, log: [u8], start: Size) -> i128 {
 
 // Whether a whole record fits at `start`, and keeps all of its hard limits.
 pub fn Layout.fits(self, log: [u8], start: Size) -> Bool {
-  @size <= log.size - start and @fields.all(each => each.hard.has(each.read(log, start)))
+  @size <= log.size - start and @limited_fields.all(each => each.hard.has(each.read(log, start)))
 }
 
 test "a record fits if it's whole and within its limits" {
   hard = Limits { low: 1, high: 9 }
   level = Field { first_bit: 8, width: 8, is_signed: false, order: :big, hard }
-  layout = Layout { name: "v1", size: 3, fields: [level], sources: [] }
+  layout = Layout { name: "v1", size: 3, limited_fields: [level], sources: [] }
   log: [u8; 7] = [7, 0, 1, 9, 10, 5, 5]
   expect List.filled_by(8, start => start).filter(start => layout.fits(log, start)) == [1, 2, 4]
   expect Source { field: level, scale: 5, offset: -400, wraps: false }.value(log, 2) == -355

@@ -23,7 +23,7 @@ type LayoutDraft {
   name: Text,
   order: Order,
   sources: List<Source?>,
-  fields: List<Field> = [],
+  limited_fields: List<Field> = [],
   bits: Size = 0,
 }
 
@@ -173,7 +173,7 @@ fn LayoutDraft.add_field(edit self, edit line: Line) -> Field {
   }
 
   added = Field { first_bit: @bits, width, is_signed, order: @order, hard }
-  @fields.push(added)
+  if hard != possible { @limited_fields.push(added) }
   @advance(line, width)
   added
 }
@@ -195,5 +195,5 @@ fn LayoutDraft.finish(self) -> Layout {
     fail Mistake { line: @line, message: "`{@name}` has {length}, but needs 1 or more whole bytes" }
   }
 
-  Layout { name: @name, size: @bits / 8, fields: @fields, sources: @sources }
+  Layout { name: @name, size: @bits / 8, limited_fields: @limited_fields, sources: @sources }
 }

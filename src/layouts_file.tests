@@ -27,7 +27,7 @@ test "the example" {
   stored = Field { first_bit: 64, width: 8, is_signed: false, order: :big, hard }
   expect parsed.layouts[1].sources[2]
     == Source { field: stored, scale: 50, offset: -4000, wraps: false }
-  expect parsed.layouts[2].fields.map(each => each.first_bit) == [0, 8, 40, 72, 88, 100]
+  expect parsed.layouts[2].limited_fields.map(each => each.first_bit) == [0, 72, 88]
 }
 
 test "a field with no scale counts whole units" {

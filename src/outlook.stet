@@ -7,7 +7,7 @@
 // An outlook covers one block of the log. It's built from a small checkpoint that the next block
 // left, so it can be dropped, and built again when it's needed.
 import ./scoring { Scoring }
-import ./sieve
+import ./sieve { Fit }
 
 // All that the cost of the rest of the log depends on. Outside a gap, the latest record ends here.
 pub data Place { at: Size, latest_layout: Size?, is_in_gap: Bool }
@@ -20,6 +20,14 @@ pub data Move { to: Place, cost: Int, total: Int }
 // A record that keeps its hard limits. `total` is the least that the log can cost from this record
 // on, leaving out the switch and the steps that lead into it.
 type Candidate { start: Size, layout: Size, value_cost: Int, total: Int }
+
+// The work on a block that needs no checkpoint, so that any core can do it ahead of time.
+pub type Survey { pub readonly start: Size, records: List<(Fit, Int)> }
+
+pub fn Survey.new(scoring: Scoring, log: [u8], start: Size, end: Size) -> Survey {
+  fits = sieve.fits_between(scoring.catalog.layouts, log, start, end)
+  Survey { start, records: fits.map(fit => (fit, scoring.value_cost(log, fit.layout, fit.start))) }
+}
 
 pub type Outlook {
   start: Size,
@@ -61,10 +69,10 @@ pub fn Outlook.checkpoint(self, scoring: Scoring) -> Checkpoint {
   }
 }
 
-// Works back from the checkpoint to `start`.
-pub fn Outlook.new(scoring: Scoring, log: [u8], start: Size, after: Checkpoint) -> Outlook {
+// Works back from the checkpoint through the block that ends there.
+pub fn Outlook.new(scoring: Scoring, log: [u8], block: Survey, after: Checkpoint) -> Outlook {
   var outlook = Outlook {
-    start,
+    start: block.start,
     end: after.end,
     top: after.top,
     candidates: [],
@@ -78,11 +86,8 @@ pub fn Outlook.new(scoring: Scoring, log: [u8], start: Size, after: Checkpoint) 
     outlook.add(scoring, candidate)
   }
 
-  for fit in reverse sieve.fits_between(scoring.catalog.layouts, log, start, after.end) {
-    outlook.consider(scoring, log, fit.layout, fit.start)
-  }
-
-  outlook.reach(start - 1)
+  for (fit, value_cost) in reverse block.records { outlook.consider(scoring, log, fit, value_cost) }
+  outlook.reach(block.start - 1)
   outlook
 }
 
@@ -91,10 +96,10 @@ fn Outlook.reach(edit self, position: Int) {
   @later_counts.grow_to(@top - position + 1, @candidates.size)
 }
 
-fn Outlook.consider(edit self, scoring: Scoring, log: [u8], layout: Size, start: Size) {
+fn Outlook.consider(edit self, scoring: Scoring, log: [u8], fit: Fit, value_cost: Int) {
+  Fit { start, layout } = fit
   @reach(start)
   end = start + scoring.catalog.layouts[layout].size
-  value_cost = scoring.value_cost(log, layout, start)
   rest = @least_cost(scoring, log, Place { at: end, latest_layout: layout, is_in_gap: false })
   @add(scoring, Candidate { start, layout, value_cost, total: value_cost + rest })
 }

@@ -8,7 +8,7 @@ test "the least cost is the lowest of every way to read a small log" {
     scoring = Scoring(small_worlds.random_catalog(edit rng))
     log = small_worlds.random_log(edit rng, seed % 8)
     costs = plain.all_ways(scoring.catalog, log).map(way => plain.cost(scoring.catalog, log, way))
-    whole = Outlook(scoring, log, 0, last_checkpoint(scoring, log))
+    whole = Outlook(scoring, log, Survey(scoring, log, 0, log.size), last_checkpoint(scoring, log))
     expect whole.least_cost(scoring, log, beginning) == costs.min()
   }
 }

@@ -1,16 +1,20 @@
 // Walks a log from its start, along the cheapest way to read it, and along every rival way that
 // costs at most a margin more. The outlook says exactly what each move leads to, so the walk never
 // follows one in vain.
+import parallel
 import ./ambiguity { Stretch }
-import ./outlook { Checkpoint, Move, Outlook, Place }
+import ./outlook { Checkpoint, Move, Outlook, Place, Survey }
 import ./scoring { Scoring }
 import ./timeline { Run }
 
 const min_block_size = 1 << 14
+const batch_size = 16  // how many blocks are shared among the cores at a time
 
 pub type Margin = Int where 0 <= it <= 1_000_000_000_000
 
 pub data Findings { cost: Int, runs: List<Run>, ambiguous: List<Stretch> }
+
+type Block { start: Size, after: Checkpoint }
 
 // One way to read the log as far as a place, and what that has cost.
 type Trail { place: Place, spent: Int }
@@ -35,22 +39,16 @@ pub fn search(scoring: Scoring, log: [u8], margin: Margin) -> Findings {
   search_in_blocks(scoring, log, margin, max(balanced, min_block_size))
 }
 
-// The first pass goes backward, and keeps only the checkpoints. The second goes forward, and builds
-// each block's outlook again for the walk.
 fn search_in_blocks(scoring: Scoring, log: [u8], margin: Margin, block_size: Size) -> Findings {
-  var blocks = List<(Size, Checkpoint)>()
-  var earliest = Outlook(scoring, log, log.size, outlook.last_checkpoint(scoring, log))
-  for index in reverse 0..log.size.ceil_div(block_size) {
-    checkpoint = earliest.checkpoint(scoring)
-    earliest = Outlook(scoring, log, index * block_size, checkpoint)
-    blocks.push((index * block_size, checkpoint))
-  }
-
-  least_cost = earliest.least_cost(scoring, log, outlook.beginning)
+  (blocks, least_cost) = work_backward(scoring, log, block_size)
   chosen = Trail { place: outlook.beginning, spent: 0 }
   var walk = Walk { least_cost, budget: least_cost + margin, chosen }
-  for (start, checkpoint) in reverse blocks {
-    walk.cross(Outlook(scoring, log, start, checkpoint), scoring, log)
+  for batch in blocks.chunks(batch_size) {
+    outlooks = parallel.map(batch, block => {
+      Outlook(scoring, log, Survey(scoring, log, block.start, block.after.end), block.after)
+    })
+
+    for ahead in outlooks { walk.cross(ahead, scoring, log) }
   }
 
   if not timeline.is_sound(walk.runs, scoring.catalog.layouts, log) {
@@ -58,6 +56,28 @@ fn search_in_blocks(scoring: Scoring, log: [u8], margin: Margin, block_size: Siz
   }
 
   Findings { cost: walk.chosen.spent, runs: walk.runs, ambiguous: walk.ambiguous }
+}
+
+// The first pass keeps only a checkpoint for each block, and the least cost of the whole log.
+fn work_backward(scoring: Scoring, log: [u8], block_size: Size) -> (List<Block>, Int) {
+  nothing = Survey(scoring, log, log.size, log.size)
+  var earliest = Outlook(scoring, log, nothing, outlook.last_checkpoint(scoring, log))
+  var blocks = List<Block>()
+  starts = List.filled_by(log.size.ceil_div(block_size), index => index * block_size).reversed()
+  for batch in starts.chunks(batch_size) {
+    surveys = parallel.map(batch, start => {
+      Survey(scoring, log, start, min(start + block_size, log.size))
+    })
+
+    for survey in surveys {
+      after = earliest.checkpoint(scoring)
+      earliest = Outlook(scoring, log, survey, after)
+      blocks.push(Block { start: survey.start, after })
+    }
+  }
+
+  blocks.reverse()
+  (blocks, earliest.least_cost(scoring, log, outlook.beginning))
 }
 
 // Moves on every trail that stands in the outlook's block.

@@ -40,7 +40,7 @@ pub fn fits_between(layouts: [Layout], log: [u8], from: Size, to: Size) -> List<
   groups = (to - from).ceil_div(lanes)
   passed = layouts.map(layout => {
     var masks = List.filled(groups, u32.max_value())
-    for probe in layout.fields.filter_map(each => probe_for(each)) {
+    for probe in layout.limited_fields.filter_map(each => probe_for(each)) {
       narrow(edit masks, log[min(from + probe.offset, log.size)..], probe)
     }
 
