@@ -29,14 +29,16 @@ pub fn Survey.new(scoring: Scoring, log: [u8], start: Size, end: Size) -> Survey
   Survey { start, records: fits.map(fit => (fit, scoring.value_cost(log, fit.layout, fit.start))) }
 }
 
+// The candidates that begin at one position form a group. Groups are kept with the latest first.
 pub type Outlook {
   start: Size,
   pub readonly end: Size,
-  top: Size,                    // the last position that it knows about, which may be past `end`
-  candidates: List<Candidate>,  // the latest first
-  later_counts: List<Size>,     // at `top - p`, how many candidates begin after position p
+  top: Size,  // the last position that it knows about, which may be past `end`
+  candidates: List<Candidate> = [],
+  bounds: List<Size> = [0],       // group n is the candidates from `bounds[n]` to `bounds[n + 1]`
+  later_groups: List<Size> = [],  // at `top - p`, how many groups begin after position p
 
-  // Row n has the cheapest way to end a gap, using the first n candidates or the end of the log. It
+  // Row n has the cheapest way to end a gap, using the first n groups or what lies past `top`. It
   // has a column for each layout that may come before the gap, and a last one for none. Each cost
   // is for a gap that began at byte 0, so that it doesn't change from one byte to the next.
   exits: List<Int>,
@@ -60,11 +62,11 @@ pub fn last_checkpoint(scoring: Scoring, log: [u8]) -> Checkpoint {
 // The checkpoint for the block before this one.
 pub fn Outlook.checkpoint(self, scoring: Scoring) -> Checkpoint {
   top = min(@start + scoring.catalog.longest_record() - 1, @top)
-  later = @later_counts[@top - top]
+  later = @groups_after(top)
   Checkpoint {
     end: @start,
     top,
-    candidates: copy @candidates[later..],
+    candidates: copy @candidates[@bounds[later]..],
     exits: copy @exits[later * @columns..(later + 1) * @columns],
   }
 }
@@ -75,8 +77,6 @@ pub fn Outlook.new(scoring: Scoring, log: [u8], block: Survey, after: Checkpoint
     start: block.start,
     end: after.end,
     top: after.top,
-    candidates: [],
-    later_counts: [],
     exits: after.exits,
     columns: after.exits.size,
   }
@@ -93,8 +93,10 @@ pub fn Outlook.new(scoring: Scoring, log: [u8], block: Survey, after: Checkpoint
 
 // Notes that every candidate that begins after this position has been added.
 fn Outlook.reach(edit self, position: Int) {
-  @later_counts.grow_to(@top - position + 1, @candidates.size)
+  @later_groups.grow_to(@top - position + 1, @bounds.size - 1)
 }
+
+inline fn Outlook.groups_after(self, position: Int) -> Size { @later_groups[@top - position] }
 
 fn Outlook.consider(edit self, scoring: Scoring, log: [u8], fit: Fit, value_cost: Int) {
   Fit { start, layout } = fit
@@ -105,14 +107,20 @@ fn Outlook.consider(edit self, scoring: Scoring, log: [u8], fit: Fit, value_cost
 }
 
 fn Outlook.add(edit self, scoring: Scoring, candidate: Candidate) {
-  row = @candidates.size * @columns
-  exit = candidate.start * scoring.catalog.gap_byte_cost + candidate.total
-  for earlier in 0..@columns - 1 {
-    @exits.push(min(@exits[row + earlier], exit + scoring.switch_cost(earlier, candidate.layout)))
+  group = @groups_after(candidate.start)
+  row = (group + 1) * @columns
+  if @bounds.size == group + 1 {
+    @bounds.push(@candidates.size)
+    for above in row - @columns..row { @exits.push(@exits[above]) }
   }
 
-  @exits.push(min(@exits[row + @columns - 1], exit))
   @candidates.push(candidate)
+  @bounds[group + 1] += 1
+  exit = candidate.start * scoring.catalog.gap_byte_cost + candidate.total
+  for column, edit least in @exits[row..] {
+    earlier = if column == @columns - 1 { none } else { column }
+    least = min(least, exit + scoring.switch_cost(earlier, candidate.layout))
+  }
 }
 
 // The least that the log can cost from this place on.
@@ -144,13 +152,13 @@ pub inline fn Outlook.each_move(
 }
 
 inline fn Outlook.candidates_at(self, at: Size) -> [Candidate] {
-  @candidates[@later_counts[@top - at]..@later_counts[@top - at + 1]]
+  @candidates[@bounds[@groups_after(at)]..@bounds[@groups_after(at - 1)]]
 }
 
 inline fn Outlook.gap_move(self, scoring: Scoring, from: Place) -> Move {
   per_byte = scoring.catalog.gap_byte_cost
   opening = if from.is_in_gap { 0 } else { scoring.catalog.gap_cost }
-  exit = @exits[@later_counts[@top - from.at] * @columns + (from.latest_layout else @columns - 1)]
+  exit = @exits[@groups_after(from.at) * @columns + (from.latest_layout else @columns - 1)]
   Move {
     to: Place { at: from.at + 1, latest_layout: from.latest_layout, is_in_gap: true },
     cost: opening + per_byte,
