@@ -1,7 +1,7 @@
 # Three generations of firmware for a surface detector station.
 
 switch cost 60
-gap cost 30 per-byte 3
+gap cost 40 per-byte 2      # A lone record inside a gap saves less than a second gap costs.
 
 reading time                # GPS seconds
   rises 1..300 cost 20

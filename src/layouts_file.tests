@@ -12,7 +12,7 @@ fn mistake_in_part(part: Str) -> Text { mistake_in(["reading t", "layout a big-e
 
 test "the example" {
   parsed = parse(example)
-  expect (parsed.switch_cost, parsed.gap_cost, parsed.gap_byte_cost) == (60, 30, 3)
+  expect (parsed.switch_cost, parsed.gap_cost, parsed.gap_byte_cost) == (60, 40, 2)
   expect parsed.date_reading == 0
   expect parsed.layouts.map(layout => "{layout.name} {layout.size}") == ["v1 12", "v2 12", "v3 14"]
   expect parsed.readings[1].step_rules == [Rule { limits: Limits { low: 1, high: 3 }, cost: 15 }]

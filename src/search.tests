@@ -20,6 +20,8 @@ const swapped = """
     field count u8 wraps
   """
 
+const example: Str = embed "../examples/station.layouts"
+
 const first = 0
 const second = 1
 
@@ -78,7 +80,7 @@ test "agrees with trying every way to read a small log" {
   for seed in 0..1000 {
     var rng = random.new(seed)
     catalog = small_worlds.random_catalog(edit rng)
-    log = small_worlds.random_log(edit rng, seed % 8)
+    log = small_worlds.random_log(edit rng, seed % 10)
     margin = seed % 3
     way = plain.chosen_way(catalog, log)
     expect search(Scoring(catalog), log, margin) == Findings {
@@ -99,4 +101,28 @@ test "the size of the blocks makes no difference" {
       expect search_in_blocks(scoring, log, seed % 3, block_size) == whole
     }
   }
+}
+
+test "on a longer log, the chosen records and gaps add up to the cost that's reported" {
+  for seed in 0..100 {
+    var rng = random.new(seed)
+    catalog = small_worlds.random_catalog(edit rng)
+    log = small_worlds.random_log(edit rng, 300)
+    found = search_in_blocks(Scoring(catalog), log, 0, 70)
+    var way = List<plain.Piece>()
+    for each in found.runs {
+      size = if each.layout is some(index) { catalog.layouts[index].size } else { 1 }
+      for start in each.start..each.end by size {
+        way.push(plain.Piece { start, end: start + size, layout: each.layout })
+      }
+    }
+
+    expect found.cost == plain.cost(catalog, log, way)
+  }
+}
+
+test "with the example's scoring, noise is one gap" {
+  var rng = random.new(1)
+  found = search(Scoring(layouts_file.parse(example)), rng.bytes(50_000), 0)
+  expect found.runs == [run(0, 50_000, none)] and found.ambiguous == []
 }

@@ -18,12 +18,33 @@ expect_text() {
   grep -qF -- "$2" "$1" || { echo "expected '$2' in $1, but got: $(cat "$1")"; exit 1; }
 }
 
-printf 'switch cost 1\ngap cost 1 per-byte 1\nlayout v1 big-endian\ncheck u16 hard 0x6162\n' > layouts
-printf 'abab?' > log
-expect_exit 0 "$PROGRAM" layouts log
-expect_text out 'bytes 0..3: v1, 2 records'
+examples=$(dirname "$0")/../examples
+cp "$examples/station.layouts" layouts
+cp "$examples/station.log" log
 
-cat log | "$PROGRAM" layouts - | diff out -
+# The firmware really changed at byte 288, inside the stretch that ties, and at byte 583.
+cat > expected <<'END'
+72 records and 7 bytes of gaps, at a cost of 174
+
+Periods:
+  bytes 0..323: v1, 27 records, time 1000000055 to 1000001699
+  bytes 324..575: v2, 21 records, time 1000001771 to 1000002976
+  bytes 583..918: v3, 24 records, time 1000003054 to 1000004559
+
+Gaps:
+  bytes 576..582
+
+Ambiguous stretches:
+  bytes 264..323: could be v2 (tie)
+END
+expect_exit 0 "$PROGRAM" layouts log --show summary
+diff expected out
+cat log | "$PROGRAM" layouts - --show summary | diff expected -
+
+if [ -e /dev/full ]; then
+  expect_exit 3 sh -c '"$PROGRAM" layouts log > /dev/full'
+  expect_text err 'the output is incomplete'
+fi
 
 expect_exit 2 "$PROGRAM" layouts missing
 expect_text err 'no such file or folder'
