@@ -47,7 +47,14 @@ pub inline fn Source.value(self, log: [u8], start: Size) -> i128 {
 }
 
 // Whether a whole record fits at `start`, and keeps all of its hard limits.
+pub spec fn Layout.is_kept_at(self, log: [u8], start: Int) -> Bool {
+  0 <= start <= log.size - @size
+    and every each in @limited_fields { each.hard.low <= each.read(log, start) <= each.hard.high }
+}
+
 pub fn Layout.fits(self, log: [u8], start: Size) -> Bool {
+  claim result == @is_kept_at(log, start)
+
   @size <= log.size - start and @limited_fields.all(each => each.hard.has(each.read(log, start)))
 }
 

@@ -34,9 +34,17 @@ type Walk {
 }
 
 pub fn search(scoring: Scoring, log: [u8], margin: Margin) -> Findings {
+  claim timeline.is_exact_cover(result.runs, log.size)
+  claim every run in result.runs { timeline.keeps_limits(run, scoring.catalog.layouts, log) }
+
   // At this size, all the checkpoints take about as much memory as one block's outlook.
   balanced = log.size.isqrt() * scoring.catalog.longest_record().isqrt()
-  search_in_blocks(scoring, log, margin, max(balanced, min_block_size))
+  findings = search_in_blocks(scoring, log, margin, max(balanced, min_block_size))
+  if not timeline.is_sound(findings.runs, scoring.catalog.layouts, log) {
+    panic("the search chose records that break a limit, or that don't cover the log")
+  }
+
+  findings
 }
 
 fn search_in_blocks(scoring: Scoring, log: [u8], margin: Margin, block_size: Size) -> Findings {
@@ -49,10 +57,6 @@ fn search_in_blocks(scoring: Scoring, log: [u8], margin: Margin, block_size: Siz
     })
 
     for ahead in outlooks { walk.cross(ahead, scoring, log) }
-  }
-
-  if not timeline.is_sound(walk.runs, scoring.catalog.layouts, log) {
-    panic("the search chose records that break a limit, or that don't cover the log")
   }
 
   Findings { cost: walk.chosen.spent, runs: walk.runs, ambiguous: walk.ambiguous }

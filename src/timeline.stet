@@ -32,14 +32,37 @@ pub fn periods(runs: [Run], layouts: [Layout]) -> List<Period> {
   found
 }
 
-// Whether the runs cover the log exactly once, with whole records that keep their hard limits.
+// Each byte of the log is in exactly one run, and no run reaches past the log.
+pub spec fn is_exact_cover(runs: [Run], size: Int) -> Bool {
+  (every run in runs { run.start < run.end <= size })
+    and every byte in 0..size { runs.count(run => run.start <= byte < run.end) == 1 }
+}
+
+// Unless it's a gap, the run is a whole number of records, and each keeps its layout's hard limits.
+pub spec fn keeps_limits(run: Run, layouts: [Layout], log: [u8]) -> Bool {
+  index = run.layout else return true
+  layout = layouts.get(index) else return false
+  (run.end - run.start) % layout.size == 0 and every n in 0..(run.end - run.start) / layout.size {
+    layout.is_kept_at(log, run.start + n * layout.size)
+  }
+}
+
 pub fn is_sound(runs: [Run], layouts: [Layout], log: [u8]) -> Bool {
+  claim if result { is_exact_cover(runs, log.size) }
+  claim if result {
+    every run in runs { keeps_limits(run, layouts, log) }
+  }
+
   covers_once(runs, log.size) and runs.all(run => holds_records(run, layouts, log))
 }
 
 fn covers_once(runs: [Run], size: Size) -> Bool {
+  claim if result { is_exact_cover(runs, size) }
+
   var covered: Size = 0
-  for run in runs {
+  for at, run in runs {
+    invariant is_exact_cover(runs[..at], covered)
+
     if run.start != covered or run.end <= run.start { return false }
     covered = run.end
   }
@@ -48,13 +71,11 @@ fn covers_once(runs: [Run], size: Size) -> Bool {
 }
 
 fn holds_records(run: Run, layouts: [Layout], log: [u8]) -> Bool {
+  claim result == keeps_limits(run, layouts, log)
+
   index = run.layout else return true
   layout = layouts.get(index) else return false
-  var start = run.start
-  while start < run.end {
-    if not layout.fits(log, start) { return false }
-    start += layout.size
-  }
-
-  start == run.end
+  length = run.end - run.start
+  length % layout.size == 0
+    and every n in 0..length / layout.size { layout.fits(log, run.start + n * layout.size) }
 }
