@@ -5,8 +5,10 @@ import ./field { Limits }
 
 type ValueCheck { source: Source, rule: Rule }
 
-// `cycle` is the amount at which the reading wraps around, if it does.
-type StepCheck { before: Source, after: Source, cycle: i128?, rule: Rule }
+// The amount at which a reading wraps around.
+type Cycle = i128 where it > 0
+
+type StepCheck { before: Source, after: Source, cycle: Cycle?, rule: Rule }
 
 pub type Scoring {
   pub readonly catalog: Catalog,
@@ -47,7 +49,7 @@ fn list_step_checks(catalog: Catalog, earlier: Layout, later: Layout) -> List<St
   checks
 }
 
-fn cycle_of(source: Source) -> i128? {
+fn cycle_of(source: Source) -> Cycle? {
   hard = source.field.hard
   if source.wraps { (hard.high - hard.low + 1) * source.scale.abs() } else { none }
 }
@@ -75,9 +77,23 @@ pub fn Scoring.step_cost(self, log: [u8], earlier: Size, later: Size, boundary: 
 }
 
 // A reading that wraps may have gone around any number of times.
-inline fn allows_step(limits: Limits, step: i128, cycle: i128?) -> Bool {
+inline fn allows_step(limits: Limits, step: i128, cycle: Cycle?) -> Bool {
+  claim if cycle is none { result == (limits.low <= step <= limits.high) }
+  claim if cycle is some(length) {
+    result == any turns: i128 { lands_within(limits, step, turns, length) }
+  }
+
+  length = cycle else return limits.has(step)
+  prove limits.has(step) == lands_within(limits, step, 0, length)
   if limits.has(step) { return true }
-  cycle is some(length) and (step - limits.low).floor_mod(length) <= limits.high - limits.low
+  beyond_low = step - limits.low
+  is_allowed = beyond_low.floor_mod(length) <= limits.high - limits.low
+  prove is_allowed == lands_within(limits, step, beyond_low.floor_div(length), length)
+  is_allowed
+}
+
+spec fn lands_within(limits: Limits, step: Int, turns: Int, cycle: Int) -> Bool {
+  limits.low <= step - turns * cycle <= limits.high
 }
 
 // `earlier` is the layout of the latest record, if there has been one.

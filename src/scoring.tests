@@ -63,3 +63,22 @@ test "only a change of layout is a switch" {
   expect scoring.switch_cost(none, wide) == 0 and scoring.switch_cost(wide, wide) == 0
   expect scoring.switch_cost(narrow, wide) == 9
 }
+
+test "the largest numbers that a layouts file allows don't overflow" {
+  most = "9".repeat(30)
+  scoring = Scoring(layouts_file.parse("""
+    switch cost 0
+    gap cost 0 per-byte 0
+    reading n
+      drifts {most} cost 1
+    layout up big-endian
+      field n u64 scale 1000000000000000000 offset {most} wraps
+    layout down big-endian
+      field n u64 scale -1000000000000000000 offset -{most}
+    """))
+
+  // Between the layouts, the step is two cycles and nearly twice the allowed drift.
+  ones = [u8(0xFF); 16]
+  expect scoring.step_cost(ones, 0, 1, 8) == 1 and scoring.step_cost(ones, 1, 0, 8) == 1
+  expect scoring.step_cost(ones, 0, 0, 8) == 0
+}
