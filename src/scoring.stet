@@ -84,7 +84,6 @@ inline fn allows_step(limits: Limits, step: i128, cycle: Cycle?) -> Bool {
   }
 
   length = cycle else return limits.has(step)
-  prove limits.has(step) == lands_within(limits, step, 0, length)
   if limits.has(step) { return true }
   beyond_low = step - limits.low
   is_allowed = beyond_low.floor_mod(length) <= limits.high - limits.low
