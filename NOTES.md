@@ -18,3 +18,17 @@ SPEC.md is a brief, so these were decided without the owner.
 5. A converted reading is exactly what the station stored, scaled as my layout says, with no
    rounding.
 6. A mistake in my layouts file is refused with its line, and never guessed at.
+
+## Other rules
+- If both of two neighboring records wrap a reading, the shorter cycle is used. If one does, its
+  cycle is used.
+- A period runs from a layout's first record to its last before the next switch, and includes any
+  gaps between them. A period whose layout lacks the `date by` reading shows no dates.
+- A gap's row in the CSV is marked ambiguous if any of its bytes is. A reading that a layout lacks is
+  left blank, and a counter that wrapped is printed as it was stored.
+- Names are made of letters, digits, `_`, `-` and `.`. The names `start`, `bytes`, `layout`,
+  `ambiguous` and `gap` are taken.
+- A number with more decimals than its reading has is refused. Counting those decimals, a number has
+  up to 30 digits, and a scale is at most 10^18, so that arithmetic is exact.
+- A field lies within eight bytes, so a 64-bit one begins on a byte.
+- The words after a field's type go in the order that README.md gives.
