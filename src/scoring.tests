@@ -82,3 +82,34 @@ test "the largest numbers that a layouts file allows don't overflow" {
   expect scoring.step_cost(ones, 0, 1, 8) == 1 and scoring.step_cost(ones, 1, 0, 8) == 1
   expect scoring.step_cost(ones, 0, 0, 8) == 0
 }
+
+test "a step pays for each rule that it breaks" {
+  scoring = Scoring(layouts_file.parse("""
+    switch cost 0
+    gap cost 0 per-byte 0
+    reading n
+      rises 0..9 cost 1
+      drifts 2 cost 10
+      drifts 20 cost 100
+    layout a big-endian
+      field n u8
+    """))
+
+  seconds: List<u8> = [51, 49, 55, 60, 71]
+  expect seconds.map(second => scoring.step_cost([50, second], 0, 0, 1)) == [0, 1, 10, 11, 111]
+}
+
+test "a counter that's stored counting down wraps at its whole cycle" {
+  scoring = Scoring(layouts_file.parse("""
+    switch cost 0
+    gap cost 0 per-byte 0
+    reading n
+      rises 5 cost 1
+    layout a big-endian
+      field n u8 hard 0..9 scale -5 wraps
+    """))
+
+  // The cycle is 50, so a fall of 45 is a rise of 5, and a fall of 5 isn't.
+  expect scoring.step_cost([0, 9], 0, 0, 1) == 0
+  expect scoring.step_cost([0, 1], 0, 0, 1) == 1
+}

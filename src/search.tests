@@ -126,3 +126,42 @@ test "with the example's scoring, noise is one gap" {
   found = search(Scoring(layouts_file.parse(example)), rng.bytes(50_000), 0)
   expect found.runs == [run(0, 50_000, none)] and found.ambiguous == []
 }
+
+test "a limit rules a record out at either end, even if its other end is the type's own" {
+  for (limit, refused) in [
+    ("u8 hard 1..255", 0),
+    ("u8 hard 0..254", 255),
+    ("i8 hard -127..127", 128),
+  ] {
+    text = "switch cost 0\ngap cost 9 per-byte 9\nlayout a big-endian\ncheck {limit}"
+    found = search(Scoring(layouts_file.parse(text)), [7, u8(refused), 7], 0)
+    expect found.runs == [run(0, 1, first), run(1, 2, none), run(2, 3, first)]
+  }
+}
+
+test "a long record may reach across several blocks" {
+  scoring = Scoring(layouts_file.parse("""
+    switch cost 1
+    gap cost 1 per-byte 1
+    layout long big-endian
+      check u8 hard 1
+      skip 299 bytes
+    """))
+
+  log = List.filled_by(901, at => if at % 300 == 1 { u8(1) } else { 0 })
+  found = search_in_blocks(scoring, log, 0, each(1, 100, 301, 302, 600))
+  expect found == Findings { cost: 2, runs: [run(0, 1, none), run(1, 901, first)], ambiguous: [] }
+}
+
+test "a wide margin reaches a rival that costs millions more" {
+  scoring = Scoring(layouts_file.parse("""
+    switch cost 0
+    gap cost 1000000 per-byte 1000000
+    layout a big-endian
+      skip 2 bytes
+    """))
+
+  expect search(scoring, [0, 0], 2_999_999).ambiguous == []
+  expect search(scoring, [0, 0], each(3_000_000, 1_000_000_000_000)).ambiguous
+    == [Stretch { start: 0, end: 2, rivals: [Rival { layout: none, extra_cost: 3_000_000 }] }]
+}
