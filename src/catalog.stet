@@ -42,14 +42,20 @@ pub fn Catalog.longest_record(self) -> Size {
 }
 
 // The converted reading of the record that begins at `start`.
+pub spec fn Source.converted(self, log: [u8], start: Int) -> Int {
+  @field.stored(log, start) * @scale + @offset
+}
+
 pub inline fn Source.value(self, log: [u8], start: Size) -> i128 {
+  claim result == @converted(log, start)
+
   @field.read(log, start) * @scale + @offset
 }
 
 // Whether a whole record fits at `start`, and keeps all of its hard limits.
 pub spec fn Layout.is_kept_at(self, log: [u8], start: Int) -> Bool {
   0 <= start <= log.size - @size
-    and every each in @limited_fields { each.hard.low <= each.read(log, start) <= each.hard.high }
+    and every each in @limited_fields { each.hard.low <= each.stored(log, start) <= each.hard.high }
 }
 
 pub fn Layout.fits(self, log: [u8], start: Size) -> Bool {

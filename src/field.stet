@@ -1,4 +1,8 @@
 // One integer inside a record: where its bits are, and which values the firmware can write there.
+part proofs/field
+
+import cursor/bits
+import cursor/low_bits
 
 pub type Width = Int where 1 <= it <= 64
 
@@ -28,16 +32,39 @@ pub fn full_range(width: Width, is_signed: Bool) -> Limits {
   }
 }
 
+// The number that the station stored in the record that begins at `start`, taken one bit at a time.
+pub spec fn Field.stored(self, log: [u8], start: Int) -> Int {
+  opaque
+
+  first = 8 * start + @first_bit
+  unsigned = match @order {
+    :big => bits.number_at(log, first, @width)
+    :little => low_bits.number_at(log, first, @width)
+  }
+
+  if @is_signed and unsigned >= 1 << (@width - 1) { unsigned - (1 << @width) } else { unsigned }
+}
+
 // Reads the field from the record that begins at `start`.
 pub inline fn Field.read(self, log: [u8], start: Size) -> Stored {
+  claim result == @stored(log, start)
+
   at = start + @first_bit / 8
   word = log.le64(at) else log[at..].load_le64_padded()
   skipped = @first_bit % 8
+  prove word == low_bits.word_at(log, 8 * at)
 
   // The field moves to the top of the word, so that one shift down drops the rest.
   top = match @order {
     :big => word.swap_bytes() <<% skipped
     :little => word <<% (64 - skipped - @width)
+  }
+
+  proof {
+    big_endian_field(log, at, skipped, @width)
+    little_endian_field(log, at, skipped, @width)
+    shift_extends_sign(top, @width)
+    unfold @stored(log, start)
   }
 
   if @is_signed { i128(Int.wrap(top) >> (64 - @width)) } else { i128(top >> (64 - @width)) }
