@@ -32,6 +32,18 @@ pub fn full_range(width: Width, is_signed: Bool) -> Limits {
   }
 }
 
+// Whether its hard limits rule out anything that it could hold.
+pub fn Field.is_limited(self) -> Bool { @hard != full_range(@width, @is_signed) }
+
+// Limits that rule nothing out are kept by any bytes.
+pub proof fn unlimited_is_kept(field: Field, log: [u8], start: Int) {
+  require not field.is_limited()
+  claim field.hard.low <= field.stored(log, start) <= field.hard.high
+
+  number_fits(log, 8 * start + field.first_bit, field.width)
+  unfold field.stored(log, start)
+}
+
 // The number that the station stored in the record that begins at `start`, taken one bit at a time.
 pub spec fn Field.stored(self, log: [u8], start: Int) -> Int {
   opaque

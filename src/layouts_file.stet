@@ -23,9 +23,10 @@ type LayoutDraft {
   name: Text,
   order: Order,
   sources: List<Source?>,
-  limited_fields: List<Field> = [],
+  fields: List<Field> = [],
   bits: Size = 0,
 }
+  claim catalog.are_parts_of(@fields, @sources, @bits)
 
 pub fn parse(text: Str) -> Catalog fails Mistake {
   var draft = Draft {}
@@ -130,6 +131,8 @@ fn add_rule(edit reading: Reading, edit line: Line) {
 }
 
 fn LayoutDraft.add_part(edit self, edit line: Line, readings: [Reading]) {
+  claim (old @fields).is_prefix_of(@fields)
+
   if line.accept("field") {
     index = known_reading(edit line, readings)
     if @sources[index] is not none {
@@ -157,6 +160,17 @@ table bits_in(unit: Str) -> Int? {
 
 // Reads a type and its hard limits.
 fn LayoutDraft.add_field(edit self, edit line: Line) -> Field {
+  claim if succeeds { @fields == old @fields + [result] }
+  claim if succeeds {
+    result.first_bit == old @bits and @bits == old @bits + result.width
+  }
+
+  claim if succeeds {
+    every Line.limits(_, _) returned written { result.hard == written }
+  }
+
+  claim @sources == old @sources
+
   (is_signed, width) = line.next("a type from u1 to u64 or i1 to i64", word => {
     digits = try (word.strip_prefix("u") else word.strip_prefix("i"))
     (word.starts_with("i"), try Width.of(try digits.parse_digits(10)))
@@ -173,12 +187,14 @@ fn LayoutDraft.add_field(edit self, edit line: Line) -> Field {
   }
 
   added = Field { first_bit: @bits, width, is_signed, order: @order, hard }
-  if hard != possible { @limited_fields.push(added) }
   @advance(line, width)
+  @fields.push(added)
   added
 }
 
 fn LayoutDraft.advance(edit self, line: Line, bits: i128) {
+  require bits >= 0
+
   @bits = Size.of(@bits + bits) else fail line.mistake("the record is too long")
 }
 
@@ -190,10 +206,12 @@ fn read_conversion(edit line: Line, stored: Field, decimals: Places) -> Source {
 }
 
 fn LayoutDraft.finish(self) -> Layout {
+  claim if succeeds { result.fields == @fields and 8 * result.size == @bits }
+
   if @bits == 0 or @bits % 8 != 0 {
     length = @bits.with_noun("bit", "bits")
     fail Mistake { line: @line, message: "`{@name}` has {length}, but needs 1 or more whole bytes" }
   }
 
-  Layout { name: @name, size: @bits / 8, limited_fields: @limited_fields, sources: @sources }
+  Layout(@name, @bits / 8, @fields, @sources)
 }

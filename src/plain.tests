@@ -37,7 +37,7 @@ fn pieces_at(catalog: Catalog, log: [u8], start: Int) -> List<Piece> {
   var pieces: List<Piece> = [Piece { start, end: start + 1, layout: none }]
   for index, layout in catalog.layouts {
     if start + layout.size > log.size { continue }
-    if layout.limited_fields.all(
+    if layout.fields.all(
       each => each.hard.low <= stored_number(each, log, start) <= each.hard.high
     ) {
       pieces.push(Piece { start, end: start + layout.size, layout: index })

@@ -23,9 +23,7 @@ test "finds just what a check at every byte finds, for every shape of field" {
       a = plain.stored_number(unlimited, log, rng.between(10, 60))
       b = plain.stored_number(unlimited, log, rng.between(10, 60))
       hards = [Limits { low: min(a, b), high: max(a, b) }, Limits { low: a, high: a }]
-      layouts = hards.map(hard => {
-        Layout { name: "", size: 8, limited_fields: [Field { ..unlimited, hard }], sources: [] }
-      })
+      layouts = hards.map(hard => { Layout("", 8, [Field { ..unlimited, hard }], []) })
 
       var expected = List<Fit>()
       for start in from..min(to, log.size - 7) {
@@ -43,6 +41,6 @@ test "finds just what a check at every byte finds, for every shape of field" {
 test "a layout that's longer than the log fits nowhere" {
   hard = Limits { low: 0, high: 0 }
   far = Field { first_bit: 8000, width: 8, is_signed: false, order: :big, hard }
-  layout = Layout { name: "", size: 1001, limited_fields: [far], sources: [] }
+  layout = Layout("", 1001, [far], [])
   expect fits_between([layout], [0; 100], 0, 100) == []
 }

@@ -38,3 +38,11 @@ proof fn shift_extends_sign(top: u64, width: Int) {
     cases width
   }
 }
+
+proof fn number_fits(log: [u8], first: Int, width: Int) {
+  require width >= 0
+  claim bits.number_at(log, first, width) < 1 << width
+  claim low_bits.number_at(log, first, width) < 1 << width
+
+  if width > 0 { number_fits(log, first, width - 1) }
+}
