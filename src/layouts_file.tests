@@ -1,3 +1,6 @@
+import random
+import ./wide_worlds
+
 const example: Str = embed "../examples/station.layouts"
 const costs = "switch cost 1\ngap cost 2 per-byte 3\n"
 
@@ -83,4 +86,12 @@ test "a damaged file is read or refused, and never panics" (position: u16, new_b
   index = Int(position) % damaged.size
   if new_byte is some(byte) { damaged[index] = byte } else { damaged.truncate(index) }
   _ = parse(damaged.utf8_lossy()) catch _ { return }
+}
+
+test "any catalog reads back as it was written" {
+  for seed in 0..2000 {
+    var rng = random.new(seed)
+    written = wide_worlds.random_catalog(edit rng, 1 + rng.below(100_000))
+    expect parse(wide_worlds.layouts_text(written)) == written
+  }
 }
