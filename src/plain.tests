@@ -33,7 +33,7 @@ pub fn all_ways(catalog: Catalog, log: [u8], start: Int = 0) -> List<List<Piece>
   ways
 }
 
-fn pieces_at(catalog: Catalog, log: [u8], start: Int) -> List<Piece> {
+pub fn pieces_at(catalog: Catalog, log: [u8], start: Int) -> List<Piece> {
   var pieces: List<Piece> = [Piece { start, end: start + 1, layout: none }]
   for index, layout in catalog.layouts {
     if start + layout.size > log.size { continue }
@@ -112,10 +112,14 @@ pub fn chosen_way(catalog: Catalog, log: [u8]) -> List<Piece> {
 
 fn preferences(catalog: Catalog, way: [Piece]) -> List<Int> {
   List.filled_by(way.size, i => {
-    layout = way[i].layout else return catalog.layouts.size
     latest = way[..i].last_where(earlier => earlier.layout is not none)
-    if latest is some(record) and record.layout == layout { -1 } else { layout }
+    preference(catalog, latest?.layout, way[i])
   })
+}
+
+pub fn preference(catalog: Catalog, latest_layout: Size?, piece: Piece) -> Int {
+  layout = piece.layout else return catalog.layouts.size
+  if latest_layout == layout { -1 } else { layout }
 }
 
 pub fn runs(way: [Piece]) -> List<Run> {
@@ -143,18 +147,27 @@ pub fn ambiguous(catalog: Catalog, log: [u8], chosen: [Piece], margin: Int) -> L
     }
   }
 
-  labels = List<Size?>.filled_by(catalog.layouts.size, index => index) + [none]
-  var stretches = List<Stretch>(), start = 0
-  for end in 0..=log.size {
-    if end < log.size and not rivals_at[end].is_empty() { continue }
+  stretches(catalog, rivals_at)
+}
+
+// Each layout, and then none.
+pub fn labels(catalog: Catalog) -> List<Size?> {
+  List<Size?>.filled_by(catalog.layouts.size, index => index) + [none]
+}
+
+// Joins the neighboring bytes that have rivals.
+pub fn stretches(catalog: Catalog, rivals_at: [List<Rival>]) -> List<Stretch> {
+  var found = List<Stretch>(), start = 0
+  for end in 0..=rivals_at.size {
+    if end < rivals_at.size and not rivals_at[end].is_empty() { continue }
     all = rivals_at[start..end].flat_map(each => each)
-    rivals = labels.filter_map(label => {
+    rivals = labels(catalog).filter_map(label => {
       all.filter(rival => rival.layout == label).sorted_by(rival => rival.extra_cost).first()
     })
 
-    if start < end { stretches.push(Stretch { start, end, rivals }) }
+    if start < end { found.push(Stretch { start, end, rivals }) }
     start = end + 1
   }
 
-  stretches
+  found
 }

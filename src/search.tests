@@ -2,7 +2,9 @@ import random
 import ./ambiguity { Rival }
 import ./layouts_file
 import ./plain
+import ./plain_table
 import ./small_worlds
+import ./wide_worlds
 
 // The layouts differ only in which byte is the counter.
 const swapped = """
@@ -88,6 +90,34 @@ test "agrees with trying every way to read a small log" {
       runs: plain.runs(way),
       ambiguous: plain.ambiguous(catalog, log, way, margin),
     }
+  }
+}
+
+test "the plain table agrees with trying every way too" {
+  for seed in 0..300 {
+    var rng = random.new(seed)
+    catalog = small_worlds.random_catalog(edit rng)
+    log = small_worlds.random_log(edit rng, seed % 8)
+    margin = rng.below(12)
+    way = plain.chosen_way(catalog, log)
+    expect plain_table.findings(catalog, log, margin) == Findings {
+      cost: plain.cost(catalog, log, way),
+      runs: plain.runs(way),
+      ambiguous: plain.ambiguous(catalog, log, way, margin),
+    }
+  }
+}
+
+test "agrees with the plain table on long logs, in blocks of any size and at any margin" {
+  for seed in 0..400 {
+    var rng = random.new(seed)
+    unit = [1, 1000, 125_000][seed % 3]
+    catalog = wide_worlds.random_catalog(edit rng, unit)
+    log = wide_worlds.random_log(edit rng, catalog, rng.below(400))
+    margin = [0, 0, rng.below(4 * unit), rng.below(20) * unit, 1_000_000_000_000][seed % 5]
+    expected = plain_table.findings(catalog, log, margin)
+    expect search(Scoring(catalog), log, margin) == expected
+    expect search_in_blocks(Scoring(catalog), log, margin, 1 + rng.below(70)) == expected
   }
 }
 
