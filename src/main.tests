@@ -1,5 +1,9 @@
 // These tests run the real main on a simulated machine.
+import random
 import server/scenarios { CommandResult, run_command, start_command, write_file }
+import ./plain_report
+import ./plain_table
+import ./wide_worlds
 
 // The new firmware swapped the two bytes, and changed the unit of heat.
 const layouts = """
@@ -91,6 +95,22 @@ test "a gap that may hide a record is flagged, and a missing reading is blank" w
     )
     expect run_command("near - --show records --margin 1", input: ".A.").stdout
       == "start,bytes,layout,ambiguous\n0,3,gap,yes\n"
+  })
+}
+
+test "prints just what the plain versions do, for random layouts and logs" with scenarios {
+  with_tool(() => {
+    for seed in 0..150 {
+      var rng = random.new(seed)
+      unit = [1, 1000][seed % 2]
+      catalog = wide_worlds.random_catalog(edit rng, unit)
+      bytes = wide_worlds.random_log(edit rng, catalog, rng.below(200))
+      margin = rng.below(4) * unit
+      write_file("layouts", wide_worlds.layouts_text(catalog))
+      write_file("log", bytes)
+      stdout = plain_report.text(catalog, bytes, plain_table.findings(catalog, bytes, margin))
+      expect run_command("layouts log --margin {margin}") == CommandResult { stdout }
+    }
   })
 }
 

@@ -99,7 +99,7 @@ fn source_in(catalog: Catalog, piece: Piece, index: Int) -> Source? {
   catalog.layouts[try piece.layout].sources[index]
 }
 
-fn converted(source: Source, log: [u8], start: Int) -> i128 {
+pub fn converted(source: Source, log: [u8], start: Int) -> i128 {
   stored_number(source.field, log, start) * source.scale + source.offset
 }
 

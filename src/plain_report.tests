@@ -1,0 +1,77 @@
+// What the command should print for some findings, written from README.md and NOTES.md.
+import decimal
+import ./catalog { Catalog }
+import ./plain
+import ./search { Findings }
+import ./timeline { Run }
+
+pub fn text(catalog: Catalog, log: [u8], findings: Findings) -> Text {
+  var rows = List<Run>()
+  for run in findings.runs {
+    size = if run.layout is some(index) { catalog.layouts[index].size } else { run.end - run.start }
+    for n in 0..(run.end - run.start) / size {
+      rows.push(Run {
+        start: run.start + n * size,
+        end: run.start + (n + 1) * size,
+        layout: run.layout,
+      })
+    }
+  }
+
+  header = ["start,bytes,layout,ambiguous"] + catalog.readings.map(reading => reading.name)
+  lines = [header.join(",")] + rows.map(row => csv_line(catalog, log, findings, row))
+  "{summary(catalog, log, findings, rows)}\nRecords:\n{lines.join("\n")}\n"
+}
+
+fn csv_line(catalog: Catalog, log: [u8], findings: Findings, row: Run) -> Text {
+  is_ambiguous =
+    findings.ambiguous.any(stretch => max(stretch.start, row.start) < min(stretch.end, row.end))
+  var line = "{row.start},{row.end - row.start},{name(catalog, row.layout) else "gap"},"
+  line += if is_ambiguous { "yes" } else { "no" }
+  for index in 0..catalog.readings.size { line += ",{value(catalog, log, row, index) else ""}" }
+  line
+}
+
+fn summary(catalog: Catalog, log: [u8], findings: Findings, rows: [Run]) -> Text {
+  records = rows.filter(row => row.layout is not none)
+  gaps = rows.filter(row => row.layout is none)
+  periods = records.chunks_by(record => record.layout).map(period => {
+    (first, last) = (period[0], period[period.size - 1])
+    var line = "{span(first.start, last.end)}: {name(catalog, first.layout) else ""}, "
+    line += period.size.with_noun("record", "records")
+    if catalog.date_reading is some(index) and value(catalog, log, first, index) is some(from) {
+      line += ", {catalog.readings[index].name} {from} to {value(catalog, log, last, index) else ""}"
+    }
+
+    line
+  })
+
+  stretches = findings.ambiguous.map(stretch => {
+    rivals = stretch.rivals.map(rival => {
+      price = if rival.extra_cost == 0 { "tie" } else { "+{rival.extra_cost}" }
+      "{name(catalog, rival.layout) else "a gap"} ({price})"
+    })
+
+    "{span(stretch.start, stretch.end)}: could be {rivals.join(" or ")}"
+  })
+
+  gap_bytes = log.size - records.sum(record => record.end - record.start)
+  "{records.size.with_noun("record", "records")} and {gap_bytes.with_noun("byte", "bytes")} "
+    + "of gaps, at a cost of {findings.cost}\n"
+    + section("Periods", periods)
+    + section("Gaps", gaps.map(gap => span(gap.start, gap.end)))
+    + section("Ambiguous stretches", stretches)
+}
+
+fn section(title: Str, lines: [Text]) -> Text {
+  if lines.is_empty() { "\n{title}: none\n" } else { "\n{title}:\n  {lines.join("\n  ")}\n" }
+}
+
+fn span(start: Int, end: Int) -> Text { "bytes {start}..{end - 1}" }
+
+fn name(catalog: Catalog, layout: Size?) -> Text? { catalog.layouts[try layout].name }
+
+fn value(catalog: Catalog, log: [u8], row: Run, index: Int) -> Text? {
+  source = try catalog.layouts[try row.layout].sources[index]
+  decimal.text(plain.converted(source, log, row.start), catalog.readings[index].decimals)
+}
