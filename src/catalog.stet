@@ -78,6 +78,10 @@ pub inline fn Source.value(self, log: [u8], start: Size) -> i128 {
 
 // Whether a whole record fits at `start`, and keeps all of its hard limits.
 pub spec fn Layout.is_kept_at(self, log: [u8], start: Int) -> Bool {
+  opaque
+
+  claim if result { 0 <= start <= log.size - @size }
+
   0 <= start <= log.size - @size
     and every each in @fields { each.hard.low <= each.stored(log, start) <= each.hard.high }
 }

@@ -1,6 +1,10 @@
 // Finds every place where a record keeps its hard limits. A limit usually narrows the byte that has
 // its field's highest bits, so vector code tests those bytes at 32 places at once, and only the
 // places that pass are checked exactly.
+part proofs/sieve
+
+import cursor/bits
+import cursor/low_bits
 import ./catalog { Layout }
 import ./field { Field }
 
@@ -13,6 +17,8 @@ inline fn Probe.accepts(self, byte: u8) -> Bool { (byte -% @low) & @mask <= @spa
 
 // Returns none if the field's highest bits can be anything.
 fn probe_for(field: Field) -> Probe? {
+  claim if result is some(probe) { probe.suits(field) }
+
   // The byte has `count` of the field's bits, above `shift` others.
   (offset, count, shift) = match field.order {
     :big => {
@@ -30,50 +36,149 @@ fn probe_for(field: Field) -> Probe? {
   span = (field.hard.high >> (field.width - count)) - low
   ones = (1 << count) - 1
   if span >= ones { return none }
-  Probe { offset, mask: u8(ones << shift), low: u8.wrap(low) <<% shift, span: u8(span << shift) }
+  probe = Probe {
+    offset,
+    mask: u8(ones << shift),
+    low: u8.wrap(low) <<% shift,
+    span: u8(span << shift),
+  }
+
+  prove 1 <= count and 0 <= shift and count + shift <= 8
+  prove probe.mask == ((1 << count) - 1) << shift and probe.span == span << shift
+  prove ((low << shift) - probe.low) % 256 == 0 by { cases shift }
+  prove every log: List<u8> {
+    every start: Size {
+      if field.hard.low <= field.stored(log, start) <= field.hard.high { probe.passes(log, start) }
+    }
+  } by {
+    spec number = field.stored(log, start)
+    if start + offset < log.size and field.hard.low <= number <= field.hard.high {
+      spec below = field.width - count
+      top_bits(field, log, start, offset, count, shift)
+      shift_keeps_order(field.hard.low, number, below)
+      shift_keeps_order(number, field.hard.high, below)
+      prove 1 <= count and 0 <= shift and count + shift <= 8
+      prove if field.hard.low <= number <= field.hard.high { low <= number >> below <= low + span }
+      prove 0 <= span < 1 << count
+      prove has_low_bits(log[start + offset], shift, count, number >> below)
+      wrapped_test(probe, log[start + offset], number >> below, low, span, count, shift)
+    }
+  }
+
+  probe
 }
 
 pub data Fit { start: Size, layout: Size }
 
-// Lists the records that fit and that begin from `from` up to `to`, in order of their starts.
-pub fn fits_between(layouts: [Layout], log: [u8], from: Size, to: Size) -> List<Fit> {
-  groups = (to - from).ceil_div(lanes)
-  passed = layouts.map(layout => {
-    var masks = List.filled(groups, u32.max_value())
-    for probe in layout.limited_fields.filter_map(each => probe_for(each)) {
-      narrow(edit masks, log[min(from + probe.offset, log.size)..], probe)
-    }
-
-    masks
+// The fits are just the records that keep their limits and begin from `from` up to `to`, in order
+// of their starts.
+pub spec fn lists_fits(fits: [Fit], layouts: [Layout], log: [u8], from: Int, to: Int) -> Bool {
+  (every fit in fits {
+    from <= fit.start < to
+      and fit.layout < layouts.size
+      and layouts[fit.layout].is_kept_at(log, fit.start)
   })
+    and (every start in from..to { has_fits_at(fits, layouts, log, start) })
+    and every j in 0..fits.size {
+      every i in 0..j { fits[i].start <= fits[j].start }
+    }
+}
 
+pub spec fn has_fits_at(fits: [Fit], layouts: [Layout], log: [u8], start: Int) -> Bool {
+  every index, layout in layouts {
+    if layout.is_kept_at(log, start) {
+      any fit in fits { fit.start == start and fit.layout == index }
+    }
+  }
+}
+
+pub fn fits_between(layouts: [Layout], log: [u8], from: Size, to: Size) -> List<Fit> {
+  claim lists_fits(result, layouts, log, from, to)
+
+  groups = (to - from).ceil_div(lanes)
+  passed = layouts.map(layout => sift(layout, log, from, groups))
   var found = List<Fit>()
   for group in 0..groups {
+    invariant lists_fits(found, layouts, log, from, min(from + group * lanes, to))
+
     var remaining = u32(0)
-    for masks in passed { remaining |= masks[group] }
+    for at, masks in passed {
+      invariant every index in 0..at {
+        every lane in 0..lanes {
+          if has_bit32(passed[index][group], lane) { has_bit32(remaining, lane) }
+        }
+      }
+
+      remaining |= masks[group]
+    }
+
+    spec first = from + group * lanes
+    spec var done = 0
     while remaining != 0 {
+      invariant 0 <= done <= lanes and lists_fits(found, layouts, log, from, min(first + done, to))
+      invariant every lane in 0..done { not has_bit32(remaining, lane) }
+      invariant every lane in done..lanes {
+        every layout in layouts {
+          if layout.is_kept_at(log, first + lane) { has_bit32(remaining, lane) }
+        }
+      }
+
       lane = remaining.trailing_zeros()
+      proof lowest_bit(remaining)
       remaining &= remaining - 1
       start = from + group * lanes + lane
+      prove lists_fits(found, layouts, log, from, min(start, to))
       if start >= to { break }
       for index, layout in layouts {
+        invariant lists_some_fits(found, layouts, log, from, start, index)
+
         if (passed[index][group] >> lane) & 1 == 1 and layout.fits(log, start) {
           found.push(Fit { start, layout: index })
         }
       }
+
+      spec done = lane + 1
     }
   }
 
   found
 }
 
+// A mask for each group of places, without the bits for those that a probe rules out.
+fn sift(layout: Layout, log: [u8], from: Size, groups: Int) -> List<u32> {
+  claim result.size == groups and marks_fits(result, layout, log, from)
+
+  var masks = List.filled(groups, u32.max_value())
+  for each in layout.limited_fields {
+    invariant masks.size == groups and marks_fits(masks, layout, log, from)
+
+    probe = probe_for(each) else continue
+    prove layout.fields.has(each)
+    prove every start: Size {
+      if layout.is_kept_at(log, start) { probe.passes(log, start) }
+    }
+
+    narrow(edit masks, log[min(from + probe.offset, log.size)..], probe)
+  }
+
+  masks
+}
+
 // Clears the bit for each byte that the probe rejects. A last, partial group of bytes is left to
 // the exact check.
 simd fn narrow(edit masks: [u32], bytes: [u8], probe: Probe) {
+  claim keeps_accepted(old masks, masks, bytes, probe)
+
   for group in 0..min(masks.size, bytes.size / lanes) {
+    invariant keeps_accepted(old masks, masks, bytes, probe)
+
     row = bytes[group * lanes..(group + 1) * lanes]
     var accepted = u32(0)
     for lane in 0..lanes {
+      invariant every k in 0..lane {
+        if probe.accepts(row[k]) { has_bit32(accepted, k) }
+      }
+
       accepted |= if probe.accepts(row[lane]) { u32(1) << lane } else { 0 }
     }
 
