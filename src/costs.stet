@@ -90,3 +90,30 @@ pub spec fn source_of(layout: Layout, reading: Int) -> Source? {
 pub spec fn of_switch(catalog: Catalog, earlier: Int?, later: Int) -> Int {
   if earlier is some(layout) and layout != later { catalog.switch_cost } else { 0 }
 }
+
+// All that a record pays. It's only compared with the latest one if there's no gap between them.
+pub spec fn of_record(
+  catalog: Catalog,
+  log: [u8],
+  start: Int,
+  layout: Int,
+  latest_layout: Int?,
+  follows_gap: Bool,
+) -> Int {
+  opaque
+
+  later = catalog.layouts.get(layout) else return 0
+  alone = of_switch(catalog, latest_layout, layout) + of_values(catalog.readings, later, log, start)
+  if not follows_gap
+      and latest_layout is some(index)
+      and catalog.layouts.get(index) is some(earlier) {
+    alone + of_steps(catalog.readings, earlier, later, log, start)
+  } else {
+    alone
+  }
+}
+
+// A gap's first byte also pays for opening it.
+pub spec fn of_gap_byte(catalog: Catalog, follows_gap: Bool) -> Int {
+  catalog.gap_byte_cost + if follows_gap { 0 } else { catalog.gap_cost }
+}

@@ -8,11 +8,7 @@
 // left, so it can be dropped, and built again when it's needed.
 import ./scoring { Scoring }
 import ./sieve { Fit }
-
-// All that the cost of the rest of the log depends on. Outside a gap, the latest record ends here.
-pub data Place { at: Size, latest_layout: Size?, is_in_gap: Bool }
-
-pub const beginning = Place { at: 0, latest_layout: none, is_in_gap: false }
+import ./ways { Place }
 
 // One record, or one byte of a gap. `total` is its cost plus the least for all that follows.
 pub data Move { to: Place, cost: Int, total: Int }

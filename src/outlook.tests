@@ -9,6 +9,6 @@ test "the least cost is the lowest of every way to read a small log" {
     log = small_worlds.random_log(edit rng, seed % 8)
     costs = plain.all_ways(scoring.catalog, log).map(way => plain.cost(scoring.catalog, log, way))
     whole = Outlook(scoring, log, Survey(scoring, log, 0, log.size), last_checkpoint(scoring, log))
-    expect whole.least_cost(scoring, log, beginning) == costs.min()
+    expect whole.least_cost(scoring, log, ways.beginning) == costs.min()
   }
 }

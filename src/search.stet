@@ -3,9 +3,10 @@
 // follows one in vain.
 import parallel
 import ./ambiguity { Stretch }
-import ./outlook { Checkpoint, Move, Outlook, Place, Survey }
+import ./outlook { Checkpoint, Move, Outlook, Survey }
 import ./scoring { Scoring }
 import ./timeline { Run }
+import ./ways { Place }
 
 const min_block_size = 1 << 14
 const batch_size = 16  // how many blocks are shared among the cores at a time
@@ -49,7 +50,7 @@ pub fn search(scoring: Scoring, log: [u8], margin: Margin) -> Findings {
 
 fn search_in_blocks(scoring: Scoring, log: [u8], margin: Margin, block_size: Size) -> Findings {
   (blocks, least_cost) = work_backward(scoring, log, block_size)
-  chosen = Trail { place: outlook.beginning, spent: 0 }
+  chosen = Trail { place: ways.beginning, spent: 0 }
   var walk = Walk { least_cost, budget: least_cost + margin, chosen }
   for batch in blocks.chunks(batch_size) {
     outlooks = parallel.map(batch, block => {
@@ -81,7 +82,7 @@ fn work_backward(scoring: Scoring, log: [u8], block_size: Size) -> (List<Block>,
   }
 
   blocks.reverse()
-  (blocks, earliest.least_cost(scoring, log, outlook.beginning))
+  (blocks, earliest.least_cost(scoring, log, ways.beginning))
 }
 
 // Moves on every trail that stands in the outlook's block.
