@@ -62,6 +62,8 @@ pub data Catalog {
 }
 
 pub fn Catalog.longest_record(self) -> Size {
+  claim result > 0 and every layout in @layouts { layout.size <= result }
+
   @layouts.map(layout => layout.size).max() else panic("a catalog has a layout")
 }
 

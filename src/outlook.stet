@@ -6,8 +6,14 @@
 //
 // An outlook covers one block of the log. It's built from a small checkpoint that the next block
 // left, so it can be dropped, and built again when it's needed.
+part proofs/outlook
+
+import ./catalog { Catalog }
+import ./cheapest
+import ./costs
 import ./scoring { Scoring }
 import ./sieve { Fit }
+import ./timeline { Run }
 import ./ways { Place }
 
 // One record, or one byte of a gap. `total` is its cost plus the least for all that follows.
@@ -21,13 +27,16 @@ type Candidate { start: Size, layout: Size, value_cost: Int, total: Int }
 pub type Survey { pub readonly start: Size, records: List<(Fit, Int)> }
 
 pub fn Survey.new(scoring: Scoring, log: [u8], start: Size, end: Size) -> Survey {
+  claim result.start == start
+  claim if start <= end { result.is_right(scoring.catalog, log, end) }
+
   fits = sieve.fits_between(scoring.catalog.layouts, log, start, end)
   Survey { start, records: fits.map(fit => (fit, scoring.value_cost(log, fit.layout, fit.start))) }
 }
 
 // The candidates that begin at one position form a group. Groups are kept with the latest first.
 pub type Outlook {
-  start: Size,
+  pub readonly start: Size,
   pub readonly end: Size,
   top: Size,  // the last position that it knows about, which may be past `end`
   candidates: List<Candidate> = [],
@@ -50,13 +59,19 @@ pub type Checkpoint {
 }
 
 pub fn last_checkpoint(scoring: Scoring, log: [u8]) -> Checkpoint {
+  claim result.end == log.size and result.is_right(scoring.catalog, log)
+
   catalog = scoring.catalog
   exits = List.filled(catalog.layouts.size + 1, log.size * catalog.gap_byte_cost)
   Checkpoint { end: log.size, top: log.size, candidates: [], exits }
 }
 
 // The checkpoint for the block before this one.
-pub fn Outlook.checkpoint(self, scoring: Scoring) -> Checkpoint {
+pub fn Outlook.checkpoint(self, scoring: Scoring, log: ProofOnly<List<u8>>) -> Checkpoint {
+  proved require @is_complete(scoring.catalog, log)
+  claim result.end == @start and result.is_right(scoring.catalog, log)
+
+  proof unfold @is_complete(scoring.catalog, log)
   top = min(@start + scoring.catalog.longest_record() - 1, @top)
   later = @groups_after(top)
   Checkpoint {
@@ -69,6 +84,15 @@ pub fn Outlook.checkpoint(self, scoring: Scoring) -> Checkpoint {
 
 // Works back from the checkpoint through the block that ends there.
 pub fn Outlook.new(scoring: Scoring, log: [u8], block: Survey, after: Checkpoint) -> Outlook {
+  spec catalog = scoring.catalog
+  proved require after.is_right(catalog, log), block.is_right(catalog, log, after.end)
+  claim result.start == block.start and result.end == after.end and result.is_complete(catalog, log)
+
+  proof {
+    unfold after.is_right(catalog, log)
+    unfold block.is_right(catalog, log, after.end)
+  }
+
   var outlook = Outlook {
     start: block.start,
     end: after.end,
@@ -77,53 +101,152 @@ pub fn Outlook.new(scoring: Scoring, log: [u8], block: Survey, after: Checkpoint
     columns: after.exits.size,
   }
 
-  for candidate in after.candidates {
-    outlook.reach(candidate.start)
-    outlook.add(scoring, candidate)
+  for at, candidate in after.candidates {
+    invariant outlook.is_right(catalog, log) and outlook.candidates == after.candidates[..at]
+    invariant outlook.reached()
+      == if at == 0 { after.top + 1 } else { after.candidates[at - 1].start }
+
+    outlook.reach(candidate.start, proof_only(catalog), proof_only(log))
+    outlook.add(scoring, candidate, proof_only(log))
   }
 
-  for (fit, value_cost) in reverse block.records { outlook.consider(scoring, log, fit, value_cost) }
-  outlook.reach(block.start - 1)
+  for at, (fit, value_cost) in reverse block.records {
+    invariant outlook.is_right(catalog, log)
+    invariant outlook.reached()
+      >= if at == block.records.size { after.end } else { block.records[at].0.start }
+    invariant has_all(outlook.candidates, catalog, log, after.end, after.top)
+    invariant every i in at..block.records.size {
+      has_candidate(outlook.candidates, block.records[i].0.start, block.records[i].0.layout)
+    }
+
+    proof later_are_listed(
+      outlook.candidates,
+      catalog,
+      log,
+      block,
+      after.end,
+      after.top,
+      at + 1,
+      fit.start + 1,
+    )
+    outlook.consider(scoring, log, fit, value_cost)
+  }
+
+  proof later_are_listed(
+    outlook.candidates,
+    catalog,
+    log,
+    block,
+    after.end,
+    after.top,
+    0,
+    block.start,
+  )
+  outlook.reach(block.start - 1, proof_only(catalog), proof_only(log))
   outlook
 }
 
 // Notes that every candidate that begins after this position has been added.
-fn Outlook.reach(edit self, position: Int) {
+fn Outlook.reach(edit self, position: Int, catalog: ProofOnly<Catalog>, log: ProofOnly<List<u8>>) {
+  proved require @is_right(catalog, log), position <= @reached(), position <= @top
+  proved require has_all(@candidates, catalog, log, position + 1, @top)
+  claim @is_right(catalog, log) and @reached() == position
+
+  spec first = row_start(@bounds.size - 1, @columns)
+  prove every at in position + 1..=@reached() { is_row(@exits, first, catalog, log, at) } by {
+    row_closes(@exits, first, @candidates, catalog, log, @reached(), @top, at)
+  }
+
+  proof if position < @reached() {
+    row_opens(@exits, first, @candidates, catalog, log, position, @top)
+  }
+
   @later_groups.grow_to(@top - position + 1, @bounds.size - 1)
 }
 
 inline fn Outlook.groups_after(self, position: Int) -> Size { @later_groups[@top - position] }
 
 fn Outlook.consider(edit self, scoring: Scoring, log: [u8], fit: Fit, value_cost: Int) {
+  spec catalog = scoring.catalog
+  proved require @is_right(catalog, log), fit.start <= @reached()
+  proved require has_all(@candidates, catalog, log, fit.start + 1, @top)
+  proved require catalog.layouts.get(fit.layout) is some(layout)
+    and layout.is_kept_at(log, fit.start)
+    and fit.start + layout.size <= @top
+    and value_cost == costs.of_values(catalog.readings, layout, log, fit.start)
+  claim @is_right(catalog, log) and @reached() == fit.start
+  claim (old @candidates).is_prefix_of(@candidates)
+    and has_candidate(@candidates, fit.start, fit.layout)
+
   Fit { start, layout } = fit
-  @reach(start)
+  @reach(start, proof_only(catalog), proof_only(log))
   end = start + scoring.catalog.layouts[layout].size
   rest = @least_cost(scoring, log, Place { at: end, latest_layout: layout, is_in_gap: false })
-  @add(scoring, Candidate { start, layout, value_cost, total: value_cost + rest })
+  @add(scoring, Candidate { start, layout, value_cost, total: value_cost + rest }, proof_only(log))
 }
 
-fn Outlook.add(edit self, scoring: Scoring, candidate: Candidate) {
+fn Outlook.add(edit self, scoring: Scoring, candidate: Candidate, log: ProofOnly<List<u8>>) {
+  spec catalog = scoring.catalog
+  proved require @is_right(catalog, log),
+    candidate.is_right(catalog, log),
+    candidate.start == @reached()
+  claim @is_right(catalog, log) and @candidates == old @candidates + [candidate]
+
   group = @groups_after(candidate.start)
   row = (group + 1) * @columns
   if @bounds.size == group + 1 {
     @bounds.push(@candidates.size)
-    for above in row - @columns..row { @exits.push(@exits[above]) }
+    for above in row - @columns..row {
+      invariant @exits == old @exits + (old @exits)[row - @columns..above]
+
+      @exits.push(@exits[above])
+    }
   }
 
   @candidates.push(candidate)
   @bounds[group + 1] += 1
   exit = candidate.start * scoring.catalog.gap_byte_cost + candidate.total
+  spec opened = @exits
+  prove row == row_start(group + 1, @columns) and row == row_start(group, @columns) + @columns
+  prove is_open_row(opened, row, old @candidates, catalog, log, candidate.start, @top)
   for column, edit least in @exits[row..] {
     earlier = if column == @columns - 1 { none } else { column }
     least = min(least, exit + scoring.switch_cost(earlier, candidate.layout))
   }
+
+  prove @exits.size == opened.size and @exits[..row] == opened[..row]
+  prove every column in 0..@columns {
+    @exits[row + column] == min(opened[row + column], candidate.exit(catalog, column))
+  }
+
+  proof row_lowers(opened, @exits, row, old @candidates, candidate, catalog, log, @top)
+  prove every earlier in @later_groups { row_start(earlier, @columns) + @columns <= row }
+  prove @is_indexed(catalog, log)
 }
 
 // The least that the log can cost from this place on.
 pub inline fn Outlook.least_cost(self, scoring: Scoring, log: [u8], from: Place) -> Int {
+  spec catalog = scoring.catalog
+  proved require @can_answer(catalog, log, from)
+  claim result == cheapest.from(catalog, log, from)
+
   if from.at == log.size { return 0 }
-  var least = @gap_move(scoring, from).total
-  for candidate in @candidates_at(from.at) {
+  proof cheapest.is_least_choice(catalog, log, from.at, from.latest_layout, from.is_in_gap)
+  var least = @gap_move(scoring, from, proof_only(log)).total
+  here = @candidates_at(from.at, proof_only(catalog), proof_only(log))
+  prove every each in here {
+    each.total_from(catalog, log, from)
+      == cheapest.by_record(catalog, log, from.at, from.latest_layout, from.is_in_gap, each.layout)
+  } by {
+    record_is_a_choice(catalog, log, from, each)
+  }
+
+  for at, candidate in here {
+    invariant cheapest.from(catalog, log, from)
+      <= least
+      <= cheapest.by_gap(catalog, log, from.at, from.latest_layout, from.is_in_gap)
+    invariant every i in 0..at { least <= here[i].total_from(catalog, log, from) }
+
     if record_move(scoring, log, from, candidate, least) is some(move) { least = move.total }
   }
 
@@ -139,19 +262,35 @@ pub inline fn Outlook.each_move(
   budget: Int,
   visit: fn(Move),
 ) {
-  for candidate in @candidates_at(from.at) {
+  for candidate in @candidates_at(from.at, proof_only(scoring.catalog), proof_only(log)) {
     if record_move(scoring, log, from, candidate, budget) is some(move) { visit(move) }
   }
 
-  gap = @gap_move(scoring, from)
+  gap = @gap_move(scoring, from, proof_only(log))
   if gap.total <= budget { visit(gap) }
 }
 
-inline fn Outlook.candidates_at(self, at: Size) -> [Candidate] {
+inline fn Outlook.candidates_at(
+  self,
+  at: Size,
+  catalog: ProofOnly<Catalog>,
+  log: ProofOnly<List<u8>>,
+) -> [Candidate] {
+  claim if @is_right(catalog, log) and @reached() < at <= @top {
+    has_all(result, catalog, log, at, at)
+      and every each in result { each.start == at and each.is_right(catalog, log) }
+  }
+
   @candidates[@bounds[@groups_after(at)]..@bounds[@groups_after(at - 1)]]
 }
 
-inline fn Outlook.gap_move(self, scoring: Scoring, from: Place) -> Move {
+inline fn Outlook.gap_move(self, scoring: Scoring, from: Place, log: ProofOnly<List<u8>>) -> Move {
+  spec catalog = scoring.catalog
+  claim if @can_answer(catalog, log, from) and from.at < log.size {
+    result.total == cheapest.by_gap(catalog, log, from.at, from.latest_layout, from.is_in_gap)
+  }
+
+  proof unfold exit_from(catalog, log, from.at + 1, from.latest_layout else @columns - 1)
   per_byte = scoring.catalog.gap_byte_cost
   opening = if from.is_in_gap { 0 } else { scoring.catalog.gap_cost }
   exit = @exits[@groups_after(from.at) * @columns + (from.latest_layout else @columns - 1)]
@@ -171,6 +310,15 @@ inline fn record_move(
   next: Candidate,
   budget: Int,
 ) -> Move? {
+  spec catalog = scoring.catalog
+  spec total = next.total_from(catalog, log, from)
+  claim if next.is_right(catalog, log) and next.start == from.at {
+    if result is some(move) { move.total == total and total <= budget } else { total > budget }
+  }
+
+  proof unfold costs.of_record(
+    catalog, log, from.at, next.layout, from.latest_layout, from.is_in_gap,
+  )
   var entry: Int = scoring.switch_cost(from.latest_layout, next.layout)
   if entry + next.total > budget { return none }
   if not from.is_in_gap and from.latest_layout is some(earlier) {

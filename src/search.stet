@@ -1,8 +1,12 @@
 // Walks a log from its start, along the cheapest way to read it, and along every rival way that
 // costs at most a margin more. The outlook says exactly what each move leads to, so the walk never
 // follows one in vain.
+part proofs/search
+
 import parallel
 import ./ambiguity { Stretch }
+import ./catalog { Catalog }
+import ./cheapest
 import ./outlook { Checkpoint, Move, Outlook, Survey }
 import ./scoring { Scoring }
 import ./timeline { Run }
@@ -52,12 +56,23 @@ fn search_in_blocks(scoring: Scoring, log: [u8], margin: Margin, block_size: Siz
   (blocks, least_cost) = work_backward(scoring, log, block_size)
   chosen = Trail { place: ways.beginning, spent: 0 }
   var walk = Walk { least_cost, budget: least_cost + margin, chosen }
+  spec catalog = scoring.catalog
+  spec var done = 0
   for batch in blocks.chunks(batch_size) {
+    invariant 0 <= done <= blocks.size
+      and _rest.remaining() == blocks[done..].chunks(batch_size).remaining()
+
+    prove batch == blocks[done..min(done + batch_size, blocks.size)]
+    prove every block in batch {
+      block.start <= block.after.end and block.after.is_right(catalog, log)
+    }
+
     outlooks = parallel.map(batch, block => {
       Outlook(scoring, log, Survey(scoring, log, block.start, block.after.end), block.after)
     })
 
     for ahead in outlooks { walk.cross(ahead, scoring, log) }
+    spec done += batch.size
   }
 
   Findings { cost: walk.chosen.spent, runs: walk.runs, ambiguous: walk.ambiguous }
@@ -65,17 +80,30 @@ fn search_in_blocks(scoring: Scoring, log: [u8], margin: Margin, block_size: Siz
 
 // The first pass keeps only a checkpoint for each block, and the least cost of the whole log.
 fn work_backward(scoring: Scoring, log: [u8], block_size: Size) -> (List<Block>, Int) {
+  spec catalog = scoring.catalog
+  require block_size > 0
+  claim are_blocks(result.0, catalog, log, 0)
+    and result.1 == cheapest.from(catalog, log, ways.beginning)
+
   nothing = Survey(scoring, log, log.size, log.size)
   var earliest = Outlook(scoring, log, nothing, outlook.last_checkpoint(scoring, log))
   var blocks = List<Block>()
   starts = List.filled_by(log.size.ceil_div(block_size), index => index * block_size).reversed()
+  prove count_down(starts, block_size, log.size)
   for batch in starts.chunks(batch_size) {
+    invariant has_worked_back(blocks, earliest, catalog, log, starts)
+    invariant _rest.remaining() == starts[blocks.size..].chunks(batch_size).remaining()
+
+    spec done = blocks.size
+    prove batch == starts[done..min(done + batch_size, starts.size)]
     surveys = parallel.map(batch, start => {
       Survey(scoring, log, start, min(start + block_size, log.size))
     })
 
-    for survey in surveys {
-      after = earliest.checkpoint(scoring)
+    for at, survey in surveys {
+      invariant has_worked_back(blocks, earliest, catalog, log, starts) and blocks.size == done + at
+
+      after = earliest.checkpoint(scoring, proof_only(log))
       earliest = Outlook(scoring, log, survey, after)
       blocks.push(Block { start: survey.start, after })
     }
