@@ -19,6 +19,40 @@ import ./ways { Place }
 // One record, or one byte of a gap. `total` is its cost plus the least for all that follows.
 pub data Move { to: Place, cost: Int, total: Int }
 
+pub fn Move.piece(self, from: Place) -> Run {
+  Run { start: from.at, end: @to.at, layout: if @to.is_in_gap { none } else { @to.latest_layout } }
+}
+
+pub spec fn Move.is_right(self, catalog: Catalog, log: [u8], from: Place) -> Bool {
+  piece = @piece(from)
+  ways.can_follow(catalog, log, from, piece)
+    and @to == from.after(piece)
+    and is_known(catalog, @to)
+    and @cost == ways.piece_cost(catalog, log, from, piece)
+    and @total == cheapest.through(catalog, log, from, piece)
+}
+
+// The moves are just those within the budget, and so they include the cheapest.
+pub spec fn lists_moves(
+  moves: [Move],
+  catalog: Catalog,
+  log: [u8],
+  from: Place,
+  budget: Int,
+) -> Bool {
+  least = cheapest.from(catalog, log, from)
+  (every move in moves {
+    move.is_right(catalog, log, from) and least <= move.total <= budget
+  })
+    and (least > budget or any move in moves { move.total == least })
+    and every piece: Run {
+      if ways.can_follow(catalog, log, from, piece)
+          and cheapest.through(catalog, log, from, piece) <= budget {
+        any move in moves { move.piece(from) == piece }
+      }
+    }
+}
+
 // A record that keeps its hard limits. `total` is the least that the log can cost from this record
 // on, leaving out the switch and the steps that lead into it.
 type Candidate { start: Size, layout: Size, value_cost: Int, total: Int }
@@ -253,21 +287,34 @@ pub inline fn Outlook.least_cost(self, scoring: Scoring, log: [u8], from: Place)
   least
 }
 
-// Visits each move from this place whose total is within the budget.
-pub inline fn Outlook.each_move(
+// Replaces `moves` with those from this place whose totals are within the budget.
+pub inline fn Outlook.list_moves(
   self,
   scoring: Scoring,
   log: [u8],
   from: Place,
   budget: Int,
-  visit: fn(Move),
+  edit moves: List<Move>,
 ) {
-  for candidate in @candidates_at(from.at, proof_only(scoring.catalog), proof_only(log)) {
-    if record_move(scoring, log, from, candidate, budget) is some(move) { visit(move) }
+  spec catalog = scoring.catalog
+  claim if @can_answer(catalog, log, from) and from.at < log.size {
+    lists_moves(moves, catalog, log, from, budget)
+  }
+
+  moves.clear()
+  here = @candidates_at(from.at, proof_only(catalog), proof_only(log))
+  spec is_known_here = @can_answer(catalog, log, from) and from.at < log.size
+  for at, candidate in here {
+    invariant if is_known_here { has_records(moves, here[..at], catalog, log, from, budget) }
+
+    if record_move(scoring, log, from, candidate, budget) is some(move) { moves.push(move) }
   }
 
   gap = @gap_move(scoring, from, proof_only(log))
-  if gap.total <= budget { visit(gap) }
+  if gap.total <= budget { moves.push(gap) }
+  proof if is_known_here {
+    no_move_is_missed(moves, here, gap, catalog, log, from, budget)
+  }
 }
 
 inline fn Outlook.candidates_at(
@@ -287,7 +334,9 @@ inline fn Outlook.candidates_at(
 inline fn Outlook.gap_move(self, scoring: Scoring, from: Place, log: ProofOnly<List<u8>>) -> Move {
   spec catalog = scoring.catalog
   claim if @can_answer(catalog, log, from) and from.at < log.size {
-    result.total == cheapest.by_gap(catalog, log, from.at, from.latest_layout, from.is_in_gap)
+    result.is_right(catalog, log, from)
+      and result.to.is_in_gap
+      and result.total == cheapest.by_gap(catalog, log, from.at, from.latest_layout, from.is_in_gap)
   }
 
   proof unfold exit_from(catalog, log, from.at + 1, from.latest_layout else @columns - 1)
@@ -313,7 +362,14 @@ inline fn record_move(
   spec catalog = scoring.catalog
   spec total = next.total_from(catalog, log, from)
   claim if next.is_right(catalog, log) and next.start == from.at {
-    if result is some(move) { move.total == total and total <= budget } else { total > budget }
+    if result is some(move) {
+      move.is_right(catalog, log, from)
+        and move.piece(from).layout == next.layout
+        and move.total == total
+        and total <= budget
+    } else {
+      total > budget
+    }
   }
 
   proof unfold costs.of_record(

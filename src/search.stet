@@ -38,7 +38,18 @@ type Walk {
   ambiguous: List<Stretch> = [],
 }
 
+// The runs are a way to read the log, its cost is the one that's reported, and no way costs less.
+pub spec fn Findings.are_cheapest(self, catalog: Catalog, log: [u8]) -> Bool {
+  chosen = timeline.pieces(@runs, catalog.layouts)
+  ways.is_way(catalog, log, chosen)
+    and ways.cost(catalog, log, chosen) == @cost
+    and every way: List<Run> {
+      if ways.is_way(catalog, log, way) { @cost <= ways.cost(catalog, log, way) }
+    }
+}
+
 pub fn search(scoring: Scoring, log: [u8], margin: Margin) -> Findings {
+  claim result.are_cheapest(scoring.catalog, log)
   claim timeline.is_exact_cover(result.runs, log.size)
   claim every run in result.runs { timeline.keeps_limits(run, scoring.catalog.layouts, log) }
 
@@ -53,14 +64,17 @@ pub fn search(scoring: Scoring, log: [u8], margin: Margin) -> Findings {
 }
 
 fn search_in_blocks(scoring: Scoring, log: [u8], margin: Margin, block_size: Size) -> Findings {
+  spec catalog = scoring.catalog
+  claim result.are_cheapest(catalog, log)
+
   (blocks, least_cost) = work_backward(scoring, log, block_size)
   chosen = Trail { place: ways.beginning, spent: 0 }
   var walk = Walk { least_cost, budget: least_cost + margin, chosen }
-  spec catalog = scoring.catalog
   spec var done = 0
   for batch in blocks.chunks(batch_size) {
     invariant 0 <= done <= blocks.size
       and _rest.remaining() == blocks[done..].chunks(batch_size).remaining()
+    invariant walk.is_cheapest(catalog, log) and walk.chosen.place.at >= start_of(blocks, done, log)
 
     prove batch == blocks[done..min(done + batch_size, blocks.size)]
     prove every block in batch {
@@ -71,8 +85,20 @@ fn search_in_blocks(scoring: Scoring, log: [u8], margin: Margin, block_size: Siz
       Outlook(scoring, log, Survey(scoring, log, block.start, block.after.end), block.after)
     })
 
-    for ahead in outlooks { walk.cross(ahead, scoring, log) }
+    for at, ahead in outlooks {
+      invariant walk.is_cheapest(catalog, log)
+        and walk.chosen.place.at >= start_of(blocks, done + at, log)
+
+      walk.cross(ahead, scoring, log)
+    }
+
     spec done += batch.size
+  }
+
+  prove every way: List<Run> {
+    if ways.is_way(catalog, log, way) { walk.least_cost <= ways.cost(catalog, log, way) }
+  } by {
+    if ways.is_way(catalog, log, way) { cheapest.is_lower_bound(catalog, log, way) }
   }
 
   Findings { cost: walk.chosen.spent, runs: walk.runs, ambiguous: walk.ambiguous }
@@ -115,7 +141,15 @@ fn work_backward(scoring: Scoring, log: [u8], block_size: Size) -> (List<Block>,
 
 // Moves on every trail that stands in the outlook's block.
 fn Walk.cross(edit self, ahead: Outlook, scoring: Scoring, log: [u8]) {
+  spec catalog = scoring.catalog
+  proved require ahead.is_complete(catalog, log),
+    @is_cheapest(catalog, log),
+    @chosen.place.at >= ahead.start
+  claim @is_cheapest(catalog, log) and @chosen.place.at >= ahead.end
+
   loop {
+    invariant @is_cheapest(catalog, log) and @chosen.place.at >= ahead.start
+
     if @rivals.peek() is some(rival) and rival.place.at < min(@chosen.place.at, ahead.end) {
       @advance_rival(ahead, scoring, log)
     } else if @chosen.place.at < ahead.end {
@@ -127,17 +161,25 @@ fn Walk.cross(edit self, ahead: Outlook, scoring: Scoring, log: [u8]) {
 }
 
 fn Walk.advance_chosen(edit self, ahead: Outlook, scoring: Scoring, log: [u8]) {
+  spec catalog = scoring.catalog
+  proved require ahead.is_complete(catalog, log),
+    @is_cheapest(catalog, log),
+    ahead.start <= @chosen.place.at < ahead.end
+  claim @is_cheapest(catalog, log) and @chosen.place.at > old @chosen.place.at
+
   from = @chosen
-  @moves.clear()
-  ahead.each_move(scoring, log, from.place, @budget - from.spent, move => @moves.push(move))
+  ahead.list_moves(scoring, log, from.place, @budget - from.spent, edit @moves)
   best = @moves.find_min_by(move => rank(from.place, move)) else panic("no move is within budget")
   move = @moves.swap_remove(best)
-  chosen_piece = piece(from.place, move)
+  chosen_piece = move.piece(from.place)
+  prove move.is_right(catalog, log, from.place)
+    and move.total == cheapest.from(catalog, log, from.place)
+  proof unfold ways.can_follow(catalog, log, from.place, chosen_piece)
   timeline.append(edit @runs, chosen_piece)
   @chosen = Trail { place: move.to, spent: from.spent + move.cost }
   @last_piece = chosen_piece
   @last_place = from.place
-  while @moves.pop() is some(other) { @follow(from, other) }
+  @follow_all(from)
 }
 
 fn Walk.advance_rival(edit self, ahead: Outlook, scoring: Scoring, log: [u8]) {
@@ -147,12 +189,17 @@ fn Walk.advance_rival(edit self, ahead: Outlook, scoring: Scoring, log: [u8]) {
   // it came this way.
   while @rivals.peek() is some(next) and next.place == from.place { @rivals.pop(is_before) }
   if from.place == @last_place { return }
-  ahead.each_move(scoring, log, from.place, @budget - from.spent, move => @follow(from, move))
+  ahead.list_moves(scoring, log, from.place, @budget - from.spent, edit @moves)
+  @follow_all(from)
+}
+
+fn Walk.follow_all(edit self, from: Trail) {
+  while @moves.pop() is some(move) { @follow(from, move) }
 }
 
 // Makes a move that's within the budget, but isn't the chosen trail's.
 fn Walk.follow(edit self, from: Trail, move: Move) {
-  rival_piece = piece(from.place, move)
+  rival_piece = move.piece(from.place)
   if rival_piece != @last_piece {
     ambiguity.add_rival(edit @ambiguous, rival_piece, from.spent + move.total - @least_cost)
   }
@@ -169,11 +216,6 @@ fn is_before(a: Trail, b: Trail) -> Bool {
 // Orders the moves from a place: the cheapest, then the same layout again, then the other layouts
 // as the catalog lists them, and then a gap.
 fn rank(from: Place, move: Move) -> (Int, Int) {
-  layout = piece(from, move).layout else return (move.total, Int.max_value())
+  layout = move.piece(from).layout else return (move.total, Int.max_value())
   (move.total, if layout == from.latest_layout { -1 } else { layout })
-}
-
-fn piece(from: Place, move: Move) -> Run {
-  layout = if move.to.is_in_gap { none } else { move.to.latest_layout }
-  Run { start: from.at, end: move.to.at, layout }
 }

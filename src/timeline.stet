@@ -7,8 +7,43 @@ pub data Run { start: Size, end: Size, layout: Size? }
 // The time from one change of firmware to the next. It may have gaps inside, but not at its ends.
 pub data Period { start: Size, end: Size, layout: Size, records: Int }
 
+// The runs, cut into single records and single bytes of gaps.
+pub spec fn pieces(runs: [Run], layouts: [Layout]) -> [Run] {
+  last = runs.last() else return []
+  pieces(runs[..runs.size - 1], layouts) + pieces_of(last, piece_size(last, layouts))
+}
+
+spec fn pieces_of(run: Run, size: Int) -> [Run] {
+  decreases run.end
+
+  cut = run.end - size
+  if size <= 0 or cut <= run.start { return [run] }
+  pieces_of(Run { ..run, end: cut }, size) + [Run { ..run, start: cut }]
+}
+
+pub spec fn piece_size(run: Run, layouts: [Layout]) -> Int {
+  if run.layout is some(index) and layouts.get(index) is some(layout) { layout.size } else { 1 }
+}
+
 // Adds a record or a part of a gap, which begins where the last run ends.
 pub fn append(edit runs: List<Run>, piece: Run) {
+  spec joins = piece.start < piece.end
+    and if (old runs).last() is some(last) {
+      last.start < last.end and last.end == piece.start
+    } else {
+      true
+    }
+
+  claim if joins {
+    runs.last() is some(last) and last.start < last.end and last.end == piece.end
+  }
+
+  claim every layouts: List<Layout> {
+    if joins and piece.end - piece.start == piece_size(piece, layouts) {
+      pieces(runs, layouts) == pieces(old runs, layouts) + [piece]
+    }
+  }
+
   if edit runs.last() is some(last) and last.layout == piece.layout {
     last.end = piece.end
   } else {

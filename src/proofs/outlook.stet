@@ -274,7 +274,7 @@ pub spec fn Survey.is_right(self, catalog: Catalog, log: [u8], end: Int) -> Bool
 
 // Moves
 
-spec fn is_known(catalog: Catalog, place: Place) -> Bool {
+pub spec fn is_known(catalog: Catalog, place: Place) -> Bool {
   if place.latest_layout is some(index) { index < catalog.layouts.size } else { true }
 }
 
@@ -344,4 +344,70 @@ proof fn later_are_listed(
   claim has_all(candidates, catalog, log, low, top)
 
   unfold block.is_right(catalog, log, end)
+}
+
+// The moves are right, and each of these candidates has one unless it's over the budget.
+spec fn has_records(
+  moves: [Move],
+  candidates: [Candidate],
+  catalog: Catalog,
+  log: [u8],
+  from: Place,
+  budget: Int,
+) -> Bool {
+  (every move in moves { move.is_right(catalog, log, from) and move.total <= budget })
+    and every each in candidates {
+      each.total_from(catalog, log, from) > budget
+        or any move in moves { move.piece(from).layout == each.layout }
+    }
+}
+
+proof fn no_move_is_missed(
+  moves: [Move],
+  here: [Candidate],
+  gap: Move,
+  catalog: Catalog,
+  log: [u8],
+  from: Place,
+  budget: Int,
+) {
+  require has_records(moves, here, catalog, log, from, budget),
+    has_all(here, catalog, log, from.at, from.at)
+  require every each in here { each.start == from.at and each.is_right(catalog, log) }
+  require gap.is_right(catalog, log, from), gap.to.is_in_gap, gap.total > budget or moves.has(gap)
+  claim lists_moves(moves, catalog, log, from, budget)
+
+  cheapest.is_least_choice(catalog, log, from.at, from.latest_layout, from.is_in_gap)
+  cheapest.through_is_a_choice(catalog, log, from, gap.piece(from))
+  prove every each in here {
+    each.total_from(catalog, log, from)
+      == cheapest.by_record(catalog, log, from.at, from.latest_layout, from.is_in_gap, each.layout)
+  } by {
+    record_is_a_choice(catalog, log, from, each)
+  }
+
+  prove every move in moves {
+    move.total >= cheapest.from(catalog, log, from)
+      and if move.piece(from).layout is some(index) {
+        move.total
+          == cheapest.by_record(catalog, log, from.at, from.latest_layout, from.is_in_gap, index)
+      } else {
+        true
+      }
+  } by {
+    cheapest.through_is_a_choice(catalog, log, from, move.piece(from))
+  }
+
+  prove every piece: Run {
+    if ways.can_follow(catalog, log, from, piece)
+        and cheapest.through(catalog, log, from, piece) <= budget {
+      any move in moves { move.piece(from) == piece }
+    }
+  } by {
+    if ways.can_follow(catalog, log, from, piece) {
+      cheapest.through_is_a_choice(catalog, log, from, piece)
+      unfold ways.can_follow(catalog, log, from, piece)
+      prove any move in moves { move.piece(from).layout == piece.layout }
+    }
+  }
 }

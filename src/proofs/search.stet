@@ -40,3 +40,20 @@ spec fn count_down(starts: [Int], block_size: Int, size: Int) -> Bool {
       and min(start + block_size, size) == if i == 0 { size } else { starts[i - 1] }
   }
 }
+
+// The runs are the chosen trail's pieces, and it can still finish at the least cost.
+spec fn Walk.is_cheapest(self, catalog: Catalog, log: [u8]) -> Bool {
+  pieces = timeline.pieces(@runs, catalog.layouts)
+  ways.begins_way(catalog, log, pieces)
+    and ways.place_after(pieces) == @chosen.place
+    and ways.cost(catalog, log, pieces) == @chosen.spent
+    and @least_cost == cheapest.from(catalog, log, ways.beginning)
+    and @least_cost == @chosen.spent + cheapest.from(catalog, log, @chosen.place)
+    and @chosen.place.at <= log.size
+    and outlook.is_known(catalog, @chosen.place)
+    and if @runs.last() is some(last) {
+      last.start < last.end and last.end == @chosen.place.at
+    } else {
+      true
+    }
+}
