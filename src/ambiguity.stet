@@ -8,8 +8,47 @@ pub data Rival { layout: Size?, extra_cost: Int }
 // The rivals are in the catalog's order, and then the gap.
 pub data Stretch { start: Size, end: Size, rivals: List<Rival> }
 
+// One stretch has all of the piece's bytes, and names its layout at no more than this extra cost.
+pub spec fn discloses(stretches: [Stretch], piece: Run, extra_cost: Int) -> Bool {
+  any stretch in stretches {
+    stretch.start <= piece.start
+      and piece.end <= stretch.end
+      and stretch.names(piece.layout, extra_cost)
+  }
+}
+
+pub spec fn Stretch.names(self, layout: Size?, extra_cost: Int) -> Bool {
+  any rival in @rivals { rival.layout == layout and rival.extra_cost <= extra_cost }
+}
+
+// None is empty, none touches the next, and none begins after `at`.
+pub spec fn are_in_order(stretches: [Stretch], at: Int) -> Bool {
+  (every stretch in stretches { stretch.start < stretch.end and stretch.start <= at })
+    and every j in 0..stretches.size {
+      every i in 0..j { stretches[i].end < stretches[j].start }
+    }
+}
+
+// Nothing that `before` discloses has been lost.
+pub spec fn widens(after: [Stretch], before: [Stretch]) -> Bool {
+  before.size <= after.size and every i, stretch in before {
+    after[i].start == stretch.start
+      and after[i].end >= stretch.end
+      and every rival in stretch.rivals { after[i].names(rival.layout, rival.extra_cost) }
+  }
+}
+
+pub proof fn still_discloses(after: [Stretch], before: [Stretch], piece: Run, extra_cost: Int) {
+  require widens(after, before)
+  claim if discloses(before, piece, extra_cost) { discloses(after, piece, extra_cost) }
+}
+
 // Notes a record or a gap that wasn't chosen. Pieces have to come in order of their starts.
 pub fn add_rival(edit stretches: List<Stretch>, piece: Run, extra_cost: Int) {
+  proved require are_in_order(stretches, piece.start), piece.start < piece.end
+  claim are_in_order(stretches, piece.start) and widens(stretches, old stretches)
+  claim discloses(stretches, piece, extra_cost)
+
   rival = Rival { layout: piece.layout, extra_cost }
   if edit stretches.last() is some(last) and piece.start <= last.end {
     last.end = max(last.end, piece.end)
@@ -20,6 +59,9 @@ pub fn add_rival(edit stretches: List<Stretch>, piece: Run, extra_cost: Int) {
 }
 
 fn Stretch.add(edit self, rival: Rival) {
+  claim @names(rival.layout, rival.extra_cost)
+  claim every each in old @rivals { @names(each.layout, each.extra_cost) }
+
   if edit @rivals.first_where(other => other.layout == rival.layout) is some(known) {
     known.extra_cost = min(known.extra_cost, rival.extra_cost)
   } else {

@@ -36,6 +36,8 @@ type Walk {
   moves: List<Move> = [],  // scratch space
   runs: List<Run> = [],
   ambiguous: List<Stretch> = [],
+  moved_on: ProofOnly<List<Trail>> = proof_only([]),  // the trails whose moves have been listed
+  steps: ProofOnly<List<Step>> = proof_only([]),      // the moves that have been made
 }
 
 // The runs are a way to read the log, its cost is the one that's reported, and no way costs less.
@@ -48,8 +50,24 @@ pub spec fn Findings.are_cheapest(self, catalog: Catalog, log: [u8]) -> Bool {
     }
 }
 
+// If a way costs at most the margin more than the chosen one, then each of its pieces is either
+// chosen too, or disclosed at no more than what that way adds.
+pub spec fn Findings.disclose_rivals(self, catalog: Catalog, log: [u8], margin: Int) -> Bool {
+  chosen = timeline.pieces(@runs, catalog.layouts)
+  every way: List<Run> {
+    if ways.is_way(catalog, log, way) and ways.cost(catalog, log, way) <= @cost + margin {
+      every piece in way {
+        chosen.has(piece)
+          or ambiguity.discloses(@ambiguous, piece, ways.cost(catalog, log, way) - @cost)
+      }
+    }
+  }
+}
+
 pub fn search(scoring: Scoring, log: [u8], margin: Margin) -> Findings {
   claim result.are_cheapest(scoring.catalog, log)
+  claim result.disclose_rivals(scoring.catalog, log, margin)
+  claim ambiguity.are_in_order(result.ambiguous, log.size)
   claim timeline.is_exact_cover(result.runs, log.size)
   claim every run in result.runs { timeline.keeps_limits(run, scoring.catalog.layouts, log) }
 
@@ -65,7 +83,8 @@ pub fn search(scoring: Scoring, log: [u8], margin: Margin) -> Findings {
 
 fn search_in_blocks(scoring: Scoring, log: [u8], margin: Margin, block_size: Size) -> Findings {
   spec catalog = scoring.catalog
-  claim result.are_cheapest(catalog, log)
+  claim result.are_cheapest(catalog, log) and result.disclose_rivals(catalog, log, margin)
+  claim ambiguity.are_in_order(result.ambiguous, log.size)
 
   (blocks, least_cost) = work_backward(scoring, log, block_size)
   chosen = Trail { place: ways.beginning, spent: 0 }
@@ -74,7 +93,7 @@ fn search_in_blocks(scoring: Scoring, log: [u8], margin: Margin, block_size: Siz
   for batch in blocks.chunks(batch_size) {
     invariant 0 <= done <= blocks.size
       and _rest.remaining() == blocks[done..].chunks(batch_size).remaining()
-    invariant walk.is_cheapest(catalog, log) and walk.chosen.place.at >= start_of(blocks, done, log)
+    invariant walk.has_reached(catalog, log, start_of(blocks, done, log))
 
     prove batch == blocks[done..min(done + batch_size, blocks.size)]
     prove every block in batch {
@@ -86,8 +105,7 @@ fn search_in_blocks(scoring: Scoring, log: [u8], margin: Margin, block_size: Siz
     })
 
     for at, ahead in outlooks {
-      invariant walk.is_cheapest(catalog, log)
-        and walk.chosen.place.at >= start_of(blocks, done + at, log)
+      invariant walk.has_reached(catalog, log, start_of(blocks, done + at, log))
 
       walk.cross(ahead, scoring, log)
     }
@@ -99,6 +117,18 @@ fn search_in_blocks(scoring: Scoring, log: [u8], margin: Margin, block_size: Siz
     if ways.is_way(catalog, log, way) { walk.least_cost <= ways.cost(catalog, log, way) }
   } by {
     if ways.is_way(catalog, log, way) { cheapest.is_lower_bound(catalog, log, way) }
+  }
+
+  prove every way: List<Run> {
+    if ways.is_way(catalog, log, way) and ways.cost(catalog, log, way) <= walk.budget {
+      every piece in way {
+        walk.has_noted(catalog, piece, ways.cost(catalog, log, way) - walk.least_cost)
+      }
+    }
+  } by {
+    if ways.is_way(catalog, log, way) and ways.cost(catalog, log, way) <= walk.budget {
+      has_followed(walk, catalog, log, way)
+    }
   }
 
   Findings { cost: walk.chosen.spent, runs: walk.runs, ambiguous: walk.ambiguous }
@@ -142,14 +172,16 @@ fn work_backward(scoring: Scoring, log: [u8], block_size: Size) -> (List<Block>,
 // Moves on every trail that stands in the outlook's block.
 fn Walk.cross(edit self, ahead: Outlook, scoring: Scoring, log: [u8]) {
   spec catalog = scoring.catalog
-  proved require ahead.is_complete(catalog, log),
-    @is_cheapest(catalog, log),
-    @chosen.place.at >= ahead.start
-  claim @is_cheapest(catalog, log) and @chosen.place.at >= ahead.end
+  proved require ahead.is_complete(catalog, log), @has_reached(catalog, log, ahead.start)
+  claim @has_reached(catalog, log, ahead.end)
 
+  spec var at = ahead.start
   loop {
-    invariant @is_cheapest(catalog, log) and @chosen.place.at >= ahead.start
+    invariant @has_reached(catalog, log, at) and ahead.start <= at <= ahead.end
 
+    spec at = min(@first_position(), ahead.end)
+    proof first_is_reached(@rivals.items())
+    prove @has_reached(catalog, log, at)
     if @rivals.peek() is some(rival) and rival.place.at < min(@chosen.place.at, ahead.end) {
       @advance_rival(ahead, scoring, log)
     } else if @chosen.place.at < ahead.end {
@@ -162,10 +194,10 @@ fn Walk.cross(edit self, ahead: Outlook, scoring: Scoring, log: [u8]) {
 
 fn Walk.advance_chosen(edit self, ahead: Outlook, scoring: Scoring, log: [u8]) {
   spec catalog = scoring.catalog
-  proved require ahead.is_complete(catalog, log),
-    @is_cheapest(catalog, log),
-    ahead.start <= @chosen.place.at < ahead.end
-  claim @is_cheapest(catalog, log) and @chosen.place.at > old @chosen.place.at
+  spec at = old @chosen.place.at
+  proved require ahead.is_complete(catalog, log), ahead.start <= at < ahead.end
+  proved require @has_reached(catalog, log, at)
+  claim @has_reached(catalog, log, at)
 
   from = @chosen
   ahead.list_moves(scoring, log, from.place, @budget - from.spent, edit @moves)
@@ -179,32 +211,102 @@ fn Walk.advance_chosen(edit self, ahead: Outlook, scoring: Scoring, log: [u8]) {
   @chosen = Trail { place: move.to, spent: from.spent + move.cost }
   @last_piece = chosen_piece
   @last_place = from.place
-  @follow_all(from)
+  @moved_on = proof_only(@moved_on + [from])
+  @steps = proof_only(@steps + [Step { piece: chosen_piece, to: @chosen }])
+  prove @is_cheapest(catalog, log)
+  prove @is_in_order(catalog, log, at)
+  prove @notes_steps(catalog, log)
+  prove @tracks_steps(catalog, log)
+  prove has_step(@steps, catalog, log, from, chosen_piece)
+  proof stay_done(old @moved_on, old @steps, @steps, catalog, log, @budget)
+  prove is_done(@steps, @moves, catalog, log, from, @budget)
+  @follow_all(from, proof_only(catalog), proof_only(log))
 }
 
 fn Walk.advance_rival(edit self, ahead: Outlook, scoring: Scoring, log: [u8]) {
+  spec catalog = scoring.catalog
+  spec at = (old self).first_position()
+  proved require ahead.is_complete(catalog, log), ahead.start <= at < ahead.end
+  proved require @has_reached(catalog, log, at), at < @chosen.place.at
+  claim @has_reached(catalog, log, at)
+
+  proof is_an_order(@rivals.items())
   from = @rivals.pop(is_before) else panic("there's no rival")
 
   // Trails that meet have the same future, so only the cheapest goes on. That's the chosen one, if
   // it came this way.
-  while @rivals.peek() is some(next) and next.place == from.place { @rivals.pop(is_before) }
+  while @rivals.peek() is some(next) and next.place == from.place {
+    invariant is_heap(@rivals.items(), is_before)
+    invariant every each in @rivals.items() {
+      (old @rivals).items().has(each) and not is_before(each, from)
+    }
+
+    invariant every each in (old @rivals).items() {
+      @rivals.items().has(each) or from.stands_for(each)
+    }
+
+    proof is_an_order(@rivals.items())
+    @rivals.pop(is_before)
+  }
+
+  prove @is_in_order(catalog, log, at)
   if from.place == @last_place { return }
+  @moved_on = proof_only(@moved_on + [from])
+  prove @tracks_steps(catalog, log)
   ahead.list_moves(scoring, log, from.place, @budget - from.spent, edit @moves)
-  @follow_all(from)
+  prove is_done(@steps, @moves, catalog, log, from, @budget)
+  @follow_all(from, proof_only(catalog), proof_only(log))
 }
 
-fn Walk.follow_all(edit self, from: Trail) {
-  while @moves.pop() is some(move) { @follow(from, move) }
+fn Walk.follow_all(edit self, from: Trail, catalog: ProofOnly<Catalog>, log: ProofOnly<List<u8>>) {
+  proved require @is_leaving(catalog, log, from)
+  claim @has_reached(catalog, log, from.place.at)
+
+  while @moves.last() is some(move) {
+    invariant @is_leaving(catalog, log, from)
+
+    spec before = self
+    @follow(from, move, catalog, log)
+    @moves.pop()
+    proof stay_done(@moved_on[..@moved_on.size - 1], before.steps, @steps, catalog, log, @budget)
+    prove is_done(@steps, @moves, catalog, log, from, @budget)
+  }
 }
 
 // Makes a move that's within the budget, but isn't the chosen trail's.
-fn Walk.follow(edit self, from: Trail, move: Move) {
+fn Walk.follow(
+  edit self,
+  from: Trail,
+  move: Move,
+  catalog: ProofOnly<Catalog>,
+  log: ProofOnly<List<u8>>,
+) {
+  proved require @is_consistent(catalog, log, from.place.at), @can_make(catalog, log, from, move)
+  claim @is_consistent(catalog, log, from.place.at)
+  claim (old @steps).is_prefix_of(@steps)
+    and has_step(@steps, catalog, log, from, move.piece(from.place))
+
   rival_piece = move.piece(from.place)
   if rival_piece != @last_piece {
     ambiguity.add_rival(edit @ambiguous, rival_piece, from.spent + move.total - @least_cost)
   }
 
-  @rivals.push(Trail { place: move.to, spent: from.spent + move.cost }, is_before)
+  to = Trail { place: move.to, spent: from.spent + move.cost }
+  prove every step in @steps { @notes(catalog, log, step) } by {
+    ambiguity.still_discloses(
+      @ambiguous,
+      old @ambiguous,
+      step.piece,
+      step.to.total(catalog, log) - @least_cost,
+    )
+  }
+
+  proof is_an_order(@rivals.items() + [to])
+  @rivals.push(to, is_before)
+  @steps = proof_only(@steps + [Step { piece: rival_piece, to }])
+  prove @is_in_order(catalog, log, from.place.at)
+  prove @notes_steps(catalog, log)
+  prove @tracks_steps(catalog, log)
 }
 
 // Trails come in order of position. Those at one place come together, with the cheapest first.

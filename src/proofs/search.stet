@@ -57,3 +57,184 @@ spec fn Walk.is_cheapest(self, catalog: Catalog, log: [u8]) -> Bool {
       true
     }
 }
+
+// The rivals
+
+// The least that the whole log can cost, if it's read this way so far.
+spec fn Trail.total(self, catalog: Catalog, log: [u8]) -> Int {
+  @spent + cheapest.from(catalog, log, @place)
+}
+
+spec fn Trail.stands_for(self, other: Trail) -> Bool {
+  @place == other.place and @spent <= other.spent
+}
+
+proof fn is_an_order(trails: [Trail]) { claim is_strict_weak_order(trails, is_before) }
+
+proof fn first_is_reached(trails: [Trail]) {
+  require is_heap(trails, is_before)
+  claim every each in trails { trails[0].place.at <= each.place.at }
+
+  is_an_order(trails)
+  heap_root_is_minimum(trails, is_before)
+}
+
+spec fn Walk.first_position(self) -> Int {
+  if @rivals.items().first() is some(rival) {
+    min(rival.place.at, @chosen.place.at)
+  } else {
+    @chosen.place.at
+  }
+}
+
+// No trail stands before `at`, and no stretch begins after it.
+spec fn Walk.is_in_order(self, catalog: Catalog, log: [u8], at: Int) -> Bool {
+  at <= @chosen.place.at
+    and is_heap(@rivals.items(), is_before)
+    and ambiguity.are_in_order(@ambiguous, at)
+    and every rival in @rivals.items() {
+      at <= rival.place.at
+        and outlook.is_known(catalog, rival.place)
+        and @least_cost <= rival.total(catalog, log)
+    }
+}
+
+// The steps
+
+// A piece that a trail has taken, and where that left it.
+spec data Step { piece: Run, to: Trail }
+
+spec fn Walk.has_noted(self, catalog: Catalog, piece: Run, extra_cost: Int) -> Bool {
+  timeline.pieces(@runs, catalog.layouts).has(piece)
+    or ambiguity.discloses(@ambiguous, piece, extra_cost)
+}
+
+spec fn Walk.notes(self, catalog: Catalog, log: [u8], step: Step) -> Bool {
+  @has_noted(catalog, step.piece, step.to.total(catalog, log) - @least_cost)
+}
+
+// Each step's piece is chosen or disclosed.
+spec fn Walk.notes_steps(self, catalog: Catalog, log: [u8]) -> Bool {
+  (every step in @steps { @notes(catalog, log, step) })
+    and if @last_piece is some(piece) {
+      timeline.pieces(@runs, catalog.layouts).has(piece)
+    } else {
+      true
+    }
+}
+
+// The trail is waiting, or one that's as good has moved on.
+spec fn Walk.tracks(self, trail: Trail) -> Bool {
+  trail == @chosen
+    or @rivals.items().has(trail)
+    or any other in @moved_on { other.stands_for(trail) }
+}
+
+// No trail has been lost.
+spec fn Walk.tracks_steps(self, catalog: Catalog, log: [u8]) -> Bool {
+  @tracks(Trail { place: ways.beginning, spent: 0 })
+    and (every step in @steps { @tracks(step.to) })
+    and (@last_place is none or any other in @moved_on {
+      other.place == @last_place and other.total(catalog, log) == @least_cost
+    })
+}
+
+spec fn has_step(steps: [Step], catalog: Catalog, log: [u8], from: Trail, piece: Run) -> Bool {
+  any step in steps {
+    step.piece == piece
+      and step.to.place == from.place.after(piece)
+      and step.to.spent == from.spent + ways.piece_cost(catalog, log, from.place, piece)
+  }
+}
+
+// The trail has taken each piece that's within the budget, apart from those that are left in
+// `moves`.
+spec fn is_done(
+  steps: [Step],
+  moves: [Move],
+  catalog: Catalog,
+  log: [u8],
+  from: Trail,
+  budget: Int,
+) -> Bool {
+  every piece: Run {
+    if ways.can_follow(catalog, log, from.place, piece)
+        and from.spent + cheapest.through(catalog, log, from.place, piece) <= budget {
+      has_step(steps, catalog, log, from, piece)
+        or any move in moves { move.piece(from.place) == piece }
+    }
+  }
+}
+
+spec fn are_done(trails: [Trail], steps: [Step], catalog: Catalog, log: [u8], budget: Int) -> Bool {
+  opaque
+
+  every trail in trails { is_done(steps, [], catalog, log, trail, budget) }
+}
+
+proof fn stay_done(
+  trails: [Trail],
+  before: [Step],
+  after: [Step],
+  catalog: Catalog,
+  log: [u8],
+  budget: Int,
+) {
+  require are_done(trails, before, catalog, log, budget), before.is_prefix_of(after)
+  claim are_done(trails, after, catalog, log, budget)
+}
+
+// The whole walk
+
+spec fn Walk.is_consistent(self, catalog: Catalog, log: [u8], at: Int) -> Bool {
+  @is_cheapest(catalog, log)
+    and @is_in_order(catalog, log, at)
+    and @notes_steps(catalog, log)
+    and @tracks_steps(catalog, log)
+}
+
+// Every trail that stood before `at` has moved on.
+spec fn Walk.has_reached(self, catalog: Catalog, log: [u8], at: Int) -> Bool {
+  @is_consistent(catalog, log, at) and are_done(@moved_on, @steps, catalog, log, @budget)
+}
+
+spec fn Walk.can_make(self, catalog: Catalog, log: [u8], from: Trail, move: Move) -> Bool {
+  move.is_right(catalog, log, from.place) and @least_cost <= from.spent + move.total
+}
+
+// The same, except that the latest trail to move on has yet to make what's in `moves`.
+spec fn Walk.is_leaving(self, catalog: Catalog, log: [u8], from: Trail) -> Bool {
+  @is_consistent(catalog, log, from.place.at)
+    and @moved_on.last() == from
+    and are_done(@moved_on[..@moved_on.size - 1], @steps, catalog, log, @budget)
+    and is_done(@steps, @moves, catalog, log, from, @budget)
+    and every move in @moves { @can_make(catalog, log, from, move) }
+}
+
+// A finished walk has gone along any way that's within the budget, by trails that spent no more.
+proof fn has_followed(walk: Walk, catalog: Catalog, log: [u8], pieces: [Run]) {
+  spec place = ways.place_after(pieces)
+  spec spent = ways.cost(catalog, log, pieces)
+  spec total = spent + cheapest.from(catalog, log, place)
+
+  require walk.has_reached(catalog, log, log.size),
+    ways.begins_way(catalog, log, pieces),
+    total <= walk.budget
+
+  claim place.at >= log.size
+    or any trail in walk.moved_on { trail.place == place and trail.spent <= spent }
+  claim every piece in pieces { walk.has_noted(catalog, piece, total - walk.least_cost) }
+
+  if pieces.last() is some(last) {
+    spec others = pieces[..pieces.size - 1]
+    spec before = ways.place_after(others)
+    cheapest.through_is_a_choice(catalog, log, before, last)
+    has_followed(walk, catalog, log, others)
+    unfold are_done(walk.moved_on, walk.steps, catalog, log, walk.budget)
+    prove any step in walk.steps {
+      step.piece == last and step.to.place == place and step.to.spent <= spent
+    }
+
+    prove walk.has_noted(catalog, last, total - walk.least_cost)
+  }
+}
