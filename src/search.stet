@@ -68,7 +68,7 @@ pub fn search(scoring: Scoring, log: [u8], margin: Margin) -> Findings {
   claim result.are_cheapest(scoring.catalog, log)
   claim result.disclose_rivals(scoring.catalog, log, margin)
   claim ambiguity.are_in_order(result.ambiguous, log.size)
-  claim timeline.is_exact_cover(result.runs, log.size)
+  claim timeline.is_exact_cover(result.runs, log.size) and timeline.are_in_order(result.runs)
   claim every run in result.runs { timeline.keeps_limits(run, scoring.catalog.layouts, log) }
 
   // At this size, all the checkpoints take about as much memory as one block's outlook.

@@ -6,6 +6,8 @@ import ./search { Findings }
 import ./timeline { Period }
 
 pub fn describe(catalog: Catalog, log: [u8], findings: Findings) -> Text {
+  proved require timeline.are_in_order(findings.runs)
+
   periods = timeline.periods(findings.runs, catalog.layouts)
   gaps = findings.runs.filter(run => run.layout is none)
   records = periods.sum(period => period.records).with_noun("record", "records")

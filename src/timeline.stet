@@ -51,9 +51,42 @@ pub fn append(edit runs: List<Run>, piece: Run) {
   }
 }
 
+// Each record is in a period of its own layout. The periods are in order, and neighbors differ.
+pub spec fn are_periods(found: [Period], runs: [Run], layouts: [Layout]) -> Bool {
+  (every run in runs {
+    run.layout is none or any period in found { period.layout == run.layout and period.holds(run) }
+  })
+    and (every period in found { period.is_made_of(runs, layouts) })
+    and (every j in 0..found.size {
+      every i in 0..j { found[i].end <= found[j].start }
+    })
+    and every i in 1..found.size { found[i - 1].layout != found[i].layout }
+}
+
+spec fn Period.holds(self, run: Run) -> Bool { @start <= run.start and run.end <= @end }
+
+// It begins and ends with a record of its layout, and counts the records that it holds.
+spec fn Period.is_made_of(self, runs: [Run], layouts: [Layout]) -> Bool {
+  (any run in runs {
+    run.layout == @layout and run.start == @start and @holds(run)
+  })
+    and (any run in runs { run.layout == @layout and run.end == @end and @holds(run) })
+    and @records == runs.sum(run => if @holds(run) { record_count(run, layouts) } else { 0 })
+}
+
+spec fn record_count(run: Run, layouts: [Layout]) -> Int {
+  if run.layout is none { 0 } else { (run.end - run.start) / piece_size(run, layouts) }
+}
+
 pub fn periods(runs: [Run], layouts: [Layout]) -> List<Period> {
+  proved require are_in_order(runs)
+  claim are_periods(result, runs, layouts)
+
   var found = List<Period>()
-  for run in runs {
+  for at, run in runs {
+    invariant are_periods(found, runs[..at], layouts)
+    invariant every period in found { at > 0 and period.start < period.end <= runs[at - 1].end }
+
     layout = run.layout else continue
     records = (run.end - run.start) / layouts[layout].size
     if edit found.last() is some(last) and last.layout == layout {
@@ -65,6 +98,13 @@ pub fn periods(runs: [Run], layouts: [Layout]) -> List<Period> {
   }
 
   found
+}
+
+// None is empty, and each ends before any later one begins.
+pub spec fn are_in_order(runs: [Run]) -> Bool {
+  (every run in runs { run.start < run.end }) and every j in 0..runs.size {
+    every i in 0..j { runs[i].end <= runs[j].start }
+  }
 }
 
 // Each byte of the log is in exactly one run, and no run reaches past the log.
@@ -83,7 +123,7 @@ pub spec fn keeps_limits(run: Run, layouts: [Layout], log: [u8]) -> Bool {
 }
 
 pub fn is_sound(runs: [Run], layouts: [Layout], log: [u8]) -> Bool {
-  claim if result { is_exact_cover(runs, log.size) }
+  claim if result { is_exact_cover(runs, log.size) and are_in_order(runs) }
   claim if result {
     every run in runs { keeps_limits(run, layouts, log) }
   }
@@ -92,11 +132,11 @@ pub fn is_sound(runs: [Run], layouts: [Layout], log: [u8]) -> Bool {
 }
 
 fn covers_once(runs: [Run], size: Size) -> Bool {
-  claim if result { is_exact_cover(runs, size) }
+  claim if result { is_exact_cover(runs, size) and are_in_order(runs) }
 
   var covered: Size = 0
   for at, run in runs {
-    invariant is_exact_cover(runs[..at], covered)
+    invariant is_exact_cover(runs[..at], covered) and are_in_order(runs[..at])
 
     if run.start != covered or run.end <= run.start { return false }
     covered = run.end
