@@ -1,6 +1,7 @@
 // Writes the converted records as CSV, with a row for each record and each gap.
 import decimal { Places }
-import ./catalog { Catalog }
+import ./catalog { Catalog, Layout, Reading }
+import ./costs
 import ./search { Findings }
 import ./timeline { Run }
 
@@ -32,14 +33,48 @@ pub fn write_csv<E>(catalog: Catalog, log: [u8], findings: Findings, add: fn([u8
   add(out)
 }
 
+spec fn row_text(catalog: Catalog, log: [u8], row: Run, is_ambiguous: Bool) -> [u8] {
+  opaque
+
+  name = if layout_of(catalog, row) is some(layout) { layout.name.bytes } else { "gap".bytes }
+  flag = if is_ambiguous { ",yes".bytes } else { ",no".bytes }
+  signed_decimal(row.start)
+    + [',']
+    + signed_decimal(row.end - row.start)
+    + [',']
+    + name
+    + flag
+    + cells(catalog.readings, layout_of(catalog, row), log, row.start)
+    + ['\n']
+}
+
+// A comma for each reading, and then its exact value if the layout has it.
+spec fn cells(readings: [Reading], layout: Layout?, log: [u8], start: Int) -> [u8] {
+  reading = readings.last() else return []
+  blank = cells(readings[..readings.size - 1], layout, log, start) + [',']
+  known = layout else return blank
+  source = costs.source_of(known, readings.size - 1) else return blank
+  blank + fixed_point_text(source.converted(log, start), reading.decimals)
+}
+
+spec fn layout_of(catalog: Catalog, row: Run) -> Layout? {
+  if row.layout is some(index) { catalog.layouts.get(index) } else { none }
+}
+
 fn add_row(edit out: List<u8>, catalog: Catalog, log: [u8], piece: Run, is_ambiguous: Bool) {
+  claim out == old out + row_text(catalog, log, piece, is_ambiguous)
+
   out.extend_number(piece.start, 10)
   out.push(',')
   out.extend_number(piece.end - piece.start, 10)
   out.push(',')
   out.extend(if piece.layout is some(index) { catalog.layouts[index].name[..] } else { "gap" })
   out.extend(if is_ambiguous { ",yes" } else { ",no" })
+  spec before = out
   for column, reading in catalog.readings {
+    invariant out
+      == before + cells(catalog.readings[..column], layout_of(catalog, piece), log, piece.start)
+
     out.push(',')
     if piece.layout is some(index) and catalog.layouts[index].sources[column] is some(source) {
       add_amount(edit out, source.value(log, piece.start), reading.decimals)
@@ -51,8 +86,10 @@ fn add_row(edit out: List<u8>, catalog: Catalog, log: [u8], piece: Run, is_ambig
 
 // Writes what `decimal.text` would, but usually without making a Text.
 fn add_amount(edit out: List<u8>, value: i128, decimals: Places) {
-  size = Int.of(value.abs()) else return out.extend(decimal.text(value, decimals))
+  claim out == old out + fixed_point_text(value, decimals)
+
   if value < 0 { out.push('-') }
+  size = Int.of(value.abs()) else return add_large_amount(edit out, value.abs(), decimals)
   if decimals == 0 { return out.extend_number(size, 10) }
 
   // The fraction is written after a 1, which keeps its leading zeros and then becomes the point.
@@ -60,7 +97,25 @@ fn add_amount(edit out: List<u8>, value: i128, decimals: Places) {
   out.extend_number(size / one, 10)
   point = out.size
   out.extend_number(one + size % one, 10)
+  proof leading_one(size % one, decimals)
   out[point] = '.'
+}
+
+fn add_large_amount(edit out: List<u8>, size: i128, decimals: Places) {
+  require size >= 0
+  claim out == old out + fixed_point_text(size, decimals)
+
+  one = 10.pow(decimals)
+  out.extend("{size / one}")
+  if decimals > 0 { out.extend(".{Int(size % one).zero_pad(decimals)}") }
+}
+
+proof fn leading_one(fraction: Int, places: Int) {
+  require places >= 1, 0 <= fraction < pow10(places)
+  decreases places
+  claim signed_decimal(pow10(places) + fraction) == ['1'] + zero_padded(fraction, places)
+
+  if places > 1 { leading_one(fraction / 10, places - 1) }
 }
 
 test "an amount is written as the library writes it" (high: i8, low: Int, decimals: Places) {
