@@ -48,7 +48,9 @@ fn run(options: Options) {
   io.with_stdout(add => {
     if options.show is :all | :summary { add(summary.describe(scoring.catalog, log, findings)) }
     if options.show is :all { add("\nRecords:\n") }
-    if options.show is :all | :records { records.write_csv(scoring.catalog, log, findings, add) }
+    if options.show is :all | :records {
+      _ = records.write_csv(scoring.catalog, log, findings, add)
+    }
   }) catch e {
     fail Failure.write_failed("the output is incomplete: {e.text()}")
   }

@@ -1,5 +1,6 @@
 // Writes the converted records as CSV, with a row for each record and each gap.
 import decimal { Places }
+import ./ambiguity { Stretch }
 import ./catalog { Catalog, Layout, Reading }
 import ./costs
 import ./search { Findings }
@@ -7,30 +8,96 @@ import ./timeline { Run }
 
 const flush_size = 1 << 16
 
-pub fn write_csv<E>(catalog: Catalog, log: [u8], findings: Findings, add: fn([u8]) fails E) {
-  var out = List<u8>(), next_stretch = 0
+// The result is all that was passed to `add`.
+pub fn write_csv<E>(
+  catalog: Catalog,
+  log: [u8],
+  findings: Findings,
+  add: fn([u8]) fails E,
+) -> ProofOnly<List<u8>> {
+  spec rows = timeline.rows(findings.runs, catalog.layouts)
+  proved require findings.are_sound(catalog, log)
+  claim if succeeds { result == csv(catalog, log, rows, findings.ambiguous) }
+
+  var out = List<u8>(), next_stretch = 0, sent: ProofOnly<List<u8>> = proof_only([])
   out.extend("start,bytes,layout,ambiguous")
-  for reading in catalog.readings { out.extend(",{reading.name}") }
+  for at, reading in catalog.readings {
+    invariant out == header(catalog.readings[..at])
+
+    out.extend(",{reading.name}")
+  }
+
   out.push('\n')
 
   stretches = findings.ambiguous
-  for run in findings.runs {
+  for at, run in findings.runs {
+    spec earlier = timeline.rows(findings.runs[..at], catalog.layouts)
+
+    invariant sent + out == csv(catalog, log, earlier, stretches)
+    invariant have_ended(
+      stretches,
+      next_stretch,
+      if at == 0 { 0 } else { findings.runs[at - 1].end },
+    )
+
     size = if run.layout is some(index) { catalog.layouts[index].size } else { run.end - run.start }
-    for start in run.start..run.end by size {
+    var start = run.start
+    while start < run.end {
+      spec done = if start == run.start {
+        []
+      } else {
+        timeline.pieces_of(Run { ..run, end: start }, size)
+      }
+
+      invariant run.start <= start <= run.end and (run.end - start) % size == 0
+      invariant start == run.start or start >= run.start + size
+      invariant sent + out == csv(catalog, log, earlier + done, stretches)
+      invariant have_ended(stretches, next_stretch, start)
+
       while stretches.get(next_stretch) is some(stretch) and stretch.end <= start {
+        invariant have_ended(stretches, next_stretch, start)
+
         next_stretch += 1
       }
 
-      is_ambiguous = stretches.get(next_stretch) is some(stretch) and stretch.start < start + size
-      add_row(edit out, catalog, log, Run { ..run, start, end: start + size }, is_ambiguous)
-      if out.size >= flush_size {
-        add(out)
-        out.clear()
-      }
+      row = Run { ..run, start, end: start + size }
+      is_ambiguous = stretches.get(next_stretch) is some(stretch) and stretch.start < row.end
+      prove is_ambiguous == overlaps(stretches, row)
+      add_row(edit out, catalog, log, row, is_ambiguous)
+      prove sent + out == csv(catalog, log, earlier + done + [row], stretches)
+      if out.size >= flush_size { flush(edit out, edit sent, add) }
+      start = row.end
     }
   }
 
+  flush(edit out, edit sent, add)
+  sent
+}
+
+// This is the only call of `add`, so `sent` is all that it has been given.
+fn flush<E>(edit out: List<u8>, edit sent: ProofOnly<List<u8>>, add: fn([u8]) fails E) {
   add(out)
+  sent = proof_only(sent + out)
+  out.clear()
+}
+
+spec fn have_ended(stretches: [Stretch], count: Int, at: Int) -> Bool {
+  0 <= count <= stretches.size and every i in 0..count { stretches[i].end <= at }
+}
+
+spec fn csv(catalog: Catalog, log: [u8], rows: [Run], stretches: [Stretch]) -> [u8] {
+  header(catalog.readings)
+    + ['\n']
+    + rows.flat_map(row => row_text(catalog, log, row, overlaps(stretches, row)))
+}
+
+spec fn header(readings: [Reading]) -> [u8] {
+  "start,bytes,layout,ambiguous".bytes + readings.flat_map(reading => [','] + reading.name.bytes)
+}
+
+// Whether any of the row's bytes is in a stretch.
+spec fn overlaps(stretches: [Stretch], row: Run) -> Bool {
+  any stretch in stretches { stretch.start < row.end and row.start < stretch.end }
 }
 
 spec fn row_text(catalog: Catalog, log: [u8], row: Run, is_ambiguous: Bool) -> [u8] {

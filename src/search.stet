@@ -40,6 +40,14 @@ type Walk {
   steps: ProofOnly<List<Step>> = proof_only([]),      // the moves that have been made
 }
 
+// The runs cover the log exactly once and keep their hard limits, and both lists are in order.
+pub spec fn Findings.are_sound(self, catalog: Catalog, log: [u8]) -> Bool {
+  timeline.is_exact_cover(@runs, log.size)
+    and (every run in @runs { timeline.keeps_limits(run, catalog.layouts, log) })
+    and timeline.are_in_order(@runs)
+    and ambiguity.are_in_order(@ambiguous, log.size)
+}
+
 // The runs are a way to read the log, its cost is the one that's reported, and no way costs less.
 pub spec fn Findings.are_cheapest(self, catalog: Catalog, log: [u8]) -> Bool {
   chosen = timeline.pieces(@runs, catalog.layouts)
@@ -67,9 +75,12 @@ pub spec fn Findings.disclose_rivals(self, catalog: Catalog, log: [u8], margin: 
 pub fn search(scoring: Scoring, log: [u8], margin: Margin) -> Findings {
   claim result.are_cheapest(scoring.catalog, log)
   claim result.disclose_rivals(scoring.catalog, log, margin)
-  claim ambiguity.are_in_order(result.ambiguous, log.size)
-  claim timeline.is_exact_cover(result.runs, log.size) and timeline.are_in_order(result.runs)
-  claim every run in result.runs { timeline.keeps_limits(run, scoring.catalog.layouts, log) }
+  claim result.are_sound(scoring.catalog, log)
+
+  // The same goes for the rows that are printed.
+  spec rows = timeline.rows(result.runs, scoring.catalog.layouts)
+  claim timeline.is_exact_cover(rows, log.size)
+  claim every row in rows { timeline.is_gap_or_record(row, scoring.catalog.layouts, log) }
 
   // At this size, all the checkpoints take about as much memory as one block's outlook.
   balanced = log.size.isqrt() * scoring.catalog.longest_record().isqrt()
@@ -78,6 +89,7 @@ pub fn search(scoring: Scoring, log: [u8], margin: Margin) -> Findings {
     panic("the search chose records that break a limit, or that don't cover the log")
   }
 
+  proof timeline.rows_are_sound(findings.runs, scoring.catalog.layouts, log)
   findings
 }
 

@@ -1,4 +1,6 @@
 // How a log is divided into records and gaps.
+part proofs/timeline
+
 import ./catalog { Layout }
 
 // Records of one layout with nothing between them, or a gap if `layout` is none.
@@ -13,7 +15,14 @@ pub spec fn pieces(runs: [Run], layouts: [Layout]) -> [Run] {
   pieces(runs[..runs.size - 1], layouts) + pieces_of(last, piece_size(last, layouts))
 }
 
-spec fn pieces_of(run: Run, size: Int) -> [Run] {
+// The runs, cut into single records and whole gaps.
+pub spec fn rows(runs: [Run], layouts: [Layout]) -> [Run] {
+  last = runs.last() else return []
+  rows(runs[..runs.size - 1], layouts)
+    + if last.layout is none { [last] } else { pieces_of(last, piece_size(last, layouts)) }
+}
+
+pub spec fn pieces_of(run: Run, size: Int) -> [Run] {
   decreases run.end
 
   cut = run.end - size
@@ -119,6 +128,27 @@ pub spec fn keeps_limits(run: Run, layouts: [Layout], log: [u8]) -> Bool {
   layout = layouts.get(index) else return false
   (run.end - run.start) % layout.size == 0 and every n in 0..(run.end - run.start) / layout.size {
     layout.is_kept_at(log, run.start + n * layout.size)
+  }
+}
+
+pub spec fn is_gap_or_record(row: Run, layouts: [Layout], log: [u8]) -> Bool {
+  index = row.layout else return true
+  layout = layouts.get(index) else return false
+  row.end == row.start + layout.size and layout.is_kept_at(log, row.start)
+}
+
+// Each byte of the log is in exactly one row, and no row breaks its layout's hard limits.
+pub proof fn rows_are_sound(runs: [Run], layouts: [Layout], log: [u8]) {
+  require is_exact_cover(runs, log.size), every run in runs { keeps_limits(run, layouts, log) }
+  claim is_exact_cover(rows(runs, layouts), log.size)
+  claim every row in rows(runs, layouts) { is_gap_or_record(row, layouts, log) }
+
+  rows_fit(runs, layouts, log)
+  rows_cover(runs, layouts, log.size, 0)
+  prove every byte in 0..log.size {
+    rows(runs, layouts).count(row => row.start <= byte < row.end) == 1
+  } by {
+    rows_cover(runs, layouts, log.size, byte)
   }
 }
 
