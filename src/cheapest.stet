@@ -102,11 +102,7 @@ proof fn least_among(
   require at < log.size, 0 <= count <= catalog.layouts.size
   claim is_least_among(catalog, log, at, latest, is_in_gap, count)
 
-  unfold among(catalog, log, at, latest, is_in_gap, count)
-  if count > 0 {
-    least_among(catalog, log, at, latest, is_in_gap, count - 1)
-    unfold by_record(catalog, log, at, latest, is_in_gap, count - 1)
-  }
+  if count > 0 { least_among(catalog, log, at, latest, is_in_gap, count - 1) }
 }
 
 // The least that the log can cost from this place on, if this piece comes next.
@@ -126,8 +122,6 @@ pub proof fn through_is_a_choice(catalog: Catalog, log: [u8], place: Place, piec
   claim from(catalog, log, place) <= through(catalog, log, place, piece)
 
   is_least_choice(catalog, log, place.at, place.latest_layout, place.is_in_gap)
-  unfold ways.can_follow(catalog, log, place, piece)
-  unfold ways.piece_cost(catalog, log, place, piece)
 }
 
 // What a way has spent, plus the least that's left, never falls as it goes on.

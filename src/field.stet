@@ -41,7 +41,6 @@ pub proof fn unlimited_is_kept(field: Field, log: [u8], start: Int) {
   claim field.hard.low <= field.stored(log, start) <= field.hard.high
 
   number_fits(log, 8 * start + field.first_bit, field.width)
-  unfold field.stored(log, start)
 }
 
 // The number that the station stored in the record that begins at `start`, taken one bit at a time.
@@ -76,7 +75,6 @@ pub inline fn Field.read(self, log: [u8], start: Size) -> Stored {
     big_endian_field(log, at, skipped, @width)
     little_endian_field(log, at, skipped, @width)
     shift_extends_sign(top, @width)
-    unfold @stored(log, start)
   }
 
   if @is_signed { i128(Int.wrap(top) >> (64 - @width)) } else { i128(top >> (64 - @width)) }

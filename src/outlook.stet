@@ -105,7 +105,6 @@ pub fn Outlook.checkpoint(self, scoring: Scoring, log: ProofOnly<List<u8>>) -> C
   proved require @is_complete(scoring.catalog, log)
   claim result.end == @start and result.is_right(scoring.catalog, log)
 
-  proof unfold @is_complete(scoring.catalog, log)
   top = min(@start + scoring.catalog.longest_record() - 1, @top)
   later = @groups_after(top)
   Checkpoint {
@@ -121,11 +120,6 @@ pub fn Outlook.new(scoring: Scoring, log: [u8], block: Survey, after: Checkpoint
   spec catalog = scoring.catalog
   proved require after.is_right(catalog, log), block.is_right(catalog, log, after.end)
   claim result.start == block.start and result.end == after.end and result.is_complete(catalog, log)
-
-  proof {
-    unfold after.is_right(catalog, log)
-    unfold block.is_right(catalog, log, after.end)
-  }
 
   var outlook = Outlook {
     start: block.start,
@@ -145,10 +139,10 @@ pub fn Outlook.new(scoring: Scoring, log: [u8], block: Survey, after: Checkpoint
   }
 
   for at, (fit, value_cost) in reverse block.records {
-    invariant outlook.is_right(catalog, log)
     invariant outlook.reached()
       >= if at == block.records.size { after.end } else { block.records[at].0.start }
-    invariant has_all(outlook.candidates, catalog, log, after.end, after.top)
+
+    // Each record that's done is a candidate, so the next one sees everything that can follow it.
     invariant every i in at..block.records.size {
       has_candidate(outlook.candidates, block.records[i].0.start, block.records[i].0.layout)
     }
@@ -242,20 +236,13 @@ fn Outlook.add(edit self, scoring: Scoring, candidate: Candidate, log: ProofOnly
   exit = candidate.start * scoring.catalog.gap_byte_cost + candidate.total
   spec opened = @exits
   prove row == row_start(group + 1, @columns) and row == row_start(group, @columns) + @columns
-  prove is_open_row(opened, row, old @candidates, catalog, log, candidate.start, @top)
   for column, edit least in @exits[row..] {
     earlier = if column == @columns - 1 { none } else { column }
     least = min(least, exit + scoring.switch_cost(earlier, candidate.layout))
   }
 
-  prove @exits.size == opened.size and @exits[..row] == opened[..row]
-  prove every column in 0..@columns {
-    @exits[row + column] == min(opened[row + column], candidate.exit(catalog, column))
-  }
-
   proof row_lowers(opened, @exits, row, old @candidates, candidate, catalog, log, @top)
   prove every earlier in @later_groups { row_start(earlier, @columns) + @columns <= row }
-  prove @is_indexed(catalog, log)
 }
 
 // The least that the log can cost from this place on.
@@ -271,8 +258,6 @@ pub inline fn Outlook.least_cost(self, scoring: Scoring, log: [u8], from: Place)
   prove every each in here {
     each.total_from(catalog, log, from)
       == cheapest.by_record(catalog, log, from.at, from.latest_layout, from.is_in_gap, each.layout)
-  } by {
-    record_is_a_choice(catalog, log, from, each)
   }
 
   for at, candidate in here {
@@ -339,7 +324,6 @@ inline fn Outlook.gap_move(self, scoring: Scoring, from: Place, log: ProofOnly<L
       and result.total == cheapest.by_gap(catalog, log, from.at, from.latest_layout, from.is_in_gap)
   }
 
-  proof unfold exit_from(catalog, log, from.at + 1, from.latest_layout else @columns - 1)
   per_byte = scoring.catalog.gap_byte_cost
   opening = if from.is_in_gap { 0 } else { scoring.catalog.gap_cost }
   exit = @exits[@groups_after(from.at) * @columns + (from.latest_layout else @columns - 1)]
@@ -372,9 +356,6 @@ inline fn record_move(
     }
   }
 
-  proof unfold costs.of_record(
-    catalog, log, from.at, next.layout, from.latest_layout, from.is_in_gap,
-  )
   var entry: Int = scoring.switch_cost(from.latest_layout, next.layout)
   if entry + next.total > budget { return none }
   if not from.is_in_gap and from.latest_layout is some(earlier) {

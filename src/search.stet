@@ -77,7 +77,7 @@ pub fn search(scoring: Scoring, log: [u8], margin: Margin) -> Findings {
   claim result.disclose_rivals(scoring.catalog, log, margin)
   claim result.are_sound(scoring.catalog, log)
 
-  // The same goes for the rows that are printed.
+  // The rows of the CSV cover the log once and keep their limits too.
   spec rows = timeline.rows(result.runs, scoring.catalog.layouts)
   claim timeline.is_exact_cover(rows, log.size)
   claim every row in rows { timeline.is_gap_or_record(row, scoring.catalog.layouts, log) }
@@ -108,10 +108,6 @@ fn search_in_blocks(scoring: Scoring, log: [u8], margin: Margin, block_size: Siz
     invariant walk.has_reached(catalog, log, start_of(blocks, done, log))
 
     prove batch == blocks[done..min(done + batch_size, blocks.size)]
-    prove every block in batch {
-      block.start <= block.after.end and block.after.is_right(catalog, log)
-    }
-
     outlooks = parallel.map(batch, block => {
       Outlook(scoring, log, Survey(scoring, log, block.start, block.after.end), block.after)
     })
@@ -193,7 +189,6 @@ fn Walk.cross(edit self, ahead: Outlook, scoring: Scoring, log: [u8]) {
 
     spec at = min(@first_position(), ahead.end)
     proof first_is_reached(@rivals.items())
-    prove @has_reached(catalog, log, at)
     if @rivals.peek() is some(rival) and rival.place.at < min(@chosen.place.at, ahead.end) {
       @advance_rival(ahead, scoring, log)
     } else if @chosen.place.at < ahead.end {
@@ -226,12 +221,9 @@ fn Walk.advance_chosen(edit self, ahead: Outlook, scoring: Scoring, log: [u8]) {
   @moved_on = proof_only(@moved_on + [from])
   @steps = proof_only(@steps + [Step { piece: chosen_piece, to: @chosen }])
   prove @is_cheapest(catalog, log)
-  prove @is_in_order(catalog, log, at)
   prove @notes_steps(catalog, log)
   prove @tracks_steps(catalog, log)
   prove has_step(@steps, catalog, log, from, chosen_piece)
-  proof stay_done(old @moved_on, old @steps, @steps, catalog, log, @budget)
-  prove is_done(@steps, @moves, catalog, log, from, @budget)
   @follow_all(from, proof_only(catalog), proof_only(log))
 }
 
@@ -242,22 +234,19 @@ fn Walk.advance_rival(edit self, ahead: Outlook, scoring: Scoring, log: [u8]) {
   proved require @has_reached(catalog, log, at), at < @chosen.place.at
   claim @has_reached(catalog, log, at)
 
-  proof is_an_order(@rivals.items())
   from = @rivals.pop(is_before) else panic("there's no rival")
 
   // Trails that meet have the same future, so only the cheapest goes on. That's the chosen one, if
   // it came this way.
   while @rivals.peek() is some(next) and next.place == from.place {
     invariant is_heap(@rivals.items(), is_before)
-    invariant every each in @rivals.items() {
-      (old @rivals).items().has(each) and not is_before(each, from)
-    }
 
+    // `from` is the cheapest trail at its place, so it stands for any that's dropped.
+    invariant every each in @rivals.items() { not is_before(each, from) }
     invariant every each in (old @rivals).items() {
       @rivals.items().has(each) or from.stands_for(each)
     }
 
-    proof is_an_order(@rivals.items())
     @rivals.pop(is_before)
   }
 
@@ -277,11 +266,8 @@ fn Walk.follow_all(edit self, from: Trail, catalog: ProofOnly<Catalog>, log: Pro
   while @moves.last() is some(move) {
     invariant @is_leaving(catalog, log, from)
 
-    spec before = self
     @follow(from, move, catalog, log)
     @moves.pop()
-    proof stay_done(@moved_on[..@moved_on.size - 1], before.steps, @steps, catalog, log, @budget)
-    prove is_done(@steps, @moves, catalog, log, from, @budget)
   }
 }
 
@@ -304,21 +290,8 @@ fn Walk.follow(
   }
 
   to = Trail { place: move.to, spent: from.spent + move.cost }
-  prove every step in @steps { @notes(catalog, log, step) } by {
-    ambiguity.still_discloses(
-      @ambiguous,
-      old @ambiguous,
-      step.piece,
-      step.to.total(catalog, log) - @least_cost,
-    )
-  }
-
-  proof is_an_order(@rivals.items() + [to])
   @rivals.push(to, is_before)
   @steps = proof_only(@steps + [Step { piece: rival_piece, to }])
-  prove @is_in_order(catalog, log, from.place.at)
-  prove @notes_steps(catalog, log)
-  prove @tracks_steps(catalog, log)
 }
 
 // Trails come in order of position. Those at one place come together, with the cheapest first.

@@ -43,9 +43,6 @@ fn probe_for(field: Field) -> Probe? {
     span: u8(span << shift),
   }
 
-  prove 1 <= count and 0 <= shift and count + shift <= 8
-  prove probe.mask == ((1 << count) - 1) << shift and probe.span == span << shift
-  prove ((low << shift) - probe.low) % 256 == 0 by { cases shift }
   prove every log: List<u8> {
     every start: Size {
       if field.hard.low <= field.stored(log, start) <= field.hard.high { probe.passes(log, start) }
@@ -55,12 +52,6 @@ fn probe_for(field: Field) -> Probe? {
     if start + offset < log.size and field.hard.low <= number <= field.hard.high {
       spec below = field.width - count
       top_bits(field, log, start, offset, count, shift)
-      shift_keeps_order(field.hard.low, number, below)
-      shift_keeps_order(number, field.hard.high, below)
-      prove 1 <= count and 0 <= shift and count + shift <= 8
-      prove if field.hard.low <= number <= field.hard.high { low <= number >> below <= low + span }
-      prove 0 <= span < 1 << count
-      prove has_low_bits(log[start + offset], shift, count, number >> below)
       wrapped_test(probe, log[start + offset], number >> below, low, span, count, shift)
     }
   }
@@ -99,6 +90,7 @@ pub fn fits_between(layouts: [Layout], log: [u8], from: Size, to: Size) -> List<
   passed = layouts.map(layout => sift(layout, log, from, groups))
   var found = List<Fit>()
   for group in 0..groups {
+    // The list is complete as far as this group.
     invariant lists_fits(found, layouts, log, from, min(from + group * lanes, to))
 
     var remaining = u32(0)
@@ -124,10 +116,8 @@ pub fn fits_between(layouts: [Layout], log: [u8], from: Size, to: Size) -> List<
       }
 
       lane = remaining.trailing_zeros()
-      proof lowest_bit(remaining)
       remaining &= remaining - 1
       start = from + group * lanes + lane
-      prove lists_fits(found, layouts, log, from, min(start, to))
       if start >= to { break }
       for index, layout in layouts {
         invariant lists_some_fits(found, layouts, log, from, start, index)
@@ -153,7 +143,6 @@ fn sift(layout: Layout, log: [u8], from: Size, groups: Int) -> List<u32> {
     invariant masks.size == groups and marks_fits(masks, layout, log, from)
 
     probe = probe_for(each) else continue
-    prove layout.fields.has(each)
     prove every start: Size {
       if layout.is_kept_at(log, start) { probe.passes(log, start) }
     }
@@ -170,8 +159,6 @@ simd fn narrow(edit masks: [u32], bytes: [u8], probe: Probe) {
   claim keeps_accepted(old masks, masks, bytes, probe)
 
   for group in 0..min(masks.size, bytes.size / lanes) {
-    invariant keeps_accepted(old masks, masks, bytes, probe)
-
     row = bytes[group * lanes..(group + 1) * lanes]
     var accepted = u32(0)
     for lane in 0..lanes {

@@ -34,9 +34,7 @@ proof fn shift_extends_sign(top: u64, width: Int) {
 
   spec unsigned = top >> (64 - width)
   claim Int.wrap(top) >> (64 - width)
-      == if unsigned >= 1 << (width - 1) { unsigned - (1 << width) } else { unsigned } by {
-    cases width
-  }
+    == if unsigned >= 1 << (width - 1) { unsigned - (1 << width) } else { unsigned }
 }
 
 proof fn number_fits(log: [u8], first: Int, width: Int) {

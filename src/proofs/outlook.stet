@@ -71,10 +71,6 @@ proof fn exit_is_a_choice(catalog: Catalog, log: [u8], candidate: Candidate, col
   claim exit_from(catalog, log, at, column) <= candidate.exit(catalog, column)
 
   cheapest.is_least_choice(catalog, log, at, latest, true)
-  unfold cheapest.by_record(catalog, log, at, latest, true, candidate.layout)
-  unfold costs.of_record(catalog, log, at, candidate.layout, latest, true)
-  unfold candidate.exit(catalog, column)
-  unfold exit_from(catalog, log, at, column)
 }
 
 // A gap that has come as far as `at` either goes on, or ends at one of the candidates there.
@@ -87,23 +83,8 @@ proof fn exit_is_least(catalog: Catalog, log: [u8], candidates: [Candidate], at:
     or any each in candidates { each.start == at and least == each.exit(catalog, column) }
   claim least <= exit_from(catalog, log, at + 1, column)
 
-  unfold exit_from(catalog, log, at, column)
-  unfold exit_from(catalog, log, at + 1, column)
   if at < log.size {
     cheapest.is_least_choice(catalog, log, at, layout_in(catalog, column), true)
-    prove every each in candidates {
-      each.exit(catalog, column)
-        == each.start * catalog.gap_byte_cost + cheapest.by_record(
-          catalog,
-          log,
-          each.start,
-          layout_in(catalog, column),
-          true,
-          each.layout,
-        )
-    } by {
-      exit_is_a_choice(catalog, log, each, column)
-    }
   }
 }
 
@@ -181,8 +162,6 @@ proof fn row_opens(
   prove every column in 0..=catalog.layouts.size {
     exit_from(catalog, log, at, column) <= exit_from(catalog, log, at + 1, column)
   } by {
-    unfold exit_from(catalog, log, at, column)
-    unfold exit_from(catalog, log, at + 1, column)
     if at < log.size {
       cheapest.is_least_choice(catalog, log, at, layout_in(catalog, column), true)
     }
@@ -278,14 +257,6 @@ pub spec fn is_known(catalog: Catalog, place: Place) -> Bool {
   if place.latest_layout is some(index) { index < catalog.layouts.size } else { true }
 }
 
-proof fn record_is_a_choice(catalog: Catalog, log: [u8], from: Place, next: Candidate) {
-  require next.is_right(catalog, log), next.start == from.at
-  claim cheapest.by_record(catalog, log, from.at, from.latest_layout, from.is_in_gap, next.layout)
-    == next.total_from(catalog, log, from)
-
-  unfold cheapest.by_record(catalog, log, from.at, from.latest_layout, from.is_in_gap, next.layout)
-}
-
 spec fn Candidate.total_from(self, catalog: Catalog, log: [u8], from: Place) -> Int {
   costs.of_record(catalog, log, from.at, @layout, from.latest_layout, from.is_in_gap)
     + @total
@@ -342,8 +313,6 @@ proof fn later_are_listed(
   }
 
   claim has_all(candidates, catalog, log, low, top)
-
-  unfold block.is_right(catalog, log, end)
 }
 
 // The moves are right, and each of these candidates has one unless it's over the budget.
@@ -382,8 +351,6 @@ proof fn no_move_is_missed(
   prove every each in here {
     each.total_from(catalog, log, from)
       == cheapest.by_record(catalog, log, from.at, from.latest_layout, from.is_in_gap, each.layout)
-  } by {
-    record_is_a_choice(catalog, log, from, each)
   }
 
   prove every move in moves {
@@ -406,8 +373,6 @@ proof fn no_move_is_missed(
   } by {
     if ways.can_follow(catalog, log, from, piece) {
       cheapest.through_is_a_choice(catalog, log, from, piece)
-      unfold ways.can_follow(catalog, log, from, piece)
-      prove any move in moves { move.piece(from).layout == piece.layout }
     }
   }
 }

@@ -69,14 +69,9 @@ spec fn Trail.stands_for(self, other: Trail) -> Bool {
   @place == other.place and @spent <= other.spent
 }
 
-proof fn is_an_order(trails: [Trail]) { claim is_strict_weak_order(trails, is_before) }
-
 proof fn first_is_reached(trails: [Trail]) {
   require is_heap(trails, is_before)
   claim every each in trails { trails[0].place.at <= each.place.at }
-
-  is_an_order(trails)
-  heap_root_is_minimum(trails, is_before)
 }
 
 spec fn Walk.first_position(self) -> Int {
@@ -172,18 +167,6 @@ spec fn are_done(trails: [Trail], steps: [Step], catalog: Catalog, log: [u8], bu
   every trail in trails { is_done(steps, [], catalog, log, trail, budget) }
 }
 
-proof fn stay_done(
-  trails: [Trail],
-  before: [Step],
-  after: [Step],
-  catalog: Catalog,
-  log: [u8],
-  budget: Int,
-) {
-  require are_done(trails, before, catalog, log, budget), before.is_prefix_of(after)
-  claim are_done(trails, after, catalog, log, budget)
-}
-
 // The whole walk
 
 spec fn Walk.is_consistent(self, catalog: Catalog, log: [u8], at: Int) -> Bool {
@@ -230,7 +213,6 @@ proof fn has_followed(walk: Walk, catalog: Catalog, log: [u8], pieces: [Run]) {
     spec before = ways.place_after(others)
     cheapest.through_is_a_choice(catalog, log, before, last)
     has_followed(walk, catalog, log, others)
-    unfold are_done(walk.moved_on, walk.steps, catalog, log, walk.budget)
     prove any step in walk.steps {
       step.piece == last and step.to.place == place and step.to.spent <= spent
     }

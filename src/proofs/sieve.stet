@@ -63,17 +63,11 @@ proof fn top_bits(field: Field, log: [u8], start: Int, offset: Int, count: Int, 
     big_endian_byte(log, start + offset, 8 - room, count)
   } else {
     little_endian_top(log, first, count, below)
-    prove first + below == 8 * (start + offset) + shift
     little_endian_byte(log, start + offset, shift, count)
   }
 
   prove unsigned >> below == top
   sign_keeps_top(unsigned, below, count)
-  unfold field.stored(log, start)
-  prove has_low_bits(log[start + offset], shift, count, top)
-      and has_low_bits(log[start + offset], shift, count, top - (1 << count)) by {
-    cases count
-  }
 }
 
 proof fn big_endian_top(log: [u8], first: Int, count: Int, below: Int) {
@@ -92,17 +86,10 @@ proof fn little_endian_top(log: [u8], first: Int, count: Int, below: Int) {
   if below > 0 { little_endian_top(log, first + 1, count, below - 1) }
 }
 
-proof fn shift_keeps_order(a: Int, b: Int, shift: Int) {
-  require 0 <= shift < 64
-  claim if a <= b { a >> shift <= b >> shift }
-}
-
 proof fn big_endian_byte(log: [u8], at: Int, skipped: Int, count: Int) {
   require 0 <= at < log.size, 0 <= skipped, 0 <= count <= 8 - skipped
   claim bits.number_at(log, 8 * at + skipped, count)
-      == (Int(log[at]) >> (8 - skipped - count)) % (1 << count) by {
-    cases skipped, count
-  }
+    == (Int(log[at]) >> (8 - skipped - count)) % (1 << count)
 
   if count > 0 { big_endian_byte(log, at, skipped, count - 1) }
 }
@@ -110,10 +97,7 @@ proof fn big_endian_byte(log: [u8], at: Int, skipped: Int, count: Int) {
 proof fn little_endian_byte(log: [u8], at: Int, skipped: Int, count: Int) {
   require 0 <= at < log.size, 0 <= skipped, 0 <= count <= 8 - skipped
   decreases count
-  claim low_bits.number_at(log, 8 * at + skipped, count)
-      == (Int(log[at]) >> skipped) % (1 << count) by {
-    cases skipped, count
-  }
+  claim low_bits.number_at(log, 8 * at + skipped, count) == (Int(log[at]) >> skipped) % (1 << count)
 
   if count > 0 { little_endian_byte(log, at, skipped + 1, count - 1) }
 }
@@ -138,7 +122,6 @@ proof fn wrapped_test(
   claim if has_low_bits(byte, shift, count, top) and low <= top <= low + span {
     probe.accepts(byte)
   } by {
-    unfold has_low_bits(byte, shift, count, top)
     cases count, shift
   }
 }
@@ -174,18 +157,4 @@ spec fn lists_some_fits(
     and every j in 0..fits.size {
       every i in 0..j { fits[i].start <= fits[j].start }
     }
-}
-
-proof fn lowest_bit(mask: u32) {
-  require mask != 0
-
-  spec lowest = mask.trailing_zeros()
-  claim has_bit32(mask, lowest)
-  claim every lane in 0..lanes {
-    if lane < lowest { not has_bit32(mask, lane) }
-  } by bits
-
-  claim every lane in 0..lanes {
-    has_bit32(mask & (mask - 1), lane) == (lane > lowest and has_bit32(mask, lane))
-  } by bits
 }
