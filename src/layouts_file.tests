@@ -81,6 +81,18 @@ test "mistakes in a layout" {
     == "5: expected the end of the line, but found `hard`"
 }
 
+test "a hard limit that's past either end of its type is refused" {
+  expect mistake_in_part("check i8 hard -129..0") == "5: this type only holds -128..127"
+  expect mistake_in_part("check u8 hard {each("-1..0", "0..256")}")
+    == "5: this type only holds 0..255"
+}
+
+test "no reading or layout can have one of the report's own words as its name" {
+  name = each("start", "bytes", "layout", "ambiguous", "gap")
+  expect mistake_in(["reading {name}"]) == "3: the name `{name}` is taken"
+  expect mistake_in(["layout {name} big-endian"]) == "3: the name `{name}` is taken"
+}
+
 test "a damaged file is read or refused, and never panics" (position: u16, new_byte: u8?) {
   var damaged = copy example.bytes
   index = Int(position) % damaged.size

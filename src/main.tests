@@ -1,6 +1,7 @@
 // These tests run the real main on a simulated machine.
 import random
 import server/scenarios { CommandResult, run_command, start_command, write_file }
+import ./catalog { Catalog }
 import ./plain_report
 import ./plain_table
 import ./wide_worlds
@@ -98,6 +99,13 @@ test "a gap that may hide a record is flagged, and a missing reading is blank" w
   })
 }
 
+fn expect_plain_report(catalog: Catalog, bytes: [u8], margin: Int) {
+  write_file("layouts", wide_worlds.layouts_text(catalog))
+  write_file("log", bytes)
+  stdout = plain_report.text(catalog, bytes, plain_table.findings(catalog, bytes, margin))
+  expect run_command("layouts log --margin {margin}") == CommandResult { stdout }
+}
+
 test "prints just what the plain versions do, for random layouts and logs" with scenarios {
   with_tool(() => {
     for seed in 0..150 {
@@ -105,12 +113,27 @@ test "prints just what the plain versions do, for random layouts and logs" with 
       unit = [1, 1000][seed % 2]
       catalog = wide_worlds.random_catalog(edit rng, unit)
       bytes = wide_worlds.random_log(edit rng, catalog, rng.below(200))
-      margin = rng.below(4) * unit
-      write_file("layouts", wide_worlds.layouts_text(catalog))
-      write_file("log", bytes)
-      stdout = plain_report.text(catalog, bytes, plain_table.findings(catalog, bytes, margin))
-      expect run_command("layouts log --margin {margin}") == CommandResult { stdout }
+      expect_plain_report(catalog, bytes, rng.below(4) * unit)
     }
+  })
+}
+
+test "and at the widest margin, with costs of up to a million" with scenarios {
+  with_tool(() => {
+    for seed in 0..20 {
+      var rng = random.new(seed)
+      catalog = wide_worlds.random_catalog(edit rng, 125_000)
+      expect_plain_report(catalog, wide_worlds.random_log(edit rng, catalog, 60), 1_000_000_000_000)
+    }
+  })
+}
+
+test "and for a log that fills two blocks, and whose CSV is written in several parts"
+    with scenarios {
+  with_tool(() => {
+    var rng = random.new(1)
+    catalog = layouts_file.parse(layouts)
+    expect_plain_report(catalog, wide_worlds.random_log(edit rng, catalog, 20_000), 0)
   })
 }
 
