@@ -44,7 +44,7 @@ Numbers are exact decimals or `0x` hex, and a cost is a whole number from 0 to 1
 | `date by NAME` | Each period shows this reading from its first and last records. |
 | `layout NAME big-endian` | Or `little-endian`. It's followed by its parts in order, which add up to whole bytes. |
 | `field NAME TYPE [hard RANGE] [scale S] [offset O] [wraps]` | Stores a reading, which is the stored number × S + O. |
-| `check TYPE hard RANGE` | A number that isn't a reading, such as a sync byte. |
+| `check TYPE [hard RANGE]` | A number that isn't a reading, such as a sync byte. |
 | `skip N bits` | Or `bytes`. |
 
 - A TYPE is `u1` to `u64`, or `i1` to `i64` in two's complement. Big-endian layouts fill each byte
@@ -74,14 +74,43 @@ million rows of CSV, and 140 MB of memory. The log is held in memory, and time g
 to it. Without their hard limits those layouts fit at every byte, and it takes 8 to 20 times as long.
 
 ## What's proved and what's tested
-- **Checked on every run:** the chosen records and gaps cover the log exactly once, and every record
-  is whole and keeps its layout's hard limits. It's proved that the search returns nothing that
-  fails this check, and that the check implies those rules. If it ever failed, the program would
-  stop before printing.
-- **Proved:** a step passes exactly when some number of whole cycles brings it within its limits.
-  Working out the step and the cycle is only tested.
-- **Only tested:** that the cost is the lowest, that ties and near ties are all disclosed, and which
-  way is shown. These are compared with trying every way to read 1,000 random logs of up to nine
-  bytes. Two million simulated records also go through the built program, and must all come back.
-- **Also only tested:** reading the layouts file, taking a field's bits from a record (which the
-  check above relies on), converting readings, and printing.
+**Proved,** for any layouts, log and margin:
+- The chosen records and gaps cover the log exactly once, and every record is whole and keeps the
+  hard limits of all its layout's fields.
+- The cost that the search reports is the cost of those records and gaps, and no other way to read
+  the log costs less.
+- If another way ties, or comes within the margin, then each record or byte of gap that it has and
+  the chosen way lacks is inside an ambiguous stretch. That stretch names its layout, or a gap, at
+  no more than what that way adds.
+- A field's number is what its bits say, and a reading is exactly that number × scale + offset.
+
+The claims are on `search` in [src/search.stet](src/search.stet). They take their words from
+[src/ways.stet](src/ways.stet) and [src/costs.stet](src/costs.stet), which restate the scoring above
+apart from the code that works it out, and from `stored`, `converted` and `is_kept_at` in
+src/field.stet and src/catalog.stet. Read those to judge what's proved.
+
+**Checked on every run:** the cover and the hard limits, once more, before anything is printed. A
+failure would stop the program. Given that check, it's proved that:
+- The CSV has one row for each record and each gap, in order, with every reading written exactly. A
+  row is marked ambiguous just when one of its bytes is in a stretch.
+- Each record is in one period, which has its layout. A period begins and ends with a record and
+  counts those that it holds, and neighboring periods have different layouts.
+
+**Where the proofs stop:**
+- They begin at the layouts as they were parsed. It's proved that the parser adds each field that it
+  reads to its layout, with the range that it read, and that every field lies inside its record.
+  Reading the file's words and numbers, and refusing its mistakes, is only tested.
+- They end at the list of periods and the bytes of the CSV. Writing the summary's text, handing the
+  CSV to standard output and reading the command line are only tested.
+- They're about runs that finish. That the program doesn't crash or hang is only tested.
+
+**Also only tested:** that nothing else is called ambiguous, that a rival's extra cost isn't
+understated, which of the ways that tie is shown, and that a gap is never shown in two parts.
+
+**How it's tested:**
+- The search is compared with trying every way to read 1,000 random logs of up to nine bytes, and
+  with a plain table on 400 logs of up to 400 bytes. Those have long records, fields of any width,
+  several rules for a reading, blocks of many sizes and margins up to the largest.
+- 2,000 random sets of layouts are written out, and must be parsed back the same.
+- All that the command prints is compared with a plain version's output, on 171 random logs.
+- Two million simulated records go through the built program, and must all come back.
