@@ -107,3 +107,8 @@ test "any catalog reads back as it was written" {
     expect parse(wide_worlds.layouts_text(written)) == written
   }
 }
+
+test "a comment that ends in a lone CR doesn't swallow the next line" {
+  expect mistake_in_part("field t u8 # heat\rcheck u8 hard 0xA5")
+    == "5: this line has a break in it that isn't LF or CR LF"
+}
