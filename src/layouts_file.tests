@@ -1,4 +1,4 @@
-import random
+import random { Rng }
 import ./wide_worlds
 
 const example: Str = embed "../examples/station.layouts"
@@ -111,4 +111,40 @@ test "any catalog reads back as it was written" {
 test "a comment that ends in a lone CR doesn't swallow the next line" {
   expect mistake_in_part("field t u8 # heat\rcheck u8 hard 0xA5")
     == "5: this line has a break in it that isn't LF or CR LF"
+}
+
+fn refused_line(text: Str) -> Int? {
+  _ = parse(text) catch e { return e.line }
+  none
+}
+
+// The catalog's lines, of which about half end in a comment.
+fn commented_lines(edit rng: Rng, catalog: Catalog) -> List<Text> {
+  comments: List<Text> = ["", "", " # 20 °C", "#check u8 hard 0"]
+  wide_worlds.layouts_text(catalog).lines().map(line => line + comments[rng.below(comments.size)])
+}
+
+test "comments, blank space and the usual line endings change nothing" {
+  for seed in 0..200 {
+    var rng = random.new(seed)
+    written = wide_worlds.random_catalog(edit rng, 1)
+    lines = commented_lines(edit rng, written)
+    for ending in ["\n", "\r\n", "\r\r\n", " \n\t", "\n\u{c}\n", "\n# a note\n"] {
+      expect parse(lines.join(ending) + ending) == written
+    }
+  }
+}
+
+test "no line is lost to any other kind of line break, wherever it is" {
+  for seed in 0..200 {
+    var rng = random.new(seed)
+    lines = commented_lines(edit rng, wide_worlds.random_catalog(edit rng, 1))
+    number = 1 + rng.below(lines.size - 1)
+
+    // These are all the others that Unicode says must end a line.
+    for ending in ["\r", "\u{b}", "\u{c}", "\u{85}", "\u{2028}", "\u{2029}"] {
+      text = lines[..number].join("\n") + ending + lines[number..].join("\n")
+      expect refused_line(text) == number
+    }
+  }
 }
