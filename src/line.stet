@@ -11,7 +11,16 @@ pub type Line { pub readonly number: Int, words: List<Str>, used: Size }
 
 const name_letters = ascii_set_where(c => c is 'a'..='z' | 'A'..='Z' | '0'..='9' | '_' | '-' | '.')
 
+// Some editors begin a new line at these and some don't, so it's unclear where a comment ends.
+fn is_line_break(char: Char) -> Bool {
+  char is '\r' | '\u{b}' | '\u{c}' | '\u{85}' | '\u{2028}' | '\u{2029}'
+}
+
 pub fn Line.new(number: Int, text: Str) -> Line {
+  if text.trim().char_list().any(is_line_break) {
+    fail Mistake { line: number, message: "this line has a break in it that isn't LF or CR LF" }
+  }
+
   (before_comment, _) = text.cut('#')
   Line { number, words: before_comment.words().list(), used: 0 }
 }
