@@ -38,6 +38,11 @@ test "a field with no scale counts whole units" {
   expect parsed.layouts[0].sources[0] is some(Source { scale: 1000, offset: 0, wraps: true, .. })
 }
 
+test "a cost or a count may be written in hex" {
+  parsed = parse("switch cost 0x10\ngap cost 2 per-byte 3\nlayout a big-endian\nskip 0x200 bytes")
+  expect parsed.switch_cost == 16 and parsed.layouts[0].size == 512
+}
+
 test "mistakes in the whole file" {
   expect parse("") fails Mistake { line: none, message: "there's no `switch` line" }
   expect parse("switch cost 0") fails Mistake { line: none, message: "there's no `gap` line" }
