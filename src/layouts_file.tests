@@ -113,6 +113,34 @@ test "any catalog reads back as it was written" {
   }
 }
 
+// If the word is a whole number, it's written again in one of the ways that README.md allows.
+fn respelled(edit rng: Rng, word: Str) -> Text {
+  unsigned = word.trim_prefix("-")
+  size = unsigned.parse_digits(10) else return word
+  sign = if word.starts_with("-") { "-" } else { "" }
+  sign + ["{size}", "0{size}", "{size}.00", "0x{size.hex(1)}"][rng.below(4)]
+}
+
+test "a number means the same however it's spelled, wherever it is" {
+  for seed in 0..300 {
+    var rng = random.new(seed)
+    written = wide_worlds.random_catalog(edit rng, 1 + rng.below(100_000))
+    lines = wide_worlds.layouts_text(written).lines().map(line => {
+      line.words()
+        .map(word => word.split_text("..").map(end => respelled(edit rng, end)).join(".."))
+    })
+
+    expect parse(lines.map(words => words.join(" ")).join("\n")) == written
+  }
+}
+
+test "a cost or a count that's negative, too large or not whole is refused" {
+  bad = each("-1", "-0x1", "1.5", "1".repeat(31))
+  expect parse("switch cost {each(bad, "0xF4241")}") fails Mistake { line: 1, .. }
+  expect mistake_in(["reading t decimals {each(bad, "0x13")}"]).starts_with("3: expected a count")
+  expect mistake_in_part("skip {bad} bytes") == "5: expected a count, but found `{bad}`"
+}
+
 test "a comment that ends in a lone CR doesn't swallow the next line" {
   expect mistake_in_part("field t u8 # heat\rcheck u8 hard 0xA5")
     == "5: this line has a break in it that isn't LF or CR LF"
