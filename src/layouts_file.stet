@@ -1,12 +1,14 @@
 // Reads a layouts file, whose format README.md gives.
 import decimal { Places }
-import ./amount { Scale }
+import ./amount { Amount, Scale }
 import ./catalog { Catalog, Cost, Layout, Reading, Rule, Source }
 import ./field { Field, Limits, Order, Width }
 import ./line { Line, Mistake }
 
 // The report uses these words beside the names of readings and layouts.
 const reserved_names: List<Text> = ["start", "bytes", "layout", "ambiguous", "gap"]
+
+type Count = Amount where it >= 0
 
 // The lines that begin with `switch`, `gap` and `date` stand alone. Each other one begins a reading
 // or a layout, or adds to the latest.
@@ -84,7 +86,7 @@ fn Draft.add_reading(edit self, edit line: Line) {
   name = new_name(edit line, @readings.map(reading => reading.name))
   var decimals: Places = 0
   if line.accept("decimals") {
-    decimals = line.next("a count from 0 to 18", word => Places.of(try word.parse_digits(10)))
+    decimals = line.next("a count from 0 to 18", word => Places.of(try amount.parse(word, 0)))
   }
 
   @readings.push(Reading { name, decimals })
@@ -144,9 +146,9 @@ fn LayoutDraft.add_part(edit self, edit line: Line, readings: [Reading]) {
   } else if line.accept("check") {
     _ = @add_field(edit line)
   } else if line.accept("skip") {
-    count = line.next("a count", word => word.parse_digits(10))
+    count = line.next("a count", word => Count.of(try amount.parse(word, 0)))
     unit = line.next("`bits` or `bytes`", word => bits_in(word))
-    @advance(line, i128(count) * unit)
+    @advance(line, count * unit)
   } else {
     fail line.expected("`field`, `check` or `skip`")
   }

@@ -70,7 +70,7 @@ fn as_name(word: Str) -> Text? {
 // Reads a keyword and then a cost.
 pub fn Line.cost(edit self, keyword: Str) -> Cost {
   @demand(keyword)
-  @next("a cost from 0 to 1000000", word => Cost.of(try word.parse_digits(10)))
+  @next("a cost from 0 to 1000000", word => Cost.of(try amount.parse(word, 0)))
 }
 
 pub fn Line.amount(edit self, decimals: Places) -> Amount {
