@@ -160,6 +160,13 @@ test "input that can't be used is refused, and nothing is printed" with scenario
   })
 }
 
+test "a degree sign that was saved as Latin-1 is refused with its line" with scenarios {
+  with_tool(() => {
+    write_file("latin", concat(["switch cost 1\nreading heat # ", [u8(0xB0)], "C\n"]))
+    expect run_command("latin log") == refusal("latin:2: this line isn't UTF-8 text")
+  })
+}
+
 test "a reader that goes away ends the tool with 141" with scenarios {
   with_tool(() => {
     process = start_command("layouts log")
