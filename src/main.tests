@@ -167,6 +167,22 @@ test "a degree sign that was saved as Latin-1 is refused with its line" with sce
   })
 }
 
+test "a stray byte anywhere in the layouts file is refused with its line" with scenarios {
+  with_tool(() => {
+    strays: [u8; 5] = [0, '$', 0x80, 0xC3, 0xFF]
+    for at in 0..=layouts.size {
+      before = layouts.bytes[..at]
+      line = 1 + before.count(byte => byte == '\n')
+      for stray in strays {
+        write_file("damaged", concat([before, [stray], layouts.bytes[at..]]))
+        result = run_command("damaged log")
+        expect result.exit_code == 2 and result.stdout == ""
+        expect result.stderr.starts_with("unmarked: damaged:{line}: ")
+      }
+    }
+  })
+}
+
 test "a reader that goes away ends the tool with 141" with scenarios {
   with_tool(() => {
     process = start_command("layouts log")
