@@ -32,5 +32,5 @@ SPEC.md is a brief, so these were decided without the owner.
   up to 30 digits, and a scale is at most 10^18, so that arithmetic is exact.
 - A field lies within eight bytes, so a 64-bit one begins on a byte.
 - The words after a field's type go in the order that README.md gives.
-- A line of the layouts file ends in LF or CR LF. One with any other line break inside it, such as a
-  lone CR, is refused, even if that's in a comment.
+- The layouts file is UTF-8, and its lines end in LF or CR LF. A line that isn't UTF-8, or has any
+  other line break inside it, such as a lone CR, is refused, even if that's in a comment.

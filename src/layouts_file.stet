@@ -30,9 +30,9 @@ type LayoutDraft {
 }
   claim catalog.are_parts_of(@fields, @sources, @bits)
 
-pub fn parse(text: Str) -> Catalog fails Mistake {
+pub fn parse(bytes: [u8]) -> Catalog fails Mistake {
   var draft = Draft {}
-  for index, content in text.lines() {
+  for index, content in decode(bytes).lines() {
     var line = Line(index + 1, content)
     if line.is_finished() { continue }
     draft.add(edit line)
@@ -50,6 +50,13 @@ pub fn parse(text: Str) -> Catalog fails Mistake {
     layouts: draft.layouts.map(layout => layout.finish()),
     date_reading: draft.date_reading,
   }
+}
+
+fn decode(bytes: [u8]) -> Str {
+  if bytes.utf8() is some(text) { return text }
+  at = bytes.find_invalid_utf8() else panic("bytes that aren't UTF-8 have an invalid one")
+  line = 1 + bytes[..at].count(byte => byte == '\n')
+  fail Mistake { line, message: "this line isn't UTF-8 text" }
 }
 
 fn lacks(keyword: Str) -> Mistake {

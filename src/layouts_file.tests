@@ -102,7 +102,7 @@ test "a damaged file is read or refused, and never panics" (position: u16, new_b
   var damaged = copy example.bytes
   index = Int(position) % damaged.size
   if new_byte is some(byte) { damaged[index] = byte } else { damaged.truncate(index) }
-  _ = parse(damaged.utf8_lossy()) catch _ { return }
+  _ = parse(damaged) catch _ { return }
 }
 
 test "any catalog reads back as it was written" {

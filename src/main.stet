@@ -28,8 +28,8 @@ Options is cli.Cli {
 type Failure = bad_input(Text) | write_failed(Text)
 
 fn read_scoring(file: cli.File) -> Scoring {
-  text = io.read_text(file.path()) catch e { fail Failure.bad_input("{e}") }
-  catalog = layouts_file.parse(text) catch mistake {
+  bytes = io.read(file.path()) catch e { fail Failure.bad_input("{e}") }
+  catalog = layouts_file.parse(bytes) catch mistake {
     line = if mistake.line is some(number) { ":{number}" } else { "" }
     fail Failure.bad_input("{file.text()}{line}: {mistake.message}")
   }
