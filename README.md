@@ -97,9 +97,9 @@ failure would stop the program. Given that check, it's proved that:
   counts those that it holds, and neighboring periods have different layouts.
 
 **Where the proofs stop:**
-- They begin at the layouts as they were parsed. It's proved that the parser adds each field that it
-  reads to its layout, with the range that it read, and that every field lies inside its record.
-  Reading the file's words and numbers, and refusing its mistakes, is only tested.
+- They begin at the layouts as they were parsed, whose fields are proved to lie inside their records.
+  That those are the fields, limits and costs that you wrote, and that your mistakes are refused, is
+  only tested.
 - They end at the list of periods and the bytes of the CSV. Writing the summary's text, handing the
   CSV to standard output and reading the command line are only tested.
 - They're about runs that finish. That the program doesn't crash or hang is only tested.
@@ -111,6 +111,7 @@ understated, which of the ways that tie is shown, and that a gap is never shown 
 - The search is compared with trying every way to read 1,000 random logs of up to nine bytes, and
   with a plain table on 400 logs of up to 400 bytes. Those have long records, fields of any width,
   several rules for a reading, blocks of many sizes and margins up to the largest.
-- 2,000 random sets of layouts are written out, and must be parsed back the same.
+- 2,000 random sets of layouts are written out, and must be parsed back the same. So must hundreds
+  more with comments, other line endings and other spellings of their numbers.
 - All that the command prints is compared with a plain version's output, on 171 random logs.
 - Two million simulated records go through the built program, and must all come back.
