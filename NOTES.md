@@ -5,7 +5,16 @@ SPEC.md is a brief, so these were decided without the owner.
 - **What is "the stated scoring"?** The brief gives no numbers, so the layouts file states every
   cost, and the program has none of its own.
 - **Is a record compared with the one before a gap?** No, since nobody knows how many records the
-  gap swallowed. A change of layout across a gap still pays the penalty for switching.
+  gap swallowed. A change of layout across a gap still pays the penalty for switching. So a clock
+  may run backward across a gap for free, and noise that fits a layout at either end of a log can
+  date a period, with no warning. The alternative is to charge for a `rises` reading that falls there.
+- **Should a good record between two gaps be kept?** Only if that's cheaper than one longer gap. With
+  the example's costs it isn't, so the record is left out of the CSV, and only a `--margin` shows it.
+- **Should `check TYPE` with no `hard` be refused?** It's accepted, and rules nothing out, so a
+  forgotten sync value goes unnoticed. If it were refused, `skip` would do the same job.
+- **How much memory may a run take?** No limit is set, and README.md says what long records cost.
+  Holding 4 blocks at a time, and not 16, took 0.6 GB in place of 1.5 GB and about 15% longer, but
+  it can't use more than four cores.
 - **Can a station go back to an older layout?** Yes. Any layout may follow any other.
 - **Do any stations store floats, or records of varying length?** Taken as no: a field is an
   integer, and all the records of a layout have one size.

@@ -26,7 +26,8 @@ Build it with `stet release -o out/unmarked`, and then:
     12,12,v1,no,1000000129,65521,2.00,25.60,106
 
 Without `--show` it prints both. The log may be `-`, for standard input. The exit code is 2 if an
-argument or a file can't be used, 3 if output was lost, and otherwise 0, even with gaps or ties.
+argument or a file can't be used, 3 if output was lost, and 141 if the reader of a pipe went away, as
+`head` does. A run that finishes exits with 0, even with gaps or ties.
 
 ## The layouts file
 [examples/station.layouts](examples/station.layouts) is a whole one. `#` begins a comment, and
@@ -72,6 +73,13 @@ takes the first layout in the file, and then a gap.
 On four cores, a simulated log of 101 MB with the example's layouts takes 1.6 s, or 2.4 s with its 8
 million rows of CSV, and 140 MB of memory. The log is held in memory, and time grows in proportion
 to it. Without their hard limits those layouts fit at every byte, and it takes 8 to 20 times as long.
+
+So give each layout a sync byte or another tight limit if you can. Layouts that fit nearly
+everywhere are costly in three more ways:
+- **Long records take memory.** Three layouts of 4 KB take 1.5 GB for a log of 100 MB, or 0.2 GB with
+  a sync byte. Three of 64 KB take 2.6 GB for a log of 20 MB.
+- **Many layouts take time.** Thirty take 100 s for 20 MB, or 3 s with a sync byte.
+- **So does a wide margin.** With a switch that costs 60, `--margin 1000` takes about 20 times as long.
 
 ## What's proved and what's tested
 **Proved,** for any layouts, log and margin:

@@ -82,7 +82,8 @@ pub fn search(scoring: Scoring, log: [u8], margin: Margin) -> Findings {
   claim timeline.is_exact_cover(rows, log.size)
   claim every row in rows { timeline.is_gap_or_record(row, scoring.catalog.layouts, log) }
 
-  // At this size, all the checkpoints take about as much memory as one block's outlook.
+  // At this size, all the checkpoints take about as much memory as one block's outlook. A whole
+  // batch of outlooks is held at once, so they take most of the memory.
   balanced = log.size.isqrt() * scoring.catalog.longest_record().isqrt()
   findings = search_in_blocks(scoring, log, margin, max(balanced, min_block_size))
   if not timeline.is_sound(findings.runs, scoring.catalog.layouts, log) {
