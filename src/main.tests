@@ -99,6 +99,97 @@ test "a gap that may hide a record is flagged, and a missing reading is blank" w
   })
 }
 
+// A record is an A and then its time, so "A5" has the time 53.
+fn clock_layouts(rules: Str, field_options: Str = "") -> Text {
+  "switch cost 1\ngap cost 3 per-byte 2\nreading time\n{rules}\ndate by time\n"
+    + "layout a big-endian\ncheck u8 hard 0x41\nfield time u8 {field_options}\n"
+}
+
+const rises = "rises 1..3 cost 2"
+
+fn expect_summary(layouts_text: Str, input: Str, totals: Str, periods: [Str], gap: Str? = none) {
+  write_file("layouts", layouts_text)
+  gaps = if gap is some(span) { "\n  {span}" } else { " none" }
+  expect run_command("layouts - --show summary", input: input) == CommandResult {
+    stdout: "{totals}\n\nPeriods:\n  {periods.join("\n  ")}\n\nGaps:{gaps}\n\n"
+      + "Ambiguous stretches: none\n",
+  }
+}
+
+test "a date beyond a gap is unconfirmed, even if its reading has no rules" with scenarios {
+  with_tool(() => {
+    expect_summary(
+      clock_layouts(rises),
+      "A5A6A7..A0",
+      "4 records and 2 bytes of gaps, at a cost of 7",
+      ["bytes 0..9: a, 4 records, time 53 to 48 (unconfirmed)"],
+      gap: "bytes 6..7",
+    )
+    expect_summary(
+      clock_layouts(""),
+      "A9A0.A5",
+      "3 records and 1 byte of gaps, at a cost of 5",
+      ["bytes 0..6: a, 3 records, time 57 to 53 (unconfirmed)"],
+      gap: "bytes 4..4",
+    )
+  })
+}
+
+test "a first date that breaks a rule is marked, but not in the CSV" with scenarios {
+  with_tool(() => {
+    write_file("layouts", clock_layouts(rises))
+    expect run_command("layouts -", input: "A!A5A6A9") == CommandResult {
+      stdout: "4 records and 0 bytes of gaps, at a cost of 2\n\n"
+        + "Periods:\n  bytes 0..7: a, 4 records, time 33 (unconfirmed) to 57\n\n"
+        + "Gaps: none\n\nAmbiguous stretches: none\n\n"
+        + "Records:\nstart,bytes,layout,ambiguous,time\n"
+        + "0,2,a,no,33\n2,2,a,no,53\n4,2,a,no,54\n6,2,a,no,57\n",
+    }
+  })
+}
+
+test "another period confirms nothing, and one with no dates has no mark" with scenarios {
+  with_tool(() => {
+    expect_summary(
+      clock_layouts(rises)
+        + "layout b big-endian\ncheck u8 hard 0x42\nfield time u8\n"
+        + "layout c big-endian\ncheck u8 hard 0x43\n",
+      "A0A1B2A3.A4C",
+      "6 records and 1 byte of gaps, at a cost of 8",
+      [
+        "bytes 0..3: a, 2 records, time 48 to 49",
+        "bytes 4..5: b, 1 record, time 50 (unconfirmed) to 50 (unconfirmed)",
+        "bytes 6..10: a, 2 records, time 51 (unconfirmed) to 52 (unconfirmed)",
+        "bytes 11..11: c, 1 record",
+      ],
+      gap: "bytes 8..8",
+    )
+  })
+}
+
+test "an unusual date isn't marked, and nor is a jump in the middle of a period" with scenarios {
+  with_tool(() => {
+    expect_summary(
+      clock_layouts("{rises}\nusually 50..60 cost 1"),
+      "A5A6.A0A1",
+      "4 records and 1 byte of gaps, at a cost of 7",
+      ["bytes 0..8: a, 4 records, time 53 to 49"],
+      gap: "bytes 4..4",
+    )
+  })
+}
+
+test "a clock may wrap, and has to keep even a rule that costs nothing" with scenarios {
+  with_tool(() => {
+    expect_summary(
+      clock_layouts("{rises}\ndrifts 2 cost 0", "hard 48..57 offset -48 wraps"),
+      "A9A0A1A4",
+      "4 records and 0 bytes of gaps, at a cost of 0",
+      ["bytes 0..7: a, 4 records, time 9 to 4 (unconfirmed)"],
+    )
+  })
+}
+
 fn expect_plain_report(catalog: Catalog, bytes: [u8], margin: Int) {
   write_file("layouts", wide_worlds.layouts_text(catalog))
   write_file("log", bytes)
