@@ -1,7 +1,7 @@
 // Slow and obvious versions, written from README.md's words. They use the program's types, but call
 // none of its functions.
 import ./ambiguity { Rival, Stretch }
-import ./catalog { Catalog, Source }
+import ./catalog { Catalog, Rule, Source }
 import ./field { Field }
 import ./timeline { Run }
 
@@ -78,21 +78,34 @@ fn reading_cost(catalog: Catalog, log: [u8], index: Int, previous: Piece?, recor
   neighbor = previous else return total
   earlier = source_in(catalog, neighbor, index) else return total
   step = value - converted(earlier, log, neighbor.start)
-  cycles = [earlier, source].filter(each => each.wraps).map(each => {
-    (each.field.hard.high - each.field.hard.low + 1) * each.scale.abs()
-  })
-
   for rule in reading.step_rules {
-    var shifted = step
-    if cycles.min() is some(cycle) {
-      while shifted > rule.limits.high { shifted -= cycle }
-      while shifted < rule.limits.low { shifted += cycle }
-    }
-
-    if shifted < rule.limits.low or shifted > rule.limits.high { total += rule.cost }
+    if not passes(rule, step, [earlier, source]) { total += rule.cost }
   }
 
   total
+}
+
+fn passes(rule: Rule, step: i128, sources: [Source]) -> Bool {
+  cycles = sources.filter(each => each.wraps).map(each => {
+    (each.field.hard.high - each.field.hard.low + 1) * each.scale.abs()
+  })
+
+  var shifted = step
+  if cycles.min() is some(cycle) {
+    while shifted > rule.limits.high { shifted -= cycle }
+    while shifted < rule.limits.low { shifted += cycle }
+  }
+
+  rule.limits.low <= shifted <= rule.limits.high
+}
+
+// Whether these, the first or last two records of a period, confirm its date by that reading.
+pub fn confirm(catalog: Catalog, log: [u8], index: Int, records: [Run]) -> Bool {
+  [earlier, later] = records else return false
+  source = catalog.layouts[later.layout else panic("a gap")].sources[index] else panic("no date")
+  step = converted(source, log, later.start) - converted(source, log, earlier.start)
+  earlier.end == later.start
+    and catalog.readings[index].step_rules.all(rule => passes(rule, step, [source]))
 }
 
 fn source_in(catalog: Catalog, piece: Piece, index: Int) -> Source? {

@@ -40,7 +40,12 @@ fn summary(catalog: Catalog, log: [u8], findings: Findings, rows: [Run]) -> Text
     var line = "{span(first.start, last.end)}: {name(catalog, first.layout) else ""}, "
     line += period.size.with_noun("record", "records")
     if catalog.date_reading is some(index) and value(catalog, log, first, index) is some(from) {
-      line += ", {catalog.readings[index].name} {from} to {value(catalog, log, last, index) else ""}"
+      to = value(catalog, log, last, index) else ""
+      marks = [period.first_items(2), period.last_items(2)].map(pair => {
+        if plain.confirm(catalog, log, index, pair) { "" } else { " (unconfirmed)" }
+      })
+
+      line += ", {catalog.readings[index].name} {from}{marks[0]} to {to}{marks[1]}"
     }
 
     line
