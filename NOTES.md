@@ -6,8 +6,7 @@ SPEC.md is a brief, so these were decided without the owner.
   cost, and the program has none of its own.
 - **Is a record compared with the one before a gap?** No, since nobody knows how many records the
   gap swallowed. A change of layout across a gap still pays the penalty for switching. So a clock
-  may run backward across a gap for free, and noise that fits a layout at either end of a log can
-  date a period, with no warning. The alternative is to charge for a `rises` reading that falls there.
+  may run backward across a gap for free.
 - **Should a good record between two gaps be kept?** Only if that's cheaper than one longer gap. With
   the example's costs it isn't, so the record is left out of the CSV, and only a `--margin` shows it.
 - **Should `check TYPE` with no `hard` be refused?** It's accepted, and rules nothing out, so a
@@ -27,6 +26,8 @@ SPEC.md is a brief, so these were decided without the owner.
 5. A converted reading is exactly what the station stored, scaled as my layout says, with no
    rounding.
 6. A mistake in my layouts file is refused with its line, and never guessed at.
+7. A period's date is shown unmarked just when the record next to it in that period confirms it. A
+   mark changes nothing else in the output.
 
 ## Other rules
 - If both of two neighboring records wrap a reading, the shorter cycle is used. If one does, its

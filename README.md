@@ -42,7 +42,7 @@ Numbers are exact decimals or `0x` hex, and a cost is a whole number from 0 to 1
 | `usually RANGE cost C` | A record pays C if the reading is outside the range. |
 | `rises RANGE cost C` | A record pays C unless the reading has risen by that much since the previous record. |
 | `drifts D cost C` | A record pays C if the reading has moved by more than D since the previous record. |
-| `date by NAME` | Each period shows this reading from its first and last records. |
+| `date by NAME` | Each period shows this reading from its first and last records. See [Dates](#dates). |
 | `layout NAME big-endian` | Or `little-endian`. It's followed by its parts in order, which add up to whole bytes. |
 | `field NAME TYPE [hard RANGE] [scale S] [offset O] [wraps]` | Stores a reading, which is the stored number × S + O. |
 | `check TYPE [hard RANGE]` | A number that isn't a reading, such as a sync byte. |
@@ -59,6 +59,24 @@ Numbers are exact decimals or `0x` hex, and a cost is a whole number from 0 to 1
 
 The cost of a log is the sum of all these. A layout pays nothing for a reading that it lacks, so one
 with few rules and no hard limits will win too easily.
+
+## Dates
+A period's dates are the `date by` reading of its first and last records. One damaged record can make
+either wrong, so a date is marked unless the record next to it confirms it:
+
+    bytes 0..298: v3, 21 records, time 1000000000 to 7 (unconfirmed)
+
+The first date is confirmed if the period's first two records touch, with no gap between them, and
+the step from one to the other passes every `rises` and `drifts` rule of that reading. The last date
+is judged likewise, by the last two records.
+- Wrapping counts as it does in the scoring, and a rule counts even if it costs 0. `usually` rules and
+  other readings don't count. If the reading has no `rises` or `drifts` rule, touching is enough.
+- Records of another period confirm nothing, so a period of one record has both dates unconfirmed.
+- A period that shows no dates shows no mark.
+
+An unmarked date can still be wrong. Two wrong records that agree confirm each other, and an error
+that's small enough to pass the rules goes unseen. A clock that jumps in the middle of a period isn't
+marked.
 
 ## Ties
 A byte is ambiguous if another way to read the whole log costs the same and puts it in a different
@@ -122,4 +140,5 @@ understated, which of the ways that tie is shown, and that a gap is never shown 
 - 2,000 random sets of layouts are written out, and must be parsed back the same. So must hundreds
   more with comments, other line endings and other spellings of their numbers.
 - All that the command prints is compared with a plain version's output, on 171 random logs.
+- The marks on dates are compared with that version's for every way to read 300 logs of seven bytes.
 - Two million simulated records go through the built program, and must all come back.

@@ -144,6 +144,13 @@ pub fn Scoring.step_cost(self, log: [u8], earlier: Size, later: Size, boundary: 
   total
 }
 
+// Whether the step from the record at `from` to the one at `to`, which store a reading in the same
+// way, passes all of its `rises` and `drifts` rules. A cost can't tell, since a rule may cost 0.
+pub fn is_steady(reading: Reading, source: Source, log: [u8], from: Size, to: Size) -> Bool {
+  step = source.value(log, to) - source.value(log, from)
+  reading.step_rules.all(rule => allows_step(rule.limits, step, cycle_of(source)))
+}
+
 // A reading that wraps may have gone around any number of times.
 inline fn allows_step(limits: Limits, step: i128, cycle: Cycle?) -> Bool {
   claim if cycle is none { result == (limits.low <= step <= limits.high) }

@@ -2,6 +2,7 @@
 import decimal
 import ./ambiguity { Rival }
 import ./catalog { Catalog }
+import ./scoring
 import ./search { Findings }
 import ./timeline { Period }
 
@@ -46,9 +47,18 @@ fn dates(catalog: Catalog, log: [u8], period: Period) -> Text {
   layout = catalog.layouts[period.layout]
   source = layout.sources[index] else return ""
   reading = catalog.readings[index]
-  first = decimal.text(source.value(log, period.start), reading.decimals)
-  last = decimal.text(source.value(log, period.end - layout.size), reading.decimals)
-  ", {reading.name} {first} to {last}"
+  (first, last) = (period.start, period.end - layout.size)
+  is_first_confirmed =
+    period.first_two_touch and scoring.is_steady(reading, source, log, first, first + layout.size)
+  is_last_confirmed =
+    period.last_two_touch and scoring.is_steady(reading, source, log, last - layout.size, last)
+  from = decimal.text(source.value(log, first), reading.decimals)
+  to = decimal.text(source.value(log, last), reading.decimals)
+  ", {reading.name} {from}{mark(is_first_confirmed)} to {to}{mark(is_last_confirmed)}"
+}
+
+fn mark(is_confirmed: Bool) -> Str {
+  if is_confirmed { "" } else { " (unconfirmed)" }
 }
 
 fn describe_rival(catalog: Catalog, rival: Rival) -> Text {

@@ -7,7 +7,14 @@ import ./catalog { Layout }
 pub data Run { start: Size, end: Size, layout: Size? }
 
 // The time from one change of firmware to the next. It may have gaps inside, but not at its ends.
-pub data Period { start: Size, end: Size, layout: Size, records: Int }
+pub data Period {
+  start: Size,
+  end: Size,
+  layout: Size,
+  records: Int,
+  first_two_touch: Bool,  // It has a second record, and no gap comes before that.
+  last_two_touch: Bool,
+}
 
 // The runs, cut into single records and single bytes of gaps.
 pub spec fn pieces(runs: [Run], layouts: [Layout]) -> [Run] {
@@ -99,10 +106,20 @@ pub fn periods(runs: [Run], layouts: [Layout]) -> List<Period> {
     layout = run.layout else continue
     records = (run.end - run.start) / layouts[layout].size
     if edit found.last() is some(last) and last.layout == layout {
+      touches = last.end == run.start
+      if last.records == 1 { last.first_two_touch = touches }
+      last.last_two_touch = records > 1 or touches
       last.end = run.end
       last.records += records
     } else {
-      found.push(Period { start: run.start, end: run.end, layout, records })
+      found.push(Period {
+        start: run.start,
+        end: run.end,
+        layout,
+        records,
+        first_two_touch: records > 1,
+        last_two_touch: records > 1,
+      })
     }
   }
 

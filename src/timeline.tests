@@ -35,9 +35,29 @@ test "a period spans the gaps inside it, but not those around it" {
     run(9, 10, 1),
   ]
   expect periods(runs, layouts_file.parse(two_layouts).layouts) == [
-    Period { start: 1, end: 8, layout: 0, records: 3 },
-    Period { start: 9, end: 10, layout: 1, records: 1 },
+    Period {
+      start: 1,
+      end: 8,
+      layout: 0,
+      records: 3,
+      first_two_touch: true,
+      last_two_touch: false,
+    },
+    Period {
+      start: 9,
+      end: 10,
+      layout: 1,
+      records: 1,
+      first_two_touch: false,
+      last_two_touch: false,
+    },
   ]
+}
+
+test "records touch even if they're in different runs" {
+  runs = [run(0, 2, 0), run(2, 4, 0)]
+  expect periods(runs, layouts_file.parse(two_layouts).layouts)
+    is [Period { first_two_touch: true, last_two_touch: true, .. }]
 }
 
 test "the check accepts sound runs" {
