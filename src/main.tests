@@ -251,6 +251,21 @@ test "input that can't be used is refused, and nothing is printed" with scenario
   })
 }
 
+test "a check with no hard limit is refused, and one that allows its whole type isn't"
+    with scenarios {
+  with_tool(() => {
+    write_file("station.layouts", clock_layouts(rises).replace(" hard 0x41", ""))
+    expect run_command("station.layouts -", input: "A0A1")
+      == refusal("station.layouts:7: expected `hard`, but the line ends")
+    expect_summary(
+      clock_layouts(rises).replace("0x41", "0..255"),
+      "A0Z1",
+      "2 records and 0 bytes of gaps, at a cost of 0",
+      ["bytes 0..3: a, 2 records, time 48 to 49"],
+    )
+  })
+}
+
 test "a degree sign that was saved as Latin-1 is refused with its line" with scenarios {
   with_tool(() => {
     write_file("latin", concat(["switch cost 1\nreading heat # ", [u8(0xB0)], "C\n"]))
