@@ -86,6 +86,12 @@ test "mistakes in a layout" {
     == "5: expected the end of the line, but found `hard`"
 }
 
+test "a check of any type needs its hard limit, and the message says so" {
+  check = "check {each("u", "i")}{each(1..65)}"
+  expect mistake_in_part(check + each("", " # hard 0")) == "5: expected `hard`, but the line ends"
+  expect mistake_in_part("{check} 0") == "5: expected `hard`, but found `0`"
+}
+
 test "a hard limit that's past either end of its type is refused" {
   expect mistake_in_part("check i8 hard -129..0") == "5: this type only holds -128..127"
   expect mistake_in_part("check u8 hard {each("-1..0", "0..256")}")
@@ -149,6 +155,27 @@ test "a comment that ends in a lone CR doesn't swallow the next line" {
 fn refused_line(text: Str) -> Int? {
   _ = parse(text) catch e { return e.line }
   none
+}
+
+// Whether README.md lets a line stop before this word, which it puts in brackets.
+table begins_option(keyword: Str, word: Str) -> Bool {
+  "reading" | "decimals"                               => true
+  "field"   | "hard" or "scale" or "offset" or "wraps" => true
+  _         | _                                        => false
+}
+
+test "a line that stops early is refused with its line, unless the rest is optional" {
+  for seed in 0..100 {
+    var rng = random.new(seed)
+    lines = wide_worlds.layouts_text(wide_worlds.random_catalog(edit rng, 1)).lines()
+    for index, line in lines {
+      words = line.words().list()
+      for kept in 1..words.size {
+        cut = (lines[..index] + [words[..kept].join(" ")[..]] + lines[index + 1..]).join("\n")
+        expect (refused_line(cut) == index + 1) == not begins_option(words[0], words[kept])
+      }
+    }
+  }
 }
 
 // The catalog's lines, of which about half end in a comment.

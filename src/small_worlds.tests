@@ -17,7 +17,11 @@ pub fn random_catalog(edit rng: Rng) -> Catalog {
         "field count u8 hard 0..3 wraps",
         "field count u2 wraps\nskip 6 bits",
       ]),
-      pick(edit rng, ["field heat u8 hard 0..2", "field heat i8 scale -0.5 offset 1", "check u8"]),
+      pick(edit rng, [
+        "field heat u8 hard 0..2",
+        "field heat i8 scale -0.5 offset 1",
+        "check u8 hard 0..255",
+      ]),
       pick(edit rng, ["", "", "check u8 hard 1..3", "check i16 hard -1..513"]),
     ]
 

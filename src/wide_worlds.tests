@@ -160,19 +160,18 @@ fn layout_text(layout: Layout, readings: [Reading]) -> Text {
   for each in layout.fields {
     if each.first_bit > bits { text += "skip {each.first_bit - bits} bits\n" }
     bits = each.first_bit + each.width
-    var stored = "{if each.is_signed { "i" } else { "u" }}{each.width}"
-    if each.hard != type_limits(each.width, each.is_signed) {
-      stored += " hard {range_text(each.hard, 0)}"
-    }
-
+    type_name = "{if each.is_signed { "i" } else { "u" }}{each.width}"
+    hard = " hard {range_text(each.hard, 0)}"
     if layout.sources.find_where(source => source?.field == each) is some(index)
         and layout.sources[index] is some(source) {
       Reading { name, decimals, .. } = readings[index]
-      text += "field {name} {stored} scale {decimal.text(source.scale, decimals)}"
+      text += "field {name} {type_name}"
+      if each.hard != type_limits(each.width, each.is_signed) { text += hard }
+      text += " scale {decimal.text(source.scale, decimals)}"
       text += " offset {decimal.text(source.offset, decimals)}"
       text += if source.wraps { " wraps\n" } else { "\n" }
     } else {
-      text += "check {stored}\n"
+      text += "check {type_name}{hard}\n"
     }
   }
 
