@@ -9,8 +9,6 @@ SPEC.md is a brief, so these were decided without the owner.
   may run backward across a gap for free.
 - **Should a good record between two gaps be kept?** Only if that's cheaper than one longer gap. With
   the example's costs it isn't, so the record is left out of the CSV, and only a `--margin` shows it.
-- **Should `check TYPE` with no `hard` be refused?** It's accepted, and rules nothing out, so a
-  forgotten sync value goes unnoticed. If it were refused, `skip` would do the same job.
 - **How much memory may a run take?** No limit is set, and README.md says what long records cost.
   Holding 4 blocks at a time, and not 16, took 0.6 GB in place of 1.5 GB and about 15% longer, but
   it can't use more than four cores.

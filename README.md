@@ -45,7 +45,7 @@ Numbers are exact decimals or `0x` hex, and a cost is a whole number from 0 to 1
 | `date by NAME` | Each period shows this reading from its first and last records. See [Dates](#dates). |
 | `layout NAME big-endian` | Or `little-endian`. It's followed by its parts in order, which add up to whole bytes. |
 | `field NAME TYPE [hard RANGE] [scale S] [offset O] [wraps]` | Stores a reading, which is the stored number × S + O. |
-| `check TYPE [hard RANGE]` | A number that isn't a reading, such as a sync byte. |
+| `check TYPE hard RANGE` | A number that isn't a reading, such as a sync byte. It's refused without `hard`. |
 | `skip N bits` | Or `bytes`. |
 
 - A TYPE is `u1` to `u64`, or `i1` to `i64` in two's complement. Big-endian layouts fill each byte
@@ -138,7 +138,8 @@ understated, which of the ways that tie is shown, and that a gap is never shown 
   with a plain table on 400 logs of up to 400 bytes. Those have long records, fields of any width,
   several rules for a reading, blocks of many sizes and margins up to the largest.
 - 2,000 random sets of layouts are written out, and must be parsed back the same. So must hundreds
-  more with comments, other line endings and other spellings of their numbers.
+  more with comments, other line endings and other spellings of their numbers. A line that's cut
+  short must be refused, unless the rest of it is optional.
 - All that the command prints is compared with a plain version's output, on 171 random logs.
 - The marks on dates are compared with that version's for every way to read 300 logs of seven bytes.
 - Two million simulated records go through the built program, and must all come back.

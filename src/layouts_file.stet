@@ -148,10 +148,10 @@ fn LayoutDraft.add_part(edit self, edit line: Line, readings: [Reading]) {
       fail line.mistake("this layout already has `{readings[index].name}`")
     }
 
-    stored = @add_field(edit line)
+    stored = @add_field(edit line, needs_hard: false)
     @sources[index] = read_conversion(edit line, stored, readings[index].decimals)
   } else if line.accept("check") {
-    _ = @add_field(edit line)
+    _ = @add_field(edit line, needs_hard: true)
   } else if line.accept("skip") {
     count = line.next("a count", word => Count.of(try amount.parse(word, 0)))
     unit = line.next("`bits` or `bytes`", word => bits_in(word))
@@ -168,7 +168,7 @@ table bits_in(unit: Str) -> Int? {
 }
 
 // Reads a type and its hard limits.
-fn LayoutDraft.add_field(edit self, edit line: Line) -> Field {
+fn LayoutDraft.add_field(edit self, edit line: Line, needs_hard: Bool) -> Field {
   claim if succeeds { @fields == old @fields + [result] }
   claim if succeeds {
     result.first_bit == old @bits and @bits == old @bits + result.width
@@ -190,7 +190,9 @@ fn LayoutDraft.add_field(edit self, edit line: Line) -> Field {
   }
 
   possible = field.full_range(width, is_signed)
-  hard = if line.accept("hard") { line.limits(0) } else { possible }
+  has_hard = line.accept("hard")
+  if needs_hard and not has_hard { fail line.expected("`hard`") }
+  hard = if has_hard { line.limits(0) } else { possible }
   if not possible.has(hard.low) or not possible.has(hard.high) {
     fail line.mistake("this type only holds {possible.low}..{possible.high}")
   }
