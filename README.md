@@ -121,6 +121,9 @@ failure would stop the program. Given that check, it's proved that:
   row is marked ambiguous just when one of its bytes is in a stretch.
 - Each record is in one period, which has its layout. A period begins and ends with a record and
   counts those that it holds, and neighboring periods have different layouts.
+- Both halves of the rule for confirming a date are judged exactly: whether a period's first two
+  records touch, or its last two, and whether a step passes every `rises` and `drifts` rule of a
+  reading. Picking the reading and the step, and putting the halves together as a mark, is only tested.
 
 **Where the proofs stop:**
 - They begin at the layouts as they were parsed, whose fields are proved to lie inside their records.

@@ -55,16 +55,25 @@ pub spec fn of_step(
 
   claim result >= 0
 
+  if passes_step(rule, before, after, log, from, to) { 0 } else { rule.cost }
+}
+
+pub spec fn passes_step(
+  rule: Rule,
+  before: Source,
+  after: Source,
+  log: [u8],
+  from: Int,
+  to: Int,
+) -> Bool {
   step = after.converted(log, to) - before.converted(log, from)
-  passes = if before.wraps or after.wraps {
+  if before.wraps or after.wraps {
     any turns: i128 {
       lands_within(rule.limits, step, turns, shared_cycle(before, after))
     }
   } else {
     rule.limits.low <= step <= rule.limits.high
   }
-
-  if passes { 0 } else { rule.cost }
 }
 
 pub spec fn lands_within(limits: Limits, step: Int, turns: Int, cycle: Int) -> Bool {

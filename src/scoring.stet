@@ -147,6 +147,9 @@ pub fn Scoring.step_cost(self, log: [u8], earlier: Size, later: Size, boundary: 
 // Whether the step from the record at `from` to the one at `to`, which store a reading in the same
 // way, passes all of its `rises` and `drifts` rules. A cost can't tell, since a rule may cost 0.
 pub fn is_steady(reading: Reading, source: Source, log: [u8], from: Size, to: Size) -> Bool {
+  claim result
+    == every rule in reading.step_rules { costs.passes_step(rule, source, source, log, from, to) }
+
   step = source.value(log, to) - source.value(log, from)
   reading.step_rules.all(rule => allows_step(rule.limits, step, cycle_of(source)))
 }

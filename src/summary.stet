@@ -7,7 +7,7 @@ import ./search { Findings }
 import ./timeline { Period }
 
 pub fn describe(catalog: Catalog, log: [u8], findings: Findings) -> Text {
-  proved require timeline.are_in_order(findings.runs)
+  proved require findings.are_sound(catalog, log)
 
   periods = timeline.periods(findings.runs, catalog.layouts)
   gaps = findings.runs.filter(run => run.layout is none)

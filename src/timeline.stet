@@ -94,14 +94,37 @@ spec fn record_count(run: Run, layouts: [Layout]) -> Int {
   if run.layout is none { 0 } else { (run.end - run.start) / piece_size(run, layouts) }
 }
 
+// Its first two records touch just if it has a record on the byte after the first one, and its last
+// two just if it has one on the byte before the last.
+spec fn Period.knows_what_touches(self, runs: [Run], layouts: [Layout]) -> Bool {
+  layout = layouts.get(@layout) else return false
+  @first_two_touch == @has_record_on(@start + layout.size, runs)
+    and @last_two_touch == @has_record_on(@end - layout.size - 1, runs)
+}
+
+spec fn Period.has_record_on(self, byte: Int, runs: [Run]) -> Bool {
+  any run in runs {
+    run.layout == @layout and @holds(run) and run.start <= byte < run.end
+  }
+}
+
 pub fn periods(runs: [Run], layouts: [Layout]) -> List<Period> {
   proved require are_in_order(runs)
+  proved require every run in runs { (run.end - run.start) % piece_size(run, layouts) == 0 }
   claim are_periods(result, runs, layouts)
+  claim every period in result { period.knows_what_touches(runs, layouts) }
+
+  // A record that's alone in its period has nothing to confirm it.
+  claim every period in result {
+    if period.first_two_touch or period.last_two_touch { period.records >= 2 }
+  }
 
   var found = List<Period>()
   for at, run in runs {
     invariant are_periods(found, runs[..at], layouts)
     invariant every period in found { at > 0 and period.start < period.end <= runs[at - 1].end }
+    invariant every period in found { period.knows_what_touches(runs[..at], layouts) }
+    invariant every period in found { period.is_long_enough(layouts) }
 
     layout = run.layout else continue
     records = (run.end - run.start) / layouts[layout].size

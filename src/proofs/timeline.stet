@@ -53,3 +53,13 @@ proof fn rows_fit(runs: [Run], layouts: [Layout], log: [u8]) {
     }
   }
 }
+
+// A period of one record is just that long, and nothing in it touches. Any other is longer.
+spec fn Period.is_long_enough(self, layouts: [Layout]) -> Bool {
+  layout = layouts.get(@layout) else return false
+  if @records == 1 {
+    @end - @start == layout.size and not @first_two_touch and not @last_two_touch
+  } else {
+    @records > 1 and @end - @start > layout.size
+  }
+}
