@@ -1,20 +1,7 @@
 # Notes
 
 ## Open questions
-SPEC.md is a brief, so these were decided without the owner.
-- **What is "the stated scoring"?** The brief gives no numbers, so the layouts file states every
-  cost, and the program has none of its own.
-- **Is a record compared with the one before a gap?** No, since nobody knows how many records the
-  gap swallowed. A change of layout across a gap still pays the penalty for switching. So a clock
-  may run backward across a gap for free.
-- **Should a good record between two gaps be kept?** Only if that's cheaper than one longer gap. With
-  the example's costs it isn't, so the record is left out of the CSV, and only a `--margin` shows it.
-- **How much memory may a run take?** No limit is set, and README.md says what long records cost.
-  Holding 4 blocks at a time, and not 16, took 0.6 GB in place of 1.5 GB and about 15% longer, but
-  it can't use more than four cores.
-- **Can a station go back to an older layout?** Yes. Any layout may follow any other.
-- **Do any stations store floats, or records of varying length?** Taken as no: a field is an
-  integer, and all the records of a layout have one size.
+None.
 
 ## Rules that must always hold
 1. Every byte of my log is in exactly one record or one marked gap.
@@ -28,6 +15,14 @@ SPEC.md is a brief, so these were decided without the owner.
    mark changes nothing else in the output.
 
 ## Other rules
+- The layouts file states every cost, and the program has none of its own.
+- No cost compares records across a gap, even if the clock falls there. A change of layout across a
+  gap still pays for the switch.
+- A good record between two gaps is kept only as the costs decide. With the example's costs it's left
+  out of the CSV, and only a `--margin` shows it.
+- Any layout may follow any other, so a station can go back to an older one.
+- A field is an integer, and all the records of a layout have one size.
+- Memory has no set limit.
 - If both of two neighboring records wrap a reading, the shorter cycle is used. If one does, its
   cycle is used.
 - A period runs from a layout's first record to its last before the next switch, and includes any
