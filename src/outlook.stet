@@ -290,6 +290,7 @@ pub inline fn Outlook.list_moves(
   here = @candidates_at(from.at, proof_only(catalog), proof_only(log))
   spec is_known_here = @can_answer(catalog, log, from) and from.at < log.size
   for at, candidate in here {
+    // Each candidate so far that's within the budget has its move.
     invariant if is_known_here { has_records(moves, here[..at], catalog, log, from, budget) }
 
     if record_move(scoring, log, from, candidate, budget) is some(move) { moves.push(move) }

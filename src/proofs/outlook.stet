@@ -362,6 +362,7 @@ proof fn no_move_is_missed(
         true
       }
   } by {
+    // The move is one of the choices that the least cost was taken from.
     cheapest.through_is_a_choice(catalog, log, from, move.piece(from))
   }
 
