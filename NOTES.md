@@ -13,11 +13,19 @@ None.
 6. A mistake in my layouts file is refused with its line, and never guessed at.
 7. A period's date is shown unmarked just when the record next to it in that period confirms it. A
    mark changes nothing else in the output.
+8. With `--audit`, each row shows just what the scoring charges it. The rows' costs add up to the
+   total cost, and so do the lines under Costs.
+9. With `--audit`, every failed step is either listed as a jump, or has a listed stray reading at one
+   end or both.
+10. `--audit` only adds its three columns and three sections. Without it, I don't pay for it in time.
+11. Time grows in proportion to my log, and the CSV is never held in memory whole.
 
 ## Other rules
 - The layouts file states every cost, and the program has none of its own.
-- No cost compares records across a gap, even if the clock falls there. A change of layout across a
-  gap still pays for the switch.
+- No cost compares records across a gap, even where `--audit` lists a fall of the clock as a jump. A
+  change of layout across a gap still pays for the switch, on the first record after the gap.
+- On a line of Jumps, `across a gap` follows the `date by` reading's own jump, and says nothing about
+  the other readings on that line.
 - A good record between two gaps is kept only as the costs decide. With the example's costs it's left
   out of the CSV, and only a `--margin` shows it.
 - Any layout may follow any other, so a station can go back to an older one.
