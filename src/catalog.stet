@@ -7,15 +7,21 @@ import ./field { Field, Limits }
 // Small enough that the total for any log that fits in memory fits in an Int.
 pub type Cost = Int where 0 <= it <= 1_000_000
 
-// A number outside the limits pays the cost.
-pub data Rule { limits: Limits, cost: Cost }
+// `usually` judges a reading's value, and the others judge its change since the previous record.
+pub table RuleKind | judges_steps: Bool {
+  usually          | false
+  rises            | true
+  drifts           | true
+}
+
+// A number outside the limits pays the cost. `line` is where the layouts file states the rule.
+pub data Rule { kind: RuleKind, limits: Limits, cost: Cost, line: Int }
 
 // A quantity, such as a temperature, that each layout may store in its own way.
 pub data Reading {
   name: Text,
   decimals: Places,
-  value_rules: List<Rule> = [],
-  step_rules: List<Rule> = [],  // These judge the change since the previous record.
+  rules: List<Rule> = [],  // in the layouts file's order
 }
 
 // How a layout stores a reading.

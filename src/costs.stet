@@ -12,7 +12,7 @@ pub spec fn of_values(readings: [Reading], layout: Layout, log: [u8], start: Int
   reading = readings.last() else return 0
   others = of_values(readings[..readings.size - 1], layout, log, start)
   source = source_of(layout, readings.size - 1) else return others
-  others + reading.value_rules.sum(rule => of_value(rule, source, log, start))
+  others + reading.rules.sum(rule => of_value(rule, source, log, start))
 }
 
 pub spec fn of_value(rule: Rule, source: Source, log: [u8], start: Int) -> Int {
@@ -20,7 +20,12 @@ pub spec fn of_value(rule: Rule, source: Source, log: [u8], start: Int) -> Int {
 
   claim result >= 0
 
-  if rule.limits.low <= source.converted(log, start) <= rule.limits.high { 0 } else { rule.cost }
+  if breaks_value(rule, source, log, start) { rule.cost } else { 0 }
+}
+
+pub spec fn breaks_value(rule: Rule, source: Source, log: [u8], start: Int) -> Bool {
+  rule.kind is :usually
+    and not (rule.limits.low <= source.converted(log, start) <= rule.limits.high)
 }
 
 // What the record at `start` pays under `rises` and `drifts`, when the one before it ends there.
@@ -39,8 +44,7 @@ pub spec fn of_steps(
   others = of_steps(readings[..readings.size - 1], earlier, later, log, start)
   before = source_of(earlier, readings.size - 1) else return others
   after = source_of(later, readings.size - 1) else return others
-  others
-    + reading.step_rules.sum(rule => of_step(rule, before, after, log, start - earlier.size, start))
+  others + reading.rules.sum(rule => of_step(rule, before, after, log, start - earlier.size, start))
 }
 
 pub spec fn of_step(
@@ -55,7 +59,18 @@ pub spec fn of_step(
 
   claim result >= 0
 
-  if passes_step(rule, before, after, log, from, to) { 0 } else { rule.cost }
+  if breaks_step(rule, before, after, log, from, to) { rule.cost } else { 0 }
+}
+
+pub spec fn breaks_step(
+  rule: Rule,
+  before: Source,
+  after: Source,
+  log: [u8],
+  from: Int,
+  to: Int,
+) -> Bool {
+  rule.kind is :rises | :drifts and not passes_step(rule, before, after, log, from, to)
 }
 
 pub spec fn passes_step(

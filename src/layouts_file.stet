@@ -1,7 +1,7 @@
 // Reads a layouts file, whose format README.md gives.
 import decimal { Places }
 import ./amount { Amount, Scale }
-import ./catalog { Catalog, Cost, Layout, Reading, Rule, Source }
+import ./catalog { Catalog, Cost, Layout, Reading, Rule, RuleKind, Source }
 import ./field { Field, Limits, Order, Width }
 import ./line { Line, Mistake }
 
@@ -122,20 +122,24 @@ fn known_reading(edit line: Line, readings: [Reading]) -> Size {
 }
 
 fn add_rule(edit reading: Reading, edit line: Line) {
-  if line.accept("usually") {
-    limits = line.limits(reading.decimals)
-    reading.value_rules.push(Rule { limits, cost: line.cost("cost") })
-  } else if line.accept("rises") {
-    limits = line.limits(reading.decimals)
-    if limits.low < 0 { fail line.mistake("a rise can't be negative") }
-    reading.step_rules.push(Rule { limits, cost: line.cost("cost") })
-  } else if line.accept("drifts") {
-    most = line.amount(reading.decimals)
-    if most < 0 { fail line.mistake("a drift can't be negative") }
-    limits = Limits { low: -most, high: most }
-    reading.step_rules.push(Rule { limits, cost: line.cost("cost") })
-  } else {
-    fail line.expected("`usually`, `rises` or `drifts`")
+  kind = line.next("`usually`, `rises` or `drifts`", word => RuleKind.from_name(word))
+  limits = read_rule_limits(edit line, kind, reading.decimals)
+  reading.rules.push(Rule { kind, limits, cost: line.cost("cost"), line: line.number })
+}
+
+fn read_rule_limits(edit line: Line, kind: RuleKind, decimals: Places) -> Limits {
+  match kind {
+    :usually => line.limits(decimals)
+    :rises => {
+      limits = line.limits(decimals)
+      if limits.low < 0 { fail line.mistake("a rise can't be negative") }
+      limits
+    }
+    :drifts => {
+      most = line.amount(decimals)
+      if most < 0 { fail line.mistake("a drift can't be negative") }
+      Limits { low: -most, high: most }
+    }
   }
 }
 

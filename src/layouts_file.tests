@@ -18,12 +18,15 @@ test "the example" {
   expect (parsed.switch_cost, parsed.gap_cost, parsed.gap_byte_cost) == (60, 40, 2)
   expect parsed.date_reading == 0
   expect parsed.layouts.map(layout => "{layout.name} {layout.size}") == ["v1 12", "v2 12", "v3 14"]
-  expect parsed.readings[1].step_rules == [Rule { limits: Limits { low: 1, high: 3 }, cost: 15 }]
+  expect parsed.readings[1].rules
+    == [Rule { kind: :rises, limits: Limits { low: 1, high: 3 }, cost: 15, line: 9 }]
   expect parsed.readings[2] == Reading {
     name: "temperature",
     decimals: 2,
-    value_rules: [Rule { limits: Limits { low: -2500, high: 5000 }, cost: 8 }],
-    step_rules: [Rule { limits: Limits { low: -200, high: 200 }, cost: 6 }],
+    rules: [
+      Rule { kind: :usually, limits: Limits { low: -2500, high: 5000 }, cost: 8, line: 11 },
+      Rule { kind: :drifts, limits: Limits { low: -200, high: 200 }, cost: 6, line: 12 },
+    ],
   }
 
   hard = Limits { low: 0, high: 220 }
@@ -31,6 +34,13 @@ test "the example" {
   expect parsed.layouts[1].sources[2]
     == Source { field: stored, scale: 50, offset: -4000, wraps: false }
   expect parsed.layouts[2].limited_fields.map(each => each.first_bit) == [0, 72, 88]
+}
+
+test "rules keep their order, their lines and their kinds, even if their limits are the same" {
+  rules = "drifts 0 cost 1\n\nusually 0 cost 1\ndate by t\nrises 0 cost 1"
+  parsed = parse(costs + "reading t\n{rules}\nlayout a big-endian\nfield t u8")
+  expect parsed.readings[0].rules.map(rule => "{rule.line} {rule.kind.name}")
+    == ["4 drifts", "6 usually", "8 rises"]
 }
 
 test "a field with no scale counts whole units" {
@@ -59,6 +69,8 @@ test "mistakes in a reading" {
   expect mistake_in(["reading a,b"]).starts_with("3: expected a name")
   expect mistake_in(["reading start"]) == "3: the name `start` is taken"
   expect mistake_in_rule("reading t") == "4: the name `t` is taken"
+  expect mistake_in_rule("falls 1 cost 1")
+    == "4: expected `usually`, `rises` or `drifts`, but found `falls`"
   expect mistake_in_rule("usually 2..1 cost 1") == "4: the range's low end is above its high end"
   expect mistake_in_rule("usually 1..2") == "4: expected `cost`, but the line ends"
   expect mistake_in_rule("rises -1..2 cost 1") == "4: a rise can't be negative"
@@ -184,13 +196,22 @@ fn commented_lines(edit rng: Rng, catalog: Catalog) -> List<Text> {
   wide_worlds.layouts_text(catalog).lines().map(line => line + comments[rng.below(comments.size)])
 }
 
-test "comments, blank space and the usual line endings change nothing" {
+// The catalog as it would be if each of its lines took up this many.
+fn spread_out(take catalog: Catalog, spacing: Int) -> Catalog {
+  for edit reading in catalog.readings {
+    for edit rule in reading.rules { rule.line = 1 + (rule.line - 1) * spacing }
+  }
+
+  catalog
+}
+
+test "comments, blank space and the usual line endings change nothing but the rules' lines" {
   for seed in 0..200 {
     var rng = random.new(seed)
     written = wide_worlds.random_catalog(edit rng, 1)
     lines = commented_lines(edit rng, written)
     for ending in ["\n", "\r\n", "\r\r\n", " \n\t", "\n\u{c}\n", "\n# a note\n"] {
-      expect parse(lines.join(ending) + ending) == written
+      expect parse(lines.join(ending) + ending) == spread_out(written, ending.count("\n"))
     }
   }
 }

@@ -1,7 +1,7 @@
 // Slow and obvious versions, written from README.md's words. They use the program's types, but call
 // none of its functions.
 import ./ambiguity { Rival, Stretch }
-import ./catalog { Catalog, Rule, Source }
+import ./catalog { Catalog, Reading, Rule, Source }
 import ./field { Field }
 import ./timeline { Run }
 
@@ -71,18 +71,22 @@ fn reading_cost(catalog: Catalog, log: [u8], index: Int, previous: Piece?, recor
   source = source_in(catalog, record, index) else return 0
   value = converted(source, log, record.start)
   var total = 0
-  for rule in reading.value_rules {
+  for rule in reading.rules.filter(each => each.kind is :usually) {
     if value < rule.limits.low or value > rule.limits.high { total += rule.cost }
   }
 
   neighbor = previous else return total
   earlier = source_in(catalog, neighbor, index) else return total
   step = value - converted(earlier, log, neighbor.start)
-  for rule in reading.step_rules {
+  for rule in step_rules(reading) {
     if not passes(rule, step, [earlier, source]) { total += rule.cost }
   }
 
   total
+}
+
+fn step_rules(reading: Reading) -> List<Rule> {
+  reading.rules.filter(rule => rule.kind is :rises | :drifts)
 }
 
 fn passes(rule: Rule, step: i128, sources: [Source]) -> Bool {
@@ -105,7 +109,7 @@ pub fn confirm(catalog: Catalog, log: [u8], index: Int, records: [Run]) -> Bool 
   source = catalog.layouts[later.layout else panic("a gap")].sources[index] else panic("no date")
   step = converted(source, log, later.start) - converted(source, log, earlier.start)
   earlier.end == later.start
-    and catalog.readings[index].step_rules.all(rule => passes(rule, step, [source]))
+    and step_rules(catalog.readings[index]).all(rule => passes(rule, step, [source]))
 }
 
 fn source_in(catalog: Catalog, piece: Piece, index: Int) -> Source? {

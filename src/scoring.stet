@@ -7,11 +7,13 @@ import ./costs { lands_within }
 import ./field { Limits }
 
 type ValueCheck { source: Source, rule: Rule }
+  claim not @rule.kind.judges_steps
 
 // The amount at which a reading wraps around.
 type Cycle = i128 where it > 0
 
 type StepCheck { before: Source, after: Source, cycle: Cycle?, rule: Rule }
+  claim @rule.kind.judges_steps
   claim if @before.wraps or @after.wraps {
     @cycle is some(length) and length == costs.shared_cycle(@before, @after)
   } else {
@@ -51,16 +53,16 @@ fn list_value_checks(catalog: Catalog, layout: Layout) -> List<ValueCheck> {
 
     source = layout.sources[index] else continue
     spec others = checks
-    for at, rule in reading.value_rules {
+    for at, rule in reading.rules {
       invariant every log: List<u8> {
         every start: Size {
           checks.sum(check => check.cost(log, start))
             == others.sum(check => check.cost(log, start))
-              + reading.value_rules[..at].sum(each => costs.of_value(each, source, log, start))
+              + reading.rules[..at].sum(each => costs.of_value(each, source, log, start))
         }
       }
 
-      checks.push(ValueCheck { source, rule })
+      if not rule.kind.judges_steps { checks.push(ValueCheck { source, rule }) }
     }
   }
 
@@ -80,18 +82,18 @@ fn list_step_checks(catalog: Catalog, earlier: Layout, later: Layout) -> List<St
     // Where a counter was widened, only the part that both layouts store can be compared.
     cycle = [before, after].filter_map(source => cycle_of(source)).min()
     spec others = checks
-    for at, rule in reading.step_rules {
+    for at, rule in reading.rules {
       invariant every log: List<u8> {
         every start: Size {
           checks.sum(check => check.cost(log, start - earlier.size, start))
             == others.sum(check => check.cost(log, start - earlier.size, start))
-              + reading.step_rules[..at].sum(
+              + reading.rules[..at].sum(
                 each => costs.of_step(each, before, after, log, start - earlier.size, start)
               )
         }
       }
 
-      checks.push(StepCheck { before, after, cycle, rule })
+      if rule.kind.judges_steps { checks.push(StepCheck { before, after, cycle, rule }) }
     }
   }
 
@@ -148,10 +150,12 @@ pub fn Scoring.step_cost(self, log: [u8], earlier: Size, later: Size, boundary: 
 // way, passes all of its `rises` and `drifts` rules. A cost can't tell, since a rule may cost 0.
 pub fn is_steady(reading: Reading, source: Source, log: [u8], from: Size, to: Size) -> Bool {
   claim result
-    == every rule in reading.step_rules { costs.passes_step(rule, source, source, log, from, to) }
+    == every rule in reading.rules { not costs.breaks_step(rule, source, source, log, from, to) }
 
   step = source.value(log, to) - source.value(log, from)
-  reading.step_rules.all(rule => allows_step(rule.limits, step, cycle_of(source)))
+  reading.rules.all(
+    rule => not rule.kind.judges_steps or allows_step(rule.limits, step, cycle_of(source))
+  )
 }
 
 // A reading that wraps may have gone around any number of times.

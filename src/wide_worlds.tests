@@ -2,12 +2,13 @@
 // written. A catalog is made first and then written out, so it doesn't depend on the parser.
 import decimal
 import random { Rng }
-import ./catalog { Catalog, Cost, Layout, Reading, Rule, Source }
+import ./catalog { Catalog, Cost, Layout, Reading, Rule, RuleKind, Source }
 import ./field { Field, Limits, Order }
 
 // Costs are multiples of `unit`, so they tie as often when they're large as when they're small.
 pub fn random_catalog(edit rng: Rng, unit: Int) -> Catalog {
-  readings = List.filled_by(rng.below(4), index => random_reading(edit rng, index, unit))
+  var readings = List.filled_by(rng.below(4), index => random_reading(edit rng, index, unit))
+  number_rules(edit readings)
   Catalog {
     switch_cost: rng.below(6) * unit,
     gap_cost: rng.below(9) * unit,
@@ -28,18 +29,35 @@ pub fn random_catalog(edit rng: Rng, unit: Int) -> Catalog {
 fn random_reading(edit rng: Rng, index: Int, unit: Int) -> Reading {
   value_rules = List.filled_by(rng.below(3), _ => {
     low = rng.below(60) - 30
-    rule(low, low + rng.below(300), rng.below(4) * unit)
+    rule(:usually, low, low + rng.below(300), rng.below(4) * unit)
   })
 
   step_rules = List.filled_by(rng.below(4), _ => {
     (low, high) = (rng.below(3), 2 + rng.below(40))
-    rule(if rng.below(2) == 0 { low } else { -high }, high, rng.below(4) * unit)
+    kind: RuleKind = if rng.below(2) == 0 { :rises } else { :drifts }
+    rule(kind, if kind is :rises { low } else { -high }, high, rng.below(4) * unit)
   })
 
-  Reading { name: "r{index}", decimals: rng.below(3), value_rules, step_rules }
+  var rules = value_rules + step_rules
+  rng.shuffle(edit rules)
+  Reading { name: "r{index}", decimals: rng.below(3), rules }
 }
 
-fn rule(low: Int, high: Int, cost: Cost) -> Rule { Rule { limits: Limits { low, high }, cost } }
+fn rule(kind: RuleKind, low: Int, high: Int, cost: Cost) -> Rule {
+  Rule { kind, limits: Limits { low, high }, cost, line: 0 }
+}
+
+// Gives each rule the line that `layouts_text` writes it on, below the two lines of costs.
+fn number_rules(edit readings: [Reading]) {
+  var line = 2
+  for edit reading in readings {
+    line += 1
+    for edit each in reading.rules {
+      line += 1
+      each.line = line
+    }
+  }
+}
 
 fn random_layout(edit rng: Rng, index: Int, readings: Size) -> Layout {
   order: Order = if rng.below(2) == 0 { :big } else { :little }
@@ -136,16 +154,14 @@ pub fn layouts_text(catalog: Catalog) -> Text {
   text += "gap cost {catalog.gap_cost} per-byte {catalog.gap_byte_cost}\n"
   for reading in catalog.readings {
     text += "reading {reading.name} decimals {reading.decimals}\n"
-    for each in reading.value_rules {
-      text += "usually {range_text(each.limits, reading.decimals)} cost {each.cost}\n"
-    }
-
-    for each in reading.step_rules {
-      text += if each.limits.low < 0 {
-        "drifts {decimal.text(each.limits.high, reading.decimals)} cost {each.cost}\n"
+    for each in reading.rules {
+      limits = if each.kind is :drifts {
+        decimal.text(each.limits.high, reading.decimals)
       } else {
-        "rises {range_text(each.limits, reading.decimals)} cost {each.cost}\n"
+        range_text(each.limits, reading.decimals)
       }
+
+      text += "{each.kind.name} {limits} cost {each.cost}\n"
     }
   }
 
