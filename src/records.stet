@@ -1,10 +1,9 @@
 // Writes the converted records as CSV, with a row for each record and each gap.
 import decimal { Places }
-import ./ambiguity { Stretch }
 import ./catalog { Catalog, Layout, Reading }
 import ./costs
+import ./rows { Row, Rows }
 import ./search { Findings }
-import ./timeline { Run }
 
 const flush_size = 1 << 16
 
@@ -15,11 +14,12 @@ pub fn write_csv<E>(
   findings: Findings,
   add: fn([u8]) fails E,
 ) -> ProofOnly<List<u8>> {
-  spec rows = timeline.rows(findings.runs, catalog.layouts)
   proved require findings.are_sound(catalog, log)
-  claim if succeeds { result == csv(catalog, log, rows, findings.ambiguous) }
+  claim if succeeds {
+    result == csv(catalog, log, rows.listed(findings, catalog.layouts))
+  }
 
-  var out = List<u8>(), next_stretch = 0, sent: ProofOnly<List<u8>> = proof_only([])
+  var out = List<u8>(), sent: ProofOnly<List<u8>> = proof_only([])
   out.extend("start,bytes,layout,ambiguous")
   for at, reading in catalog.readings {
     invariant out == header(catalog.readings[..at])
@@ -29,45 +29,9 @@ pub fn write_csv<E>(
 
   out.push('\n')
 
-  stretches = findings.ambiguous
-  for at, run in findings.runs {
-    spec earlier = timeline.rows(findings.runs[..at], catalog.layouts)
-
-    invariant sent + out == csv(catalog, log, earlier, stretches)
-    invariant have_ended(
-      stretches,
-      next_stretch,
-      if at == 0 { 0 } else { findings.runs[at - 1].end },
-    )
-
-    size = if run.layout is some(index) { catalog.layouts[index].size } else { run.end - run.start }
-    var start = run.start
-    while start < run.end {
-      spec done = if start == run.start {
-        []
-      } else {
-        timeline.pieces_of(Run { ..run, end: start }, size)
-      }
-
-      invariant run.start <= start <= run.end and (run.end - start) % size == 0
-      invariant start == run.start or start >= run.start + size
-      invariant sent + out == csv(catalog, log, earlier + done, stretches)
-      invariant have_ended(stretches, next_stretch, start)
-
-      while stretches.get(next_stretch) is some(stretch) and stretch.end <= start {
-        invariant have_ended(stretches, next_stretch, start)
-
-        next_stretch += 1
-      }
-
-      row = Run { ..run, start, end: start + size }
-      is_ambiguous = stretches.get(next_stretch) is some(stretch) and stretch.start < row.end
-      prove is_ambiguous == overlaps(stretches, row)
-      add_row(edit out, catalog, log, row, is_ambiguous)
-      prove sent + out == csv(catalog, log, earlier + done + [row], stretches)
-      if out.size >= flush_size { flush(edit out, edit sent, add) }
-      start = row.end
-    }
+  for row in Rows(findings, catalog.layouts) {
+    add_row(edit out, catalog, log, row)
+    if out.size >= flush_size { flush(edit out, edit sent, add) }
   }
 
   flush(edit out, edit sent, add)
@@ -81,30 +45,19 @@ fn flush<E>(edit out: List<u8>, edit sent: ProofOnly<List<u8>>, add: fn([u8]) fa
   out.clear()
 }
 
-spec fn have_ended(stretches: [Stretch], count: Int, at: Int) -> Bool {
-  0 <= count <= stretches.size and every i in 0..count { stretches[i].end <= at }
-}
-
-spec fn csv(catalog: Catalog, log: [u8], rows: [Run], stretches: [Stretch]) -> [u8] {
-  header(catalog.readings)
-    + ['\n']
-    + rows.flat_map(row => row_text(catalog, log, row, overlaps(stretches, row)))
+spec fn csv(catalog: Catalog, log: [u8], all_rows: [Row]) -> [u8] {
+  header(catalog.readings) + ['\n'] + all_rows.flat_map(row => row_text(catalog, log, row))
 }
 
 spec fn header(readings: [Reading]) -> [u8] {
   "start,bytes,layout,ambiguous".bytes + readings.flat_map(reading => [','] + reading.name.bytes)
 }
 
-// Whether any of the row's bytes is in a stretch.
-spec fn overlaps(stretches: [Stretch], row: Run) -> Bool {
-  any stretch in stretches { stretch.start < row.end and row.start < stretch.end }
-}
-
-spec fn row_text(catalog: Catalog, log: [u8], row: Run, is_ambiguous: Bool) -> [u8] {
+spec fn row_text(catalog: Catalog, log: [u8], row: Row) -> [u8] {
   opaque
 
   name = if layout_of(catalog, row) is some(layout) { layout.name.bytes } else { "gap".bytes }
-  flag = if is_ambiguous { ",yes".bytes } else { ",no".bytes }
+  flag = if row.is_ambiguous { ",yes".bytes } else { ",no".bytes }
   signed_decimal(row.start)
     + [',']
     + signed_decimal(row.end - row.start)
@@ -124,27 +77,27 @@ spec fn cells(readings: [Reading], layout: Layout?, log: [u8], start: Int) -> [u
   blank + fixed_point_text(source.converted(log, start), reading.decimals)
 }
 
-spec fn layout_of(catalog: Catalog, row: Run) -> Layout? {
+spec fn layout_of(catalog: Catalog, row: Row) -> Layout? {
   if row.layout is some(index) { catalog.layouts.get(index) } else { none }
 }
 
-fn add_row(edit out: List<u8>, catalog: Catalog, log: [u8], piece: Run, is_ambiguous: Bool) {
-  claim out == old out + row_text(catalog, log, piece, is_ambiguous)
+fn add_row(edit out: List<u8>, catalog: Catalog, log: [u8], row: Row) {
+  claim out == old out + row_text(catalog, log, row)
 
-  out.extend_number(piece.start, 10)
+  out.extend_number(row.start, 10)
   out.push(',')
-  out.extend_number(piece.end - piece.start, 10)
+  out.extend_number(row.end - row.start, 10)
   out.push(',')
-  out.extend(if piece.layout is some(index) { catalog.layouts[index].name[..] } else { "gap" })
-  out.extend(if is_ambiguous { ",yes" } else { ",no" })
+  out.extend(if row.layout is some(index) { catalog.layouts[index].name[..] } else { "gap" })
+  out.extend(if row.is_ambiguous { ",yes" } else { ",no" })
   spec before = out
   for column, reading in catalog.readings {
     invariant out
-      == before + cells(catalog.readings[..column], layout_of(catalog, piece), log, piece.start)
+      == before + cells(catalog.readings[..column], layout_of(catalog, row), log, row.start)
 
     out.push(',')
-    if piece.layout is some(index) and catalog.layouts[index].sources[column] is some(source) {
-      add_amount(edit out, source.value(log, piece.start), reading.decimals)
+    if row.layout is some(index) and catalog.layouts[index].sources[column] is some(source) {
+      add_amount(edit out, source.value(log, row.start), reading.decimals)
     }
   }
 
