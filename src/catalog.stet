@@ -73,6 +73,12 @@ pub fn Catalog.longest_record(self) -> Size {
   @layouts.map(layout => layout.size).max() else panic("a catalog has a layout")
 }
 
+// How a layout stores a reading. It's none if the layout lacks the reading, or if there's no
+// layout.
+pub fn Catalog.source(self, layout: Size?, reading: Size) -> read Source? {
+  @layouts[try layout].sources[reading]
+}
+
 // The converted reading of the record that begins at `start`.
 pub spec fn Source.converted(self, log: [u8], start: Int) -> Int {
   @field.stored(log, start) * @scale + @offset

@@ -16,12 +16,17 @@ data Options {
   log: cli.FileOrDash,  // the raw log, or - for standard input
   margin: Margin = 0,   // besides ties, disclose what costs up to this much more
   show: Show = :all,    // what to print
+  audit: Bool,          // add what each record paid, and which readings to distrust
 }
 
 type Show = all | summary | records
 
 Options is cli.Cli {
-  layouts as "LAYOUTS", log as "LOG", margin as "--margin COST", show as "--show"
+  layouts as "LAYOUTS",
+  log as "LOG",
+  margin as "--margin COST",
+  show as "--show",
+  audit as "--audit"
 }
 
 // The ways that a run can fail. Each one holds the message for the user.
@@ -49,7 +54,7 @@ fn run(options: Options) {
     if options.show is :all | :summary { add(summary.describe(scoring.catalog, log, findings)) }
     if options.show is :all { add("\nRecords:\n") }
     if options.show is :all | :records {
-      _ = records.write_csv(scoring.catalog, log, findings, add)
+      _ = records.write_csv(scoring, log, findings, options.audit, add)
     }
   }) catch e {
     fail Failure.write_failed("the output is incomplete: {e.text()}")

@@ -193,8 +193,11 @@ test "a clock may wrap, and has to keep even a rule that costs nothing" with sce
 fn expect_plain_report(catalog: Catalog, bytes: [u8], margin: Int) {
   write_file("layouts", wide_worlds.layouts_text(catalog))
   write_file("log", bytes)
-  stdout = plain_report.text(catalog, bytes, plain_table.findings(catalog, bytes, margin))
-  expect run_command("layouts log --margin {margin}") == CommandResult { stdout }
+  findings = plain_table.findings(catalog, bytes, margin)
+  expect run_command("layouts log --margin {margin}")
+    == CommandResult { stdout: plain_report.text(catalog, bytes, findings) }
+  expect run_command("layouts log --margin {margin} --audit")
+    == CommandResult { stdout: plain_report.text(catalog, bytes, findings, is_audited: true) }
 }
 
 test "prints just what the plain versions do, for random layouts and logs" with scenarios {

@@ -89,7 +89,7 @@ fn step_rules(reading: Reading) -> List<Rule> {
   reading.rules.filter(rule => rule.kind is :rises | :drifts)
 }
 
-fn passes(rule: Rule, step: i128, sources: [Source]) -> Bool {
+pub fn passes(rule: Rule, step: i128, sources: [Source]) -> Bool {
   cycles = sources.filter(each => each.wraps).map(each => {
     (each.field.hard.high - each.field.hard.low + 1) * each.scale.abs()
   })

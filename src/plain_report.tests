@@ -2,10 +2,11 @@
 import decimal
 import ./catalog { Catalog }
 import ./plain
+import ./plain_audit
 import ./search { Findings }
 import ./timeline { Run }
 
-pub fn text(catalog: Catalog, log: [u8], findings: Findings) -> Text {
+pub fn text(catalog: Catalog, log: [u8], findings: Findings, is_audited: Bool = false) -> Text {
   var rows = List<Run>()
   for run in findings.runs {
     size = if run.layout is some(index) { catalog.layouts[index].size } else { run.end - run.start }
@@ -19,7 +20,12 @@ pub fn text(catalog: Catalog, log: [u8], findings: Findings) -> Text {
   }
 
   header = ["start,bytes,layout,ambiguous"] + catalog.readings.map(reading => reading.name)
-  lines = [header.join(",")] + rows.map(row => csv_line(catalog, log, findings, row))
+  var lines = [header.join(",")] + rows.map(row => csv_line(catalog, log, findings, row))
+  if is_audited {
+    lines[0] += ",audit:cost,audit:broke"
+    for at in 0..rows.size { lines[at + 1] += audit_cells(catalog, log, rows, at) }
+  }
+
   "{summary(catalog, log, findings, rows)}\nRecords:\n{lines.join("\n")}\n"
 }
 
@@ -30,6 +36,16 @@ fn csv_line(catalog: Catalog, log: [u8], findings: Findings, row: Run) -> Text {
   line += if is_ambiguous { "yes" } else { "no" }
   for index in 0..catalog.readings.size { line += ",{value(catalog, log, row, index) else ""}" }
   line
+}
+
+fn audit_cells(catalog: Catalog, log: [u8], rows: [Run], at: Int) -> Text {
+  var broke = List<Text>()
+  for index, reading in catalog.readings {
+    broke += plain_audit.broken_rules(catalog, log, rows, at, index)
+      .map(rule => "{reading.name}:{rule.kind.name}")
+  }
+
+  ",{plain_audit.cost(catalog, log, rows, at)},{broke.join(" ")}"
 }
 
 fn summary(catalog: Catalog, log: [u8], findings: Findings, rows: [Run]) -> Text {

@@ -1,24 +1,28 @@
 // Writes the converted records as CSV, with a row for each record and each gap.
 import decimal { Places }
+import ./audit
 import ./catalog { Catalog, Layout, Reading }
 import ./costs
 import ./rows { Row, Rows }
+import ./scoring { Scoring }
 import ./search { Findings }
+import ./verdicts
 
 const flush_size = 1 << 16
 
 // The result is all that was passed to `add`.
 pub fn write_csv<E>(
-  catalog: Catalog,
+  scoring: Scoring,
   log: [u8],
   findings: Findings,
+  is_audited: Bool,
   add: fn([u8]) fails E,
 ) -> ProofOnly<List<u8>> {
-  proved require findings.are_sound(catalog, log)
-  claim if succeeds {
-    result == csv(catalog, log, rows.listed(findings, catalog.layouts))
-  }
+  spec all_rows = rows.listed(findings, scoring.catalog.layouts)
+  proved require findings.are_sound(scoring.catalog, log)
+  claim if succeeds { result == csv(scoring.catalog, log, all_rows, is_audited) }
 
+  catalog = scoring.catalog
   var out = List<u8>(), sent: ProofOnly<List<u8>> = proof_only([])
   out.extend("start,bytes,layout,ambiguous")
   for at, reading in catalog.readings {
@@ -27,10 +31,13 @@ pub fn write_csv<E>(
     out.extend(",{reading.name}")
   }
 
+  if is_audited { out.extend(",audit:cost,audit:broke") }
   out.push('\n')
 
   for row in Rows(findings, catalog.layouts) {
     add_row(edit out, catalog, log, row)
+    if is_audited { add_audit(edit out, scoring, log, row) }
+    out.push('\n')
     if out.size >= flush_size { flush(edit out, edit sent, add) }
   }
 
@@ -45,8 +52,17 @@ fn flush<E>(edit out: List<u8>, edit sent: ProofOnly<List<u8>>, add: fn([u8]) fa
   out.clear()
 }
 
-spec fn csv(catalog: Catalog, log: [u8], all_rows: [Row]) -> [u8] {
-  header(catalog.readings) + ['\n'] + all_rows.flat_map(row => row_text(catalog, log, row))
+spec fn csv(catalog: Catalog, log: [u8], all_rows: [Row], is_audited: Bool) -> [u8] {
+  header(catalog.readings)
+    + (if is_audited { ",audit:cost,audit:broke".bytes } else { [] })
+    + ['\n']
+    + all_rows.flat_map(row => line_text(catalog, log, row, is_audited))
+}
+
+spec fn line_text(catalog: Catalog, log: [u8], row: Row, is_audited: Bool) -> [u8] {
+  row_text(catalog, log, row)
+    + (if is_audited { audit_text(catalog, log, row) } else { [] })
+    + ['\n']
 }
 
 spec fn header(readings: [Reading]) -> [u8] {
@@ -65,7 +81,6 @@ spec fn row_text(catalog: Catalog, log: [u8], row: Row) -> [u8] {
     + name
     + flag
     + cells(catalog.readings, layout_of(catalog, row), log, row.start)
-    + ['\n']
 }
 
 // A comma for each reading, and then its exact value if the layout has it.
@@ -100,8 +115,53 @@ fn add_row(edit out: List<u8>, catalog: Catalog, log: [u8], row: Row) {
       add_amount(edit out, source.value(log, row.start), reading.decimals)
     }
   }
+}
 
-  out.push('\n')
+spec fn audit_text(catalog: Catalog, log: [u8], row: Row) -> [u8] {
+  opaque
+
+  [',']
+    + signed_decimal(verdicts.charge(catalog, log, row))
+    + [',']
+    + spaced(broken_rules(catalog, catalog.readings, log, row))
+}
+
+spec fn broken_rules(catalog: Catalog, readings: [Reading], log: [u8], row: Row) -> [[u8]] {
+  reading = readings.last() else return []
+  broken_rules(catalog, readings[..readings.size - 1], log, row)
+    + reading.rules
+      .filter(rule => verdicts.breaks(catalog, log, row, readings.size - 1, rule))
+      .map(rule => reading.name.bytes + [':'] + rule.kind.name.bytes)
+}
+
+spec fn spaced(words: [[u8]]) -> [u8] {
+  last = words.last() else return []
+  if words.size == 1 { last } else { spaced(words[..words.size - 1]) + [' '] + last }
+}
+
+fn add_audit(edit out: List<u8>, scoring: Scoring, log: [u8], row: Row) {
+  claim out == old out + audit_text(scoring.catalog, log, row)
+
+  out.push(',')
+  out.extend_number(audit.cost(scoring, log, row), 10)
+  out.push(',')
+  add_broken_rules(edit out, scoring.catalog, log, row)
+}
+
+fn add_broken_rules(edit out: List<u8>, catalog: Catalog, log: [u8], row: Row) {
+  claim out == old out + spaced(broken_rules(catalog, catalog.readings, log, row))
+
+  var is_first = true
+  for index, reading in catalog.readings {
+    for rule in reading.rules {
+      if not audit.breaks(catalog, log, row, index, rule) { continue }
+      if not is_first { out.push(' ') }
+      is_first = false
+      out.extend(reading.name)
+      out.push(':')
+      out.extend(rule.kind.name)
+    }
+  }
 }
 
 // Writes what `decimal.text` would, but usually without making a Text.

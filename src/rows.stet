@@ -3,9 +3,17 @@ import ./ambiguity { Stretch }
 import ./catalog { Layout }
 import ./search { Findings }
 import ./timeline { Run }
+import ./ways
 
 // One record, or a whole gap if `layout` is none.
-pub data Row { start: Size, end: Size, layout: Size?, is_ambiguous: Bool }
+pub data Row {
+  start: Size,
+  end: Size,
+  layout: Size?,
+  is_ambiguous: Bool,
+  latest_layout: Size?,  // of the latest record before it, even if a gap lies between
+  layout_before: Size?,  // of the record that ends where it begins
+}
 
 pub type Rows {
   runs: [Run],
@@ -14,6 +22,8 @@ pub type Rows {
   next_run: Size = 0,
   next_start: Size = 0,
   next_stretch: Size = 0,  // Those before it have ended.
+  latest_layout: Size? = none,
+  layout_before: Size? = none,
 }
 
 // All that `Rows` gives.
@@ -31,6 +41,8 @@ pub spec fn row_at(parts: [Run], stretches: [Stretch], at: Int) -> Row {
     is_ambiguous: any stretch in stretches {
       stretch.start < part.end and part.start < stretch.end
     },
+    latest_layout: ways.place_after(parts.first_items(at)).latest_layout,
+    layout_before: parts.get(at - 1)?.layout,
   }
 }
 
@@ -50,7 +62,17 @@ pub Rows is Iterator {
       @next_stretch += 1
     }
 
-    is_ambiguous = @stretches.get(@next_stretch) is some(stretch) and stretch.start < end
-    Row { start, end, layout: run.layout, is_ambiguous }
+    row = Row {
+      start,
+      end,
+      layout: run.layout,
+      is_ambiguous: @stretches.get(@next_stretch) is some(stretch) and stretch.start < end,
+      latest_layout: @latest_layout,
+      layout_before: @layout_before,
+    }
+
+    @latest_layout = run.layout else @latest_layout
+    @layout_before = run.layout
+    row
   }
 }

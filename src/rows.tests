@@ -35,3 +35,8 @@ test "a row is ambiguous if any of its bytes is" {
   expect sample_rows([(0, 2), (4, 5), (6, 7), (9, 10)]).map(row => row.is_ambiguous)
     == [true, false, true, false, true]
 }
+
+test "the latest layout is remembered across a gap, but no record touches one that's beyond it" {
+  expect sample_rows([]).map(row => row.latest_layout) == [none, 0, 0, 0, 1]
+  expect sample_rows([]).map(row => row.layout_before) == [none, 0, 0, none, 1]
+}

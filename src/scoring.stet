@@ -78,9 +78,7 @@ fn list_step_checks(catalog: Catalog, earlier: Layout, later: Layout) -> List<St
 
     before = earlier.sources[index] else continue
     after = later.sources[index] else continue
-
-    // Where a counter was widened, only the part that both layouts store can be compared.
-    cycle = [before, after].filter_map(source => cycle_of(source)).min()
+    cycle = shared_cycle(before, after)
     spec others = checks
     for at, rule in reading.rules {
       invariant every log: List<u8> {
@@ -98,6 +96,13 @@ fn list_step_checks(catalog: Catalog, earlier: Layout, later: Layout) -> List<St
   }
 
   checks
+}
+
+// Where a counter was widened, only the part that both layouts store can be compared.
+fn shared_cycle(before: Source, after: Source) -> Cycle? {
+  first = cycle_of(before) else return cycle_of(after)
+  second = cycle_of(after) else return first
+  min(first, second)
 }
 
 fn cycle_of(source: Source) -> Cycle? {
@@ -146,16 +151,28 @@ pub fn Scoring.step_cost(self, log: [u8], earlier: Size, later: Size, boundary: 
   total
 }
 
-// Whether the step from the record at `from` to the one at `to`, which store a reading in the same
-// way, passes all of its `rises` and `drifts` rules. A cost can't tell, since a rule may cost 0.
+// Whether the step from the record at `from` to the one at `to` passes all of a reading's `rises`
+// and `drifts` rules. A cost can't tell, since a rule may cost 0.
 pub fn is_steady(reading: Reading, source: Source, log: [u8], from: Size, to: Size) -> Bool {
   claim result
     == every rule in reading.rules { not costs.breaks_step(rule, source, source, log, from, to) }
 
-  step = source.value(log, to) - source.value(log, from)
-  reading.rules.all(
-    rule => not rule.kind.judges_steps or allows_step(rule.limits, step, cycle_of(source))
-  )
+  not reading.rules.any(rule => breaks_step(rule, source, source, log, from, to))
+}
+
+pub fn breaks_step(
+  rule: Rule,
+  before: Source,
+  after: Source,
+  log: [u8],
+  from: Size,
+  to: Size,
+) -> Bool {
+  claim result == costs.breaks_step(rule, before, after, log, from, to)
+
+  if not rule.kind.judges_steps { return false }
+  step = after.value(log, to) - before.value(log, from)
+  not allows_step(rule.limits, step, shared_cycle(before, after))
 }
 
 // A reading that wraps may have gone around any number of times.

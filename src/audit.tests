@@ -1,0 +1,29 @@
+import ./layouts_file
+import ./rows { Rows }
+import ./search
+
+// What `judge` says of each row. A record is an A and then its time, and a dot is a gap.
+fn judged<T: Owned>(rules: Str, log: Str, judge: fn(Scoring, Row) -> T) -> List<T> {
+  scoring = Scoring(
+    layouts_file.parse(
+      "switch cost 1\ngap cost 30 per-byte 20\nreading time\n{rules}\n"
+        + "layout a big-endian\ncheck u8 hard 0x41\nfield time u8 offset -48\n"
+        + "layout b big-endian\ncheck u8 hard 0x42\nfield time u8 offset -48\n"
+    )
+  )
+  findings = search.search(scoring, log, 0)
+  Rows(findings, scoring.catalog.layouts).map(row => judge(scoring, row))
+}
+
+test "a record pays for its switch, its values and the step into it, and a gap pays in full" {
+  log = "..A0A5B6.A9A0"
+  rules = "rises 1 cost 2\nusually 0..8 cost 4"
+  expect judged(rules, log, (scoring, row) => cost(scoring, log, row)) == [70, 0, 2, 1, 50, 5, 2]
+}
+
+test "a rule is broken even if it costs nothing, but not across a gap" {
+  log = "A0A1B5.A9"
+  expect judged("rises 1 cost 0", log, (scoring, row) => {
+    breaks(scoring.catalog, log, row, 0, scoring.catalog.readings[0].rules[0])
+  }) == [false, false, true, false, false]
+}
