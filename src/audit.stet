@@ -1,4 +1,5 @@
-// Judges one row at a time: what it paid, and which rules it broke. README.md has the rules.
+// Judges one row at a time: what it paid, which rules it broke and which of its readings are stray.
+// README.md has the rules.
 import ./catalog { Catalog, Rule }
 import ./rows { Row }
 import ./scoring { Scoring }
@@ -28,4 +29,39 @@ pub fn breaks(catalog: Catalog, log: [u8], row: Row, reading: Size, rule: Rule) 
   earlier = catalog.layouts[row.layout_before else return false]
   before = earlier.sources[reading] else return false
   scoring.breaks_step(rule, before, source, log, row.start - earlier.size, row.start)
+}
+
+// How a reading gets from one row to the next. It's missing unless both are records that have it.
+type Step = missing | passed | failed
+
+fn judge_step(
+  catalog: Catalog,
+  log: [u8],
+  reading: Size,
+  earlier: Size?,
+  later: Size?,
+  boundary: Size,
+) -> Step {
+  layout = catalog.layouts[earlier else return :missing]
+  before = layout.sources[reading] else return :missing
+  after = catalog.source(later, reading) else return :missing
+  from = boundary - layout.size
+  if scoring.is_steady(catalog.readings[reading], before, after, log, from, boundary) {
+    :passed
+  } else {
+    :failed
+  }
+}
+
+fn step_into(catalog: Catalog, log: [u8], row: Row, reading: Size) -> Step {
+  judge_step(catalog, log, reading, row.layout_before, row.layout, row.start)
+}
+
+pub fn is_stray(catalog: Catalog, log: [u8], row: Row, reading: Size) -> Bool {
+  claim result == verdicts.is_stray(catalog, log, row, reading)
+
+  inward = step_into(catalog, log, row, reading)
+  if inward is :passed { return false }
+  outward = judge_step(catalog, log, reading, row.layout, row.layout_after, row.end)
+  outward is :failed or (outward is :missing and inward is :failed)
 }

@@ -27,3 +27,18 @@ test "a rule is broken even if it costs nothing, but not across a gap" {
     breaks(scoring.catalog, log, row, 0, scoring.catalog.readings[0].rules[0])
   }) == [false, false, true, false, false]
 }
+
+// A mark for each row: ! if its time is stray, and - if it isn't.
+fn strays(rules: Str, log: Str) -> Text {
+  judged(rules, log, (scoring, row) => is_stray(scoring.catalog, log, row, 0))
+    .map(is_marked => if is_marked { "!" } else { "-" })
+    .join("")
+}
+
+test strays {
+  "rises 1 cost 0", "A0A1A9B3B4"   => "--!--"
+  "rises 1 cost 0", "A9A1A2A0"     => "!--!"
+  "rises 1 cost 0", "A0A1A7A8"     => "----"     // Both ends of the failed step have a passing one.
+  "rises 1 cost 0", "A0A9.A2.A3A4" => "!!-----"  // Neither of two can be told from the other.
+  "usually 0..1 cost 1", "A0A9A1"  => "---"
+}

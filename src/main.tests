@@ -299,3 +299,30 @@ test "a reader that goes away ends the tool with 141" with scenarios {
     expect process.wait_for_exit(1m) == 141
   })
 }
+
+test "a reading may be called `cost`, and a gap's lists are blank" with scenarios {
+  with_tool(() => {
+    write_file(
+      "layouts",
+      "switch cost 0\ngap cost 3 per-byte 2\n"
+        + "reading cost\n  usually 48..49 cost 1\n  drifts 1 cost 1\n"
+        + "layout a big-endian\n  check u8 hard 0x41\n  field cost u8\n"
+        + "layout b big-endian\n  check u8 hard 0x42\n  field cost u8\n",
+    )
+    expect run_command("layouts - --audit --show records", input: "..A0A1.B9B:A1.")
+      == CommandResult {
+        stdout: """
+          start,bytes,layout,ambiguous,cost,audit:cost,audit:broke,audit:stray
+          0,2,gap,no,,7,,
+          2,2,a,no,48,0,,
+          4,2,a,no,49,0,,
+          6,1,gap,no,,5,,
+          7,2,b,no,57,1,cost:usually,
+          9,2,b,no,58,1,cost:usually,
+          11,2,a,no,49,1,cost:drifts,cost
+          13,1,gap,no,,5,,
+
+          """,
+      }
+  })
+}

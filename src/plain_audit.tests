@@ -40,3 +40,14 @@ pub fn cost(catalog: Catalog, log: [u8], rows: [Run], at: Int) -> Int {
 
   total
 }
+
+// Whether the step into this row fails, or none if there's no such step.
+pub fn step_fails(catalog: Catalog, log: [u8], rows: [Run], at: Int, reading: Int) -> Bool? {
+  if [at - 1, at].any(each => source(catalog, rows, each, reading) is none) { return none }
+  broken_rules(catalog, log, rows, at, reading).any(rule => rule.kind is not :usually)
+}
+
+pub fn is_stray(catalog: Catalog, log: [u8], rows: [Run], at: Int, reading: Int) -> Bool {
+  failures = [at, at + 1].filter_map(each => step_fails(catalog, log, rows, each, reading))
+  failures.has(true) and not failures.has(false)
+}

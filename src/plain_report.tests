@@ -22,7 +22,7 @@ pub fn text(catalog: Catalog, log: [u8], findings: Findings, is_audited: Bool = 
   header = ["start,bytes,layout,ambiguous"] + catalog.readings.map(reading => reading.name)
   var lines = [header.join(",")] + rows.map(row => csv_line(catalog, log, findings, row))
   if is_audited {
-    lines[0] += ",audit:cost,audit:broke"
+    lines[0] += ",audit:cost,audit:broke,audit:stray"
     for at in 0..rows.size { lines[at + 1] += audit_cells(catalog, log, rows, at) }
   }
 
@@ -39,13 +39,14 @@ fn csv_line(catalog: Catalog, log: [u8], findings: Findings, row: Run) -> Text {
 }
 
 fn audit_cells(catalog: Catalog, log: [u8], rows: [Run], at: Int) -> Text {
-  var broke = List<Text>()
+  var broke = List<Text>(), stray = List<Text>()
   for index, reading in catalog.readings {
     broke += plain_audit.broken_rules(catalog, log, rows, at, index)
       .map(rule => "{reading.name}:{rule.kind.name}")
+    if plain_audit.is_stray(catalog, log, rows, at, index) { stray.push(reading.name) }
   }
 
-  ",{plain_audit.cost(catalog, log, rows, at)},{broke.join(" ")}"
+  ",{plain_audit.cost(catalog, log, rows, at)},{broke.join(" ")},{stray.join(" ")}"
 }
 
 fn summary(catalog: Catalog, log: [u8], findings: Findings, rows: [Run]) -> Text {

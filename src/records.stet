@@ -31,7 +31,7 @@ pub fn write_csv<E>(
     out.extend(",{reading.name}")
   }
 
-  if is_audited { out.extend(",audit:cost,audit:broke") }
+  if is_audited { out.extend(",audit:cost,audit:broke,audit:stray") }
   out.push('\n')
 
   for row in Rows(findings, catalog.layouts) {
@@ -54,7 +54,7 @@ fn flush<E>(edit out: List<u8>, edit sent: ProofOnly<List<u8>>, add: fn([u8]) fa
 
 spec fn csv(catalog: Catalog, log: [u8], all_rows: [Row], is_audited: Bool) -> [u8] {
   header(catalog.readings)
-    + (if is_audited { ",audit:cost,audit:broke".bytes } else { [] })
+    + (if is_audited { ",audit:cost,audit:broke,audit:stray".bytes } else { [] })
     + ['\n']
     + all_rows.flat_map(row => line_text(catalog, log, row, is_audited))
 }
@@ -124,6 +124,8 @@ spec fn audit_text(catalog: Catalog, log: [u8], row: Row) -> [u8] {
     + signed_decimal(verdicts.charge(catalog, log, row))
     + [',']
     + spaced(broken_rules(catalog, catalog.readings, log, row))
+    + [',']
+    + spaced(stray_names(catalog, catalog.readings, log, row))
 }
 
 spec fn broken_rules(catalog: Catalog, readings: [Reading], log: [u8], row: Row) -> [[u8]] {
@@ -132,6 +134,16 @@ spec fn broken_rules(catalog: Catalog, readings: [Reading], log: [u8], row: Row)
     + reading.rules
       .filter(rule => verdicts.breaks(catalog, log, row, readings.size - 1, rule))
       .map(rule => reading.name.bytes + [':'] + rule.kind.name.bytes)
+}
+
+spec fn stray_names(catalog: Catalog, readings: [Reading], log: [u8], row: Row) -> [[u8]] {
+  reading = readings.last() else return []
+  others = stray_names(catalog, readings[..readings.size - 1], log, row)
+  if verdicts.is_stray(catalog, log, row, readings.size - 1) {
+    others + [reading.name.bytes]
+  } else {
+    others
+  }
 }
 
 spec fn spaced(words: [[u8]]) -> [u8] {
@@ -146,6 +158,8 @@ fn add_audit(edit out: List<u8>, scoring: Scoring, log: [u8], row: Row) {
   out.extend_number(audit.cost(scoring, log, row), 10)
   out.push(',')
   add_broken_rules(edit out, scoring.catalog, log, row)
+  out.push(',')
+  add_stray_names(edit out, scoring.catalog, log, row)
 }
 
 fn add_broken_rules(edit out: List<u8>, catalog: Catalog, log: [u8], row: Row) {
@@ -161,6 +175,18 @@ fn add_broken_rules(edit out: List<u8>, catalog: Catalog, log: [u8], row: Row) {
       out.push(':')
       out.extend(rule.kind.name)
     }
+  }
+}
+
+fn add_stray_names(edit out: List<u8>, catalog: Catalog, log: [u8], row: Row) {
+  claim out == old out + spaced(stray_names(catalog, catalog.readings, log, row))
+
+  var is_first = true
+  for index, reading in catalog.readings {
+    if not audit.is_stray(catalog, log, row, index) { continue }
+    if not is_first { out.push(' ') }
+    is_first = false
+    out.extend(reading.name)
   }
 }
 

@@ -13,6 +13,7 @@ pub data Row {
   is_ambiguous: Bool,
   latest_layout: Size?,  // of the latest record before it, even if a gap lies between
   layout_before: Size?,  // of the record that ends where it begins
+  layout_after: Size?,   // of the record that begins where it ends
 }
 
 pub type Rows {
@@ -43,6 +44,7 @@ pub spec fn row_at(parts: [Run], stretches: [Stretch], at: Int) -> Row {
     },
     latest_layout: ways.place_after(parts.first_items(at)).latest_layout,
     layout_before: parts.get(at - 1)?.layout,
+    layout_after: parts.get(at + 1)?.layout,
   }
 }
 
@@ -69,6 +71,7 @@ pub Rows is Iterator {
       is_ambiguous: @stretches.get(@next_stretch) is some(stretch) and stretch.start < end,
       latest_layout: @latest_layout,
       layout_before: @layout_before,
+      layout_after: @runs.get(@next_run)?.layout,
     }
 
     @latest_layout = run.layout else @latest_layout

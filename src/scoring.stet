@@ -153,11 +153,18 @@ pub fn Scoring.step_cost(self, log: [u8], earlier: Size, later: Size, boundary: 
 
 // Whether the step from the record at `from` to the one at `to` passes all of a reading's `rises`
 // and `drifts` rules. A cost can't tell, since a rule may cost 0.
-pub fn is_steady(reading: Reading, source: Source, log: [u8], from: Size, to: Size) -> Bool {
+pub fn is_steady(
+  reading: Reading,
+  before: Source,
+  after: Source,
+  log: [u8],
+  from: Size,
+  to: Size,
+) -> Bool {
   claim result
-    == every rule in reading.rules { not costs.breaks_step(rule, source, source, log, from, to) }
+    == every rule in reading.rules { not costs.breaks_step(rule, before, after, log, from, to) }
 
-  not reading.rules.any(rule => breaks_step(rule, source, source, log, from, to))
+  not reading.rules.any(rule => breaks_step(rule, before, after, log, from, to))
 }
 
 pub fn breaks_step(

@@ -48,10 +48,10 @@ fn dates(catalog: Catalog, log: [u8], period: Period) -> Text {
   source = layout.sources[index] else return ""
   reading = catalog.readings[index]
   (first, last) = (period.start, period.end - layout.size)
-  is_first_confirmed =
-    period.first_two_touch and scoring.is_steady(reading, source, log, first, first + layout.size)
-  is_last_confirmed =
-    period.last_two_touch and scoring.is_steady(reading, source, log, last - layout.size, last)
+  is_first_confirmed = period.first_two_touch
+    and scoring.is_steady(reading, source, source, log, first, first + layout.size)
+  is_last_confirmed = period.last_two_touch
+    and scoring.is_steady(reading, source, source, log, last - layout.size, last)
   from = decimal.text(source.value(log, first), reading.decimals)
   to = decimal.text(source.value(log, last), reading.decimals)
   ", {reading.name} {from}{mark(is_first_confirmed)} to {to}{mark(is_last_confirmed)}"

@@ -24,3 +24,28 @@ pub spec fn breaks(catalog: Catalog, log: [u8], row: Row, reading: Int, rule: Ru
   before = costs.source_of(earlier, reading) else return false
   costs.breaks_step(rule, before, after, log, row.start - earlier.size, row.start)
 }
+
+// Whether the step between two rows passes, or none if they have no step for this reading.
+pub spec fn step(
+  catalog: Catalog,
+  log: [u8],
+  reading: Int,
+  earlier: Size?,
+  later: Size?,
+  boundary: Int,
+) -> Bool? {
+  first = try layout_at(catalog, earlier)
+  before = try costs.source_of(first, reading)
+  after = try costs.source_of(try layout_at(catalog, later), reading)
+  rules = (try catalog.readings.get(reading)).rules
+  every rule in rules {
+    not costs.breaks_step(rule, before, after, log, boundary - first.size, boundary)
+  }
+}
+
+// It has a failed step, in or out, and no passing one.
+pub spec fn is_stray(catalog: Catalog, log: [u8], row: Row, reading: Int) -> Bool {
+  inward = step(catalog, log, reading, row.layout_before, row.layout, row.start)
+  outward = step(catalog, log, reading, row.layout, row.layout_after, row.end)
+  (inward == false or outward == false) and inward != true and outward != true
+}
