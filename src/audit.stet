@@ -15,7 +15,7 @@ pub fn cost(scoring: Scoring, log: [u8], row: Row) -> Int {
   alone + scoring.step_cost(log, earlier, layout, row.start)
 }
 
-fn gap_cost(catalog: Catalog, gap: Row) -> Int {
+pub fn gap_cost(catalog: Catalog, gap: Row) -> Int {
   catalog.gap_cost + catalog.gap_byte_cost * (gap.end - gap.start)
 }
 

@@ -4,6 +4,7 @@
 import cli
 import io
 import system
+import ./audit_summary
 import ./layouts_file
 import ./records
 import ./scoring { Scoring }
@@ -51,7 +52,11 @@ fn run(options: Options) {
   log = read_log(options.log)
   findings = search.search(scoring, log, options.margin)
   io.with_stdout(add => {
-    if options.show is :all | :summary { add(summary.describe(scoring.catalog, log, findings)) }
+    if options.show is :all | :summary {
+      add(summary.describe(scoring.catalog, log, findings))
+      if options.audit { audit_summary.write(scoring.catalog, log, findings, add) }
+    }
+
     if options.show is :all { add("\nRecords:\n") }
     if options.show is :all | :records {
       _ = records.write_csv(scoring, log, findings, options.audit, add)

@@ -196,8 +196,19 @@ fn expect_plain_report(catalog: Catalog, bytes: [u8], margin: Int) {
   findings = plain_table.findings(catalog, bytes, margin)
   expect run_command("layouts log --margin {margin}")
     == CommandResult { stdout: plain_report.text(catalog, bytes, findings) }
-  expect run_command("layouts log --margin {margin} --audit")
+  audited = run_command("layouts log --margin {margin} --audit")
+  expect audited
     == CommandResult { stdout: plain_report.text(catalog, bytes, findings, is_audited: true) }
+  expect_costs_to_add_up(audited.stdout)
+}
+
+// This reads only what was printed, so it shares no belief about the rules with either version.
+fn expect_costs_to_add_up(printed: Str) {
+  (report, some(csv)) = printed.cut_text("\nRecords:\n") else panic("there's no CSV")
+  costs = report.lines().filter_map(line => line.cut_text(", at a cost of ").1?.to_int())
+  expect costs[1..].sum() == costs[0]
+  cells = csv.lines()[1..].map(line => line.split(',').list())
+  expect cells.sum(row => row[row.size - 3].to_int() else panic("not a cost")) == costs[0]
 }
 
 test "prints just what the plain versions do, for random layouts and logs" with scenarios {

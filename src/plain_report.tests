@@ -21,12 +21,14 @@ pub fn text(catalog: Catalog, log: [u8], findings: Findings, is_audited: Bool = 
 
   header = ["start,bytes,layout,ambiguous"] + catalog.readings.map(reading => reading.name)
   var lines = [header.join(",")] + rows.map(row => csv_line(catalog, log, findings, row))
+  var report = summary(catalog, log, findings, rows)
   if is_audited {
+    report += section("Costs", cost_lines(catalog, log, rows))
     lines[0] += ",audit:cost,audit:broke,audit:stray"
     for at in 0..rows.size { lines[at + 1] += audit_cells(catalog, log, rows, at) }
   }
 
-  "{summary(catalog, log, findings, rows)}\nRecords:\n{lines.join("\n")}\n"
+  "{report}\nRecords:\n{lines.join("\n")}\n"
 }
 
 fn csv_line(catalog: Catalog, log: [u8], findings: Findings, row: Run) -> Text {
@@ -83,6 +85,35 @@ fn summary(catalog: Catalog, log: [u8], findings: Findings, rows: [Run]) -> Text
     + section("Periods", periods)
     + section("Gaps", gaps.map(gap => span(gap.start, gap.end)))
     + section("Ambiguous stretches", stretches)
+}
+
+fn cost_lines(catalog: Catalog, log: [u8], rows: [Run]) -> List<Text> {
+  positions = List.filled_by(rows.size, at => at)
+  var lines = List<Text>()
+  switches = positions.count(at => plain_audit.is_switch(rows, at))
+  if switches > 0 {
+    lines.push(
+      "{switches.with_noun("switch", "switches")}, at a cost of {switches * catalog.switch_cost}"
+    )
+  }
+
+  gaps = positions.filter(at => rows[at].layout is none)
+  if gaps.size > 0 {
+    cost = gaps.sum(at => plain_audit.cost(catalog, log, rows, at))
+    lines.push("{gaps.size.with_noun("gap", "gaps")}, at a cost of {cost}")
+  }
+
+  for index, reading in catalog.readings {
+    broken = positions.flat_map(at => plain_audit.broken_rules(catalog, log, rows, at, index))
+    for same in broken.sorted_by(rule => rule.line).chunks_by(rule => rule.line) {
+      lines.push(
+        "line {same[0].line}, {reading.name} {same[0].kind.name}: "
+          + "{same.size.with_noun("record", "records")}, at a cost of {same.sum(rule => rule.cost)}"
+      )
+    }
+  }
+
+  lines
 }
 
 fn section(title: Str, lines: [Text]) -> Text {

@@ -15,17 +15,17 @@ pub fn describe(catalog: Catalog, log: [u8], findings: Findings) -> Text {
   in_gaps = gaps.sum(gap => gap.end - gap.start).with_noun("byte", "bytes")
   var text = "{records} and {in_gaps} of gaps, at a cost of {findings.cost}\n"
 
-  add_heading(edit text, "Periods", periods.size)
+  text.add(heading("Periods", periods.is_empty()))
   for period in periods {
     name = catalog.layouts[period.layout].name
     count = period.records.with_noun("record", "records")
     text.add("{span(period.start, period.end)}: {name}, {count}{dates(catalog, log, period)}\n")
   }
 
-  add_heading(edit text, "Gaps", gaps.size)
+  text.add(heading("Gaps", gaps.is_empty()))
   for gap in gaps { text.add("{span(gap.start, gap.end)}\n") }
 
-  add_heading(edit text, "Ambiguous stretches", findings.ambiguous.size)
+  text.add(heading("Ambiguous stretches", findings.ambiguous.is_empty()))
   for stretch in findings.ambiguous {
     rivals = stretch.rivals.map(rival => describe_rival(catalog, rival)).join(" or ")
     text.add("{span(stretch.start, stretch.end)}: could be {rivals}\n")
@@ -34,8 +34,8 @@ pub fn describe(catalog: Catalog, log: [u8], findings: Findings) -> Text {
   text
 }
 
-fn add_heading(edit text: Text, title: Str, count: Size) {
-  text.add(if count == 0 { "\n{title}: none\n" } else { "\n{title}:\n" })
+pub fn heading(title: Str, is_empty: Bool) -> Text {
+  if is_empty { "\n{title}: none\n" } else { "\n{title}:\n" }
 }
 
 // People see the first byte and the last, as in a layouts file's ranges.

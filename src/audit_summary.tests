@@ -1,0 +1,46 @@
+import ./layouts_file
+import ./scoring { Scoring }
+
+// A record is a letter and then one digit, its time, except that a C has no time. A dot is a gap.
+const clock = """
+  switch cost 0
+  gap cost 3000 per-byte 2000
+  reading time
+    drifts 3 cost 0
+    usually 0..8 cost 1
+    rises 1..2 cost 2
+  date by time
+  layout a big-endian
+    check u8 hard 0x41
+    field time u8 offset -48
+  layout b big-endian
+    check u8 hard 0x42
+    field time u8 hard 48..57 offset -48 wraps
+  layout c big-endian
+    check u8 hard 0x43
+  """
+
+// The lines under one heading.
+fn section(title: Str, log: Str) -> List<Text> {
+  catalog = layouts_file.parse(clock)
+  var bytes = List<u8>()
+  write(catalog, log, search.search(Scoring(catalog), log, 0), part => bytes.extend(part))
+  (_, some(rest)) = bytes.utf8_lossy().cut_text("\n{title}:") else panic("there's no such heading")
+  rest.cut_text("\n\n").0.trim().lines().map(line => "{line.trim()}")
+}
+
+test "Costs has switches, gaps and then rules by their lines, even those that cost nothing" {
+  expect section("Costs", "A0A9.B1..") == [
+    "1 switch, at a cost of 0",
+    "2 gaps, at a cost of 12000",
+    "line 4, time drifts: 1 record, at a cost of 0",
+    "line 5, time usually: 1 record, at a cost of 1",
+    "line 6, time rises: 1 record, at a cost of 2",
+  ]
+  expect section("Costs", "A0A1") == ["none"]
+}
+
+test "a count has commas and a cost doesn't, as in the summary's first line" {
+  expect section("Costs", "A0B0".repeat(600))
+    == ["1,199 switches, at a cost of 0", "line 6, time rises: 1,199 records, at a cost of 2398"]
+}
