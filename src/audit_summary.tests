@@ -44,3 +44,9 @@ test "a count has commas and a cost doesn't, as in the summary's first line" {
   expect section("Costs", "A0B0".repeat(600))
     == ["1,199 switches, at a cost of 0", "line 6, time rises: 1,199 records, at a cost of 2398"]
 }
+
+test "a damaged record is stray, and so is a good one that has no other neighbor" {
+  expect section("Stray readings", "A0A1A9A3A4") == ["bytes 4..5: time 9"]
+  expect section("Stray readings", "A0A9A2A3") == ["bytes 0..1: time 0", "bytes 2..3: time 9"]
+  expect section("Stray readings", "A0A1CA9.A5") == ["none"]
+}

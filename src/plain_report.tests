@@ -24,6 +24,7 @@ pub fn text(catalog: Catalog, log: [u8], findings: Findings, is_audited: Bool = 
   var report = summary(catalog, log, findings, rows)
   if is_audited {
     report += section("Costs", cost_lines(catalog, log, rows))
+    report += section("Stray readings", stray_lines(catalog, log, findings, rows))
     lines[0] += ",audit:cost,audit:broke,audit:stray"
     for at in 0..rows.size { lines[at + 1] += audit_cells(catalog, log, rows, at) }
   }
@@ -31,11 +32,13 @@ pub fn text(catalog: Catalog, log: [u8], findings: Findings, is_audited: Bool = 
   "{report}\nRecords:\n{lines.join("\n")}\n"
 }
 
+fn is_ambiguous(findings: Findings, row: Run) -> Bool {
+  findings.ambiguous.any(stretch => max(stretch.start, row.start) < min(stretch.end, row.end))
+}
+
 fn csv_line(catalog: Catalog, log: [u8], findings: Findings, row: Run) -> Text {
-  is_ambiguous =
-    findings.ambiguous.any(stretch => max(stretch.start, row.start) < min(stretch.end, row.end))
   var line = "{row.start},{row.end - row.start},{name(catalog, row.layout) else "gap"},"
-  line += if is_ambiguous { "yes" } else { "no" }
+  line += if is_ambiguous(findings, row) { "yes" } else { "no" }
   for index in 0..catalog.readings.size { line += ",{value(catalog, log, row, index) else ""}" }
   line
 }
@@ -110,6 +113,22 @@ fn cost_lines(catalog: Catalog, log: [u8], rows: [Run]) -> List<Text> {
         "line {same[0].line}, {reading.name} {same[0].kind.name}: "
           + "{same.size.with_noun("record", "records")}, at a cost of {same.sum(rule => rule.cost)}"
       )
+    }
+  }
+
+  lines
+}
+
+fn stray_lines(catalog: Catalog, log: [u8], findings: Findings, rows: [Run]) -> List<Text> {
+  var lines = List<Text>()
+  for at, row in rows {
+    items = List
+      .filled_by(catalog.readings.size, index => index)
+      .filter(index => plain_audit.is_stray(catalog, log, rows, at, index))
+      .map(index => "{catalog.readings[index].name} {value(catalog, log, row, index) else ""}")
+    mark = if is_ambiguous(findings, row) { " (ambiguous)" } else { "" }
+    if items.size > 0 {
+      lines.push("{span(row.start, row.end)}: {items.join(", ")}{mark}")
     }
   }
 

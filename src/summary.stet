@@ -39,7 +39,7 @@ pub fn heading(title: Str, is_empty: Bool) -> Text {
 }
 
 // People see the first byte and the last, as in a layouts file's ranges.
-fn span(start: Size, end: Size) -> Text { "  bytes {start}..{end - 1}" }
+pub fn span(start: Size, end: Size) -> Text { "  bytes {start}..{end - 1}" }
 
 // This is empty unless the period's layout has the reading that dates it.
 fn dates(catalog: Catalog, log: [u8], period: Period) -> Text {
