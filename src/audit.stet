@@ -32,7 +32,7 @@ pub fn breaks(catalog: Catalog, log: [u8], row: Row, reading: Size, rule: Rule) 
 }
 
 // How a reading gets from one row to the next. It's missing unless both are records that have it.
-type Step = missing | passed | failed
+pub type Step = missing | passed | failed
 
 fn judge_step(
   catalog: Catalog,
@@ -53,7 +53,7 @@ fn judge_step(
   }
 }
 
-fn step_into(catalog: Catalog, log: [u8], row: Row, reading: Size) -> Step {
+pub fn step_into(catalog: Catalog, log: [u8], row: Row, reading: Size) -> Step {
   judge_step(catalog, log, reading, row.layout_before, row.layout, row.start)
 }
 

@@ -2,6 +2,7 @@
 import decimal
 import ./audit
 import ./catalog { Catalog }
+import ./jumps { Jump }
 import ./rows { Row, Rows }
 import ./search { Findings }
 import ./summary
@@ -16,6 +17,14 @@ pub fn write<E>(catalog: Catalog, log: [u8], findings: Findings, add: fn([u8]) f
 
   all_rows = Rows(findings, catalog.layouts)
   write_section("Stray readings", all_rows, row => stray_line(catalog, log, row), add)
+
+  var finder = jumps.Finder()
+  write_section(
+    "Jumps",
+    all_rows,
+    row => jump_line(catalog, log, row, finder.advance(catalog, log, row)),
+    add,
+  )
 }
 
 fn describe_count(catalog: Catalog, total: Total) -> Text {
@@ -51,6 +60,16 @@ fn stray_line(catalog: Catalog, log: [u8], row: Row) -> Text? {
   }
 
   record_line(row, items, row.is_ambiguous)
+}
+
+fn jump_line(catalog: Catalog, log: [u8], row: Row, found: [Jump]) -> Text? {
+  items = found.map(jump => {
+    from = value_text(catalog, log, jump.from, jump.reading)
+    to = value_text(catalog, log, row, jump.reading)
+    "{catalog.readings[jump.reading].name} {from} to {to}"
+  })
+
+  record_line(row, items, row.is_ambiguous or found.any(jump => jump.from.is_ambiguous))
 }
 
 fn value_text(catalog: Catalog, log: [u8], row: Row, reading: Size) -> Text {

@@ -50,3 +50,9 @@ test "a damaged record is stray, and so is a good one that has no other neighbor
   expect section("Stray readings", "A0A9A2A3") == ["bytes 0..1: time 0", "bytes 2..3: time 9"]
   expect section("Stray readings", "A0A1CA9.A5") == ["none"]
 }
+
+test "a failed step is a jump if the steps on both sides of it pass" {
+  expect section("Jumps", "A0A1A7A8") == ["bytes 4..5: time 1 to 7"]
+  expect section("Jumps", "A6A7B3B4") == ["bytes 4..5: time 7 to 3"]
+  expect section("Jumps", each("A0A1A7", "A1A7A8", "A0A1A9A3A4", "A7A8B0B1")) == ["none"]
+}

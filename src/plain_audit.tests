@@ -51,3 +51,8 @@ pub fn is_stray(catalog: Catalog, log: [u8], rows: [Run], at: Int, reading: Int)
   failures = [at, at + 1].filter_map(each => step_fails(catalog, log, rows, each, reading))
   failures.has(true) and not failures.has(false)
 }
+
+pub fn is_jump(catalog: Catalog, log: [u8], rows: [Run], at: Int, reading: Int) -> Bool {
+  step_fails(catalog, log, rows, at, reading) == true
+    and [at - 1, at].all(end => not is_stray(catalog, log, rows, end, reading))
+}

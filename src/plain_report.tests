@@ -25,6 +25,7 @@ pub fn text(catalog: Catalog, log: [u8], findings: Findings, is_audited: Bool = 
   if is_audited {
     report += section("Costs", cost_lines(catalog, log, rows))
     report += section("Stray readings", stray_lines(catalog, log, findings, rows))
+    report += section("Jumps", jump_lines(catalog, log, findings, rows))
     lines[0] += ",audit:cost,audit:broke,audit:stray"
     for at in 0..rows.size { lines[at + 1] += audit_cells(catalog, log, rows, at) }
   }
@@ -127,6 +128,27 @@ fn stray_lines(catalog: Catalog, log: [u8], findings: Findings, rows: [Run]) -> 
       .filter(index => plain_audit.is_stray(catalog, log, rows, at, index))
       .map(index => "{catalog.readings[index].name} {value(catalog, log, row, index) else ""}")
     mark = if is_ambiguous(findings, row) { " (ambiguous)" } else { "" }
+    if items.size > 0 {
+      lines.push("{span(row.start, row.end)}: {items.join(", ")}{mark}")
+    }
+  }
+
+  lines
+}
+
+fn jump_lines(catalog: Catalog, log: [u8], findings: Findings, rows: [Run]) -> List<Text> {
+  var lines = List<Text>()
+  for at, row in rows {
+    var items = List<Text>(), ends: List<Run> = [row]
+    for index, reading in catalog.readings {
+      if not plain_audit.is_jump(catalog, log, rows, at, index) { continue }
+      earlier = rows[at - 1]
+      values = [earlier, row].map(end => value(catalog, log, end, index) else "")
+      items.push("{reading.name} {values[0]} to {values[1]}")
+      ends.push(earlier)
+    }
+
+    mark = if ends.any(end => is_ambiguous(findings, end)) { " (ambiguous)" } else { "" }
     if items.size > 0 {
       lines.push("{span(row.start, row.end)}: {items.join(", ")}{mark}")
     }
