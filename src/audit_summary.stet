@@ -66,7 +66,8 @@ fn jump_line(catalog: Catalog, log: [u8], row: Row, found: [Jump]) -> Text? {
   items = found.map(jump => {
     from = value_text(catalog, log, jump.from, jump.reading)
     to = value_text(catalog, log, row, jump.reading)
-    "{catalog.readings[jump.reading].name} {from} to {to}"
+    remark = if jump.is_across_gap { " across a gap" } else { "" }
+    "{catalog.readings[jump.reading].name} {from} to {to}{remark}"
   })
 
   record_line(row, items, row.is_ambiguous or found.any(jump => jump.from.is_ambiguous))

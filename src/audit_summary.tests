@@ -1,5 +1,10 @@
+import random
+import ./ambiguity { Stretch }
 import ./layouts_file
+import ./plain
+import ./plain_report
 import ./scoring { Scoring }
+import ./small_worlds
 
 // A record is a letter and then one digit, its time, except that a C has no time. A dot is a gap.
 const clock = """
@@ -20,12 +25,17 @@ const clock = """
     check u8 hard 0x43
   """
 
+fn written(catalog: Catalog, log: [u8], findings: Findings) -> Text {
+  var bytes = List<u8>()
+  write(catalog, log, findings, part => bytes.extend(part))
+  bytes.into_text() else panic("the summary isn't text")
+}
+
 // The lines under one heading.
 fn section(title: Str, log: Str) -> List<Text> {
   catalog = layouts_file.parse(clock)
-  var bytes = List<u8>()
-  write(catalog, log, search.search(Scoring(catalog), log, 0), part => bytes.extend(part))
-  (_, some(rest)) = bytes.utf8_lossy().cut_text("\n{title}:") else panic("there's no such heading")
+  text = written(catalog, log, search.search(Scoring(catalog), log, 0))
+  (_, some(rest)) = text.cut_text("\n{title}:") else panic("there's no such heading")
   rest.cut_text("\n\n").0.trim().lines().map(line => "{line.trim()}")
 }
 
@@ -55,4 +65,32 @@ test "a failed step is a jump if the steps on both sides of it pass" {
   expect section("Jumps", "A0A1A7A8") == ["bytes 4..5: time 1 to 7"]
   expect section("Jumps", "A6A7B3B4") == ["bytes 4..5: time 7 to 3"]
   expect section("Jumps", each("A0A1A7", "A1A7A8", "A0A1A9A3A4", "A7A8B0B1")) == ["none"]
+}
+
+test "a date that falls across a gap is a jump, past any records that lack it or are stray" {
+  expect section("Jumps", "A5.A4") == ["bytes 3..4: time 5 to 4 across a gap"]
+  expect section("Jumps", "A5C.C.CA4") == ["bytes 7..8: time 5 to 4 across a gap"]
+  expect section("Jumps", "A5A6A0.A9A1A2") == ["bytes 9..10: time 6 to 1 across a gap"]
+}
+
+test "but not if it holds or rises, if either record wraps it, or if the gap is elsewhere" {
+  log = each("A5.A5", "A0.A8", "B5.A4", "A5.B4", "A5.B6.A4", ".A5CA4.", "A1.A5CA4", "A5A6A9A1A2")
+  expect section("Jumps", log) == ["none"]
+}
+
+// The search avoids failed steps, so the ways that it doesn't choose have many more.
+test "the sections are the plain version's, for every way to read a small log" {
+  for seed in 0..150 {
+    var rng = random.new(seed)
+    catalog = Catalog { ..small_worlds.random_catalog(edit rng), date_reading: seed % 2 }
+    log = small_worlds.random_log(edit rng, 7)
+    for way in plain.all_ways(catalog, log) {
+      byte = rng.below(log.size)
+      ambiguous: List<Stretch> = [Stretch { start: byte, end: byte + 1, rivals: [] }]
+      findings = Findings { cost: plain.cost(catalog, log, way), runs: plain.runs(way), ambiguous }
+      (expected, _) =
+        plain_report.text(catalog, log, findings, is_audited: true).cut_text("\nRecords:")
+      expect summary.describe(catalog, log, findings) + written(catalog, log, findings) == expected
+    }
+  }
 }

@@ -137,15 +137,22 @@ fn stray_lines(catalog: Catalog, log: [u8], findings: Findings, rows: [Run]) -> 
 }
 
 fn jump_lines(catalog: Catalog, log: [u8], findings: Findings, rows: [Run]) -> List<Text> {
+  across_gaps = plain_audit.jumps_across_gaps(catalog, log, rows)
   var lines = List<Text>()
   for at, row in rows {
     var items = List<Text>(), ends: List<Run> = [row]
     for index, reading in catalog.readings {
-      if not plain_audit.is_jump(catalog, log, rows, at, index) { continue }
-      earlier = rows[at - 1]
-      values = [earlier, row].map(end => value(catalog, log, end, index) else "")
-      items.push("{reading.name} {values[0]} to {values[1]}")
-      ends.push(earlier)
+      var origins = List<(Int, Text)>()
+      if plain_audit.is_jump(catalog, log, rows, at, index) { origins.push((at - 1, "")) }
+      for (from, to) in across_gaps {
+        if to == at and catalog.date_reading == index { origins.push((from, " across a gap")) }
+      }
+
+      for (from, remark) in origins {
+        values = [rows[from], row].map(end => value(catalog, log, end, index) else "")
+        items.push("{reading.name} {values[0]} to {values[1]}{remark}")
+        ends.push(rows[from])
+      }
     }
 
     mark = if ends.any(end => is_ambiguous(findings, end)) { " (ambiguous)" } else { "" }
