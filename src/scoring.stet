@@ -164,7 +164,9 @@ pub fn is_steady(
   claim result
     == every rule in reading.rules { not costs.breaks_step(rule, before, after, log, from, to) }
 
-  not reading.rules.any(rule => breaks_step(rule, before, after, log, from, to))
+  step = after.value(log, to) - before.value(log, from)
+  cycle = shared_cycle(before, after)
+  reading.rules.all(rule => not rule.kind.judges_steps or allows_step(rule.limits, step, cycle))
 }
 
 pub fn breaks_step(
