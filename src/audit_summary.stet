@@ -9,6 +9,8 @@ import ./summary
 import ./tally { Total }
 
 pub fn write<E>(catalog: Catalog, log: [u8], findings: Findings, add: fn([u8]) fails E) {
+  proved require findings.are_sound(catalog, log)
+
   totals = tally.totals(catalog, log, findings)
   add(summary.heading("Costs", totals.is_empty()))
   for total in totals {

@@ -1,7 +1,7 @@
 // Writes the converted records as CSV, with a row for each record and each gap.
 import decimal { Places }
 import ./audit
-import ./catalog { Catalog, Layout, Reading }
+import ./catalog { Catalog, Layout, Reading, Rule }
 import ./costs
 import ./rows { Row, Rows }
 import ./scoring { Scoring }
@@ -34,7 +34,13 @@ pub fn write_csv<E>(
   if is_audited { out.extend(",audit:cost,audit:broke,audit:stray") }
   out.push('\n')
 
+  spec var done = 0
   for row in Rows(findings, catalog.layouts) {
+    invariant 0 <= done <= all_rows.size and _rest.remaining() == all_rows[done..]
+    invariant sent + out == csv(catalog, log, all_rows[..done], is_audited)
+
+    prove row == all_rows[done]
+    spec done += 1
     add_row(edit out, catalog, log, row)
     if is_audited { add_audit(edit out, scoring, log, row) }
     out.push('\n')
@@ -133,7 +139,11 @@ spec fn broken_rules(catalog: Catalog, readings: [Reading], log: [u8], row: Row)
   broken_rules(catalog, readings[..readings.size - 1], log, row)
     + reading.rules
       .filter(rule => verdicts.breaks(catalog, log, row, readings.size - 1, rule))
-      .map(rule => reading.name.bytes + [':'] + rule.kind.name.bytes)
+      .map(rule => rule_name(reading, rule))
+}
+
+spec fn rule_name(reading: Reading, rule: Rule) -> [u8] {
+  reading.name.bytes + [':'] + rule.kind.name.bytes
 }
 
 spec fn stray_names(catalog: Catalog, readings: [Reading], log: [u8], row: Row) -> [[u8]] {
@@ -166,14 +176,27 @@ fn add_broken_rules(edit out: List<u8>, catalog: Catalog, log: [u8], row: Row) {
   claim out == old out + spaced(broken_rules(catalog, catalog.readings, log, row))
 
   var is_first = true
+  spec var words: [[u8]] = []
   for index, reading in catalog.readings {
-    for rule in reading.rules {
+    invariant words == broken_rules(catalog, catalog.readings[..index], log, row)
+    invariant out == old out + spaced(words) and is_first == words.is_empty()
+
+    spec earlier = words
+    for at, rule in reading.rules {
+      invariant words
+        == earlier
+          + reading.rules[..at]
+            .filter(each => verdicts.breaks(catalog, log, row, index, each))
+            .map(each => rule_name(reading, each))
+      invariant out == old out + spaced(words) and is_first == words.is_empty()
+
       if not audit.breaks(catalog, log, row, index, rule) { continue }
       if not is_first { out.push(' ') }
       is_first = false
       out.extend(reading.name)
       out.push(':')
       out.extend(rule.kind.name)
+      spec words = words + [rule_name(reading, rule)]
     }
   }
 }
@@ -183,6 +206,10 @@ fn add_stray_names(edit out: List<u8>, catalog: Catalog, log: [u8], row: Row) {
 
   var is_first = true
   for index, reading in catalog.readings {
+    spec names = stray_names(catalog, catalog.readings[..index], log, row)
+
+    invariant out == old out + spaced(names) and is_first == names.is_empty()
+
     if not audit.is_stray(catalog, log, row, index) { continue }
     if not is_first { out.push(' ') }
     is_first = false

@@ -1,4 +1,6 @@
 // Goes through a log's records and gaps one at a time, without ever listing them all.
+part proofs/rows
+
 import ./ambiguity { Stretch }
 import ./catalog { Layout }
 import ./search { Findings }
@@ -21,16 +23,38 @@ pub type Rows {
   layouts: [Layout],
   stretches: [Stretch],
   next_run: Size = 0,
-  next_start: Size = 0,
+  offset: Size = 0,        // how far into that run the next row begins
   next_stretch: Size = 0,  // Those before it have ended.
   latest_layout: Size? = none,
   layout_before: Size? = none,
+  given: ProofOnly<List<Run>> = proof_only([]),
+}
+  claim are_whole(@runs, @layouts) and ambiguity.are_in_order(@stretches, Int.max_value())
+  claim is_position(@runs, @layouts, @next_run, @offset)
+  claim @given == parts_before(@runs, @layouts, @next_run, @offset)
+  claim @latest_layout == ways.place_after(@given).latest_layout
+  claim @layout_before == @given.last()?.layout
+  claim @next_stretch <= @stretches.size
+  claim if @runs.get(@next_run) is some(run) {
+    every i in 0..@next_stretch { @stretches[i].end <= run.start + @offset }
+  }
+
+// The runs are in order, and each is a gap or a whole number of records.
+pub spec fn are_whole(runs: [Run], layouts: [Layout]) -> Bool {
+  timeline.are_in_order(runs) and every run in runs {
+    if run.layout is some(index) {
+      index < layouts.size and (run.end - run.start) % layouts[index].size == 0
+    }
+  }
 }
 
 // All that `Rows` gives.
 pub spec fn listed(findings: Findings, layouts: [Layout]) -> [Row] {
-  parts = timeline.rows(findings.runs, layouts)
-  range_list(0, parts.size).map(at => row_at(parts, findings.ambiguous, at))
+  rows_of(timeline.rows(findings.runs, layouts), findings.ambiguous)
+}
+
+pub spec fn rows_of(parts: [Run], stretches: [Stretch]) -> [Row] {
+  range_list(0, parts.size).map(at => row_at(parts, stretches, at))
 }
 
 pub spec fn row_at(parts: [Run], stretches: [Stretch], at: Int) -> Row {
@@ -48,19 +72,46 @@ pub spec fn row_at(parts: [Run], stretches: [Stretch], at: Int) -> Row {
   }
 }
 
+pub spec fn Rows.remaining(self) -> [Row] {
+  rows_of(timeline.rows(@runs, @layouts), @stretches)
+    .last_items(timeline.rows(@runs, @layouts).size - @given.size)
+}
+
 pub fn Rows.new(findings: Findings, layouts: [Layout]) -> Rows {
+  proved require are_whole(findings.runs, layouts),
+    ambiguity.are_in_order(findings.ambiguous, Int.max_value())
+  claim result.remaining() == listed(findings, layouts)
+
   Rows { runs: findings.runs, layouts, stretches: findings.ambiguous }
 }
 
 pub Rows is Iterator {
   fn next(edit self) -> Row? {
-    run = try @runs.get(@next_run)
-    start = @next_start
-    end = if run.layout is some(index) { start + @layouts[index].size } else { run.end }
-    @next_start = end
-    if end == run.end { @next_run += 1 }
+    claim if result is some(row) {
+      (old self).remaining() == [row] + @remaining()
+    } else {
+      (old self).remaining() == [] and @remaining() == []
+    }
 
+    spec parts = timeline.rows(@runs, @layouts)
+    spec count = @given.size
+    proof find_next_part(@runs, @layouts, @next_run, @offset)
+    run = try @runs.get(@next_run)
+    start = run.start + @offset
+    end = if run.layout is some(index) { start + @layouts[index].size } else { run.end }
+    proof take_part(@runs, @layouts, @next_run, @offset)
+    if end == run.end {
+      @next_run += 1
+      @offset = 0
+    } else {
+      @offset = end - run.start
+    }
+
+    proof find_next_part(@runs, @layouts, @next_run, @offset)
     while @stretches.get(@next_stretch) is some(stretch) and stretch.end <= start {
+      invariant @next_stretch <= @stretches.size
+        and every i in 0..@next_stretch { @stretches[i].end <= start }
+
       @next_stretch += 1
     }
 
@@ -76,6 +127,9 @@ pub Rows is Iterator {
 
     @latest_layout = run.layout else @latest_layout
     @layout_before = run.layout
+    prove parts[..count] == @given and parts[count] == Run { start, end, layout: run.layout }
+    prove row == row_at(parts, @stretches, count)
+    @given = proof_only(@given + [Run { start, end, layout: run.layout }])
     row
   }
 }

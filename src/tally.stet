@@ -11,6 +11,8 @@ pub data Total { cause: Cause, count: Int = 0, cost: Int = 0 }
 
 // A total for each cause that any row has, even if it costs nothing.
 pub fn totals(catalog: Catalog, log: [u8], findings: Findings) -> List<Total> {
+  proved require findings.are_sound(catalog, log)
+
   var found = causes(catalog).map(cause => Total { cause })
   for row in Rows(findings, catalog.layouts) {
     for edit total in found {
