@@ -11,7 +11,7 @@ pub fn cost(scoring: Scoring, log: [u8], row: Row) -> Int {
   layout = row.layout else return gap_cost(scoring.catalog, row)
   alone =
     scoring.switch_cost(row.latest_layout, layout) + scoring.value_cost(log, layout, row.start)
-  earlier = row.layout_before else return alone
+  earlier = row.layout_before() else return alone
   alone + scoring.step_cost(log, earlier, layout, row.start)
 }
 
@@ -26,7 +26,7 @@ pub fn breaks(catalog: Catalog, log: [u8], row: Row, reading: Size, rule: Rule) 
 
   source = catalog.source(row.layout, reading) else return false
   if not rule.kind.judges_steps { return not rule.limits.has(source.value(log, row.start)) }
-  earlier = catalog.layouts[row.layout_before else return false]
+  earlier = catalog.layouts[row.layout_before() else return false]
   before = earlier.sources[reading] else return false
   scoring.breaks_step(rule, before, source, log, row.start - earlier.size, row.start)
 }
@@ -54,7 +54,7 @@ fn judge_step(
 }
 
 pub fn step_into(catalog: Catalog, log: [u8], row: Row, reading: Size) -> Step {
-  judge_step(catalog, log, reading, row.layout_before, row.layout, row.start)
+  judge_step(catalog, log, reading, row.layout_before(), row.layout, row.start)
 }
 
 pub fn is_stray(catalog: Catalog, log: [u8], row: Row, reading: Size) -> Bool {

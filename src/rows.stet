@@ -14,8 +14,13 @@ pub data Row {
   layout: Size?,
   is_ambiguous: Bool,
   latest_layout: Size?,  // of the latest record before it, even if a gap lies between
-  layout_before: Size?,  // of the record that ends where it begins
-  layout_after: Size?,   // of the record that begins where it ends
+  follows_gap: Bool,
+  layout_after: Size?,  // of the record that begins where it ends
+}
+
+// The layout of the record that ends where this row begins.
+pub fn Row.layout_before(self) -> Size? {
+  if @follows_gap { none } else { @latest_layout }
 }
 
 pub type Rows {
@@ -26,14 +31,14 @@ pub type Rows {
   offset: Size = 0,        // how far into that run the next row begins
   next_stretch: Size = 0,  // Those before it have ended.
   latest_layout: Size? = none,
-  layout_before: Size? = none,
+  follows_gap: Bool = false,
   given: ProofOnly<List<Run>> = proof_only([]),
 }
   claim are_whole(@runs, @layouts) and ambiguity.are_in_order(@stretches, Int.max_value())
   claim is_position(@runs, @layouts, @next_run, @offset)
   claim @given == parts_before(@runs, @layouts, @next_run, @offset)
   claim @latest_layout == ways.place_after(@given).latest_layout
-  claim @layout_before == @given.last()?.layout
+  claim @follows_gap == ways.place_after(@given).is_in_gap
   claim @next_stretch <= @stretches.size
   claim if @runs.get(@next_run) is some(run) {
     every i in 0..@next_stretch { @stretches[i].end <= run.start + @offset }
@@ -59,6 +64,7 @@ pub spec fn rows_of(parts: [Run], stretches: [Stretch]) -> [Row] {
 
 pub spec fn row_at(parts: [Run], stretches: [Stretch], at: Int) -> Row {
   part = parts.get(at) else Run { start: 0, end: 0, layout: none }
+  from = ways.place_after(parts.first_items(at))
   Row {
     start: part.start,
     end: part.end,
@@ -66,8 +72,8 @@ pub spec fn row_at(parts: [Run], stretches: [Stretch], at: Int) -> Row {
     is_ambiguous: any stretch in stretches {
       stretch.start < part.end and part.start < stretch.end
     },
-    latest_layout: ways.place_after(parts.first_items(at)).latest_layout,
-    layout_before: parts.get(at - 1)?.layout,
+    latest_layout: from.latest_layout,
+    follows_gap: from.is_in_gap,
     layout_after: parts.get(at + 1)?.layout,
   }
 }
@@ -121,12 +127,12 @@ pub Rows is Iterator {
       layout: run.layout,
       is_ambiguous: @stretches.get(@next_stretch) is some(stretch) and stretch.start < end,
       latest_layout: @latest_layout,
-      layout_before: @layout_before,
+      follows_gap: @follows_gap,
       layout_after: @runs.get(@next_run)?.layout,
     }
 
     @latest_layout = run.layout else @latest_layout
-    @layout_before = run.layout
+    @follows_gap = run.layout is none
     prove parts[..count] == @given and parts[count] == Run { start, end, layout: run.layout }
     prove row == row_at(parts, @stretches, count)
     @given = proof_only(@given + [Run { start, end, layout: run.layout }])

@@ -38,6 +38,6 @@ test "a row is ambiguous if any of its bytes is" {
 
 test "the latest layout is remembered across a gap, but no record touches one that's beyond it" {
   expect sample_rows([]).map(row => row.latest_layout) == [none, 0, 0, 0, 1]
-  expect sample_rows([]).map(row => row.layout_before) == [none, 0, 0, none, 1]
+  expect sample_rows([]).map(row => row.layout_before()) == [none, 0, 0, none, 1]
   expect sample_rows([]).map(row => row.layout_after) == [0, none, 1, 0, none]
 }

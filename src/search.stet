@@ -10,6 +10,7 @@ import ./cheapest
 import ./outlook { Checkpoint, Move, Outlook, Survey }
 import ./scoring { Scoring }
 import ./timeline { Run }
+import ./verdicts
 import ./ways { Place }
 
 const min_block_size = 1 << 14
@@ -82,6 +83,10 @@ pub fn search(scoring: Scoring, log: [u8], margin: Margin) -> Findings {
   claim timeline.is_exact_cover(rows, log.size)
   claim every row in rows { timeline.is_gap_or_record(row, scoring.catalog.layouts, log) }
 
+  // No gap is shown in two parts, and what the rows are charged adds up to the whole cost.
+  claim timeline.are_joined(result.runs)
+  claim result.cost == verdicts.total_charge(scoring.catalog, log, result)
+
   // At this size, all the checkpoints take about as much memory as one block's outlook. A whole
   // batch of outlooks is held at once, so they take most of the memory.
   balanced = log.size.isqrt() * scoring.catalog.longest_record().isqrt()
@@ -91,13 +96,14 @@ pub fn search(scoring: Scoring, log: [u8], margin: Margin) -> Findings {
   }
 
   proof timeline.rows_are_sound(findings.runs, scoring.catalog.layouts, log)
+  proof verdicts.charges_add_up(scoring.catalog, log, findings.runs, findings.ambiguous)
   findings
 }
 
 fn search_in_blocks(scoring: Scoring, log: [u8], margin: Margin, block_size: Size) -> Findings {
   spec catalog = scoring.catalog
   claim result.are_cheapest(catalog, log) and result.disclose_rivals(catalog, log, margin)
-  claim ambiguity.are_in_order(result.ambiguous, log.size)
+  claim ambiguity.are_in_order(result.ambiguous, log.size) and timeline.are_joined(result.runs)
 
   (blocks, least_cost) = work_backward(scoring, log, block_size)
   chosen = Trail { place: ways.beginning, spent: 0 }

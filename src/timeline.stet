@@ -41,6 +41,11 @@ pub spec fn piece_size(run: Run, layouts: [Layout]) -> Int {
   if run.layout is some(index) and layouts.get(index) is some(layout) { layout.size } else { 1 }
 }
 
+// Neighbors differ, so no gap is in two parts.
+pub spec fn are_joined(runs: [Run]) -> Bool {
+  every i in 1..runs.size { runs[i - 1].layout != runs[i].layout }
+}
+
 // Adds a record or a part of a gap, which begins where the last run ends.
 pub fn append(edit runs: List<Run>, piece: Run) {
   spec joins = piece.start < piece.end
@@ -59,6 +64,8 @@ pub fn append(edit runs: List<Run>, piece: Run) {
       pieces(runs, layouts) == pieces(old runs, layouts) + [piece]
     }
   }
+
+  claim if are_joined(old runs) { are_joined(runs) }
 
   if edit runs.last() is some(last) and last.layout == piece.layout {
     last.end = piece.end

@@ -1,26 +1,52 @@
 // The audit that README.md states, for claims to use. Nothing here runs, and it shares no code with
 // what does.
+part proofs/verdicts
+
 import ./catalog { Catalog, Layout, Rule }
 import ./costs
+import ./ambiguity { Stretch }
 import ./rows { Row }
+import ./search { Findings }
+import ./timeline { Run }
+import ./ways
 
 pub spec fn layout_at(catalog: Catalog, index: Size?) -> Layout? { catalog.layouts.get(try index) }
+
+// The layout of the record that ends where the row begins.
+pub spec fn touching_layout(row: Row) -> Size? {
+  if row.follows_gap { none } else { row.latest_layout }
+}
 
 // What the scoring charges a record, or a whole gap.
 pub spec fn charge(catalog: Catalog, log: [u8], row: Row) -> Int {
   layout = row.layout else return catalog.gap_cost + catalog.gap_byte_cost * (row.end - row.start)
-  alone = costs.of_switch(catalog, row.latest_layout, layout)
-  later = catalog.layouts.get(layout) else return alone
-  values = costs.of_values(catalog.readings, later, log, row.start)
-  earlier = layout_at(catalog, row.layout_before) else return alone + values
-  alone + values + costs.of_steps(catalog.readings, earlier, later, log, row.start)
+  costs.of_record(catalog, log, row.start, layout, row.latest_layout, row.follows_gap)
+}
+
+pub spec fn total_charge(catalog: Catalog, log: [u8], findings: Findings) -> Int {
+  rows.listed(findings, catalog.layouts).sum(row => charge(catalog, log, row))
+}
+
+// What the rows are charged adds up to the cost of the way that they make.
+pub proof fn charges_add_up(catalog: Catalog, log: [u8], runs: [Run], stretches: [Stretch]) {
+  spec way = timeline.pieces(runs, catalog.layouts)
+  spec parts = timeline.rows(runs, catalog.layouts)
+
+  require ways.begins_way(catalog, log, way), timeline.are_joined(runs)
+  require every run in runs { run.start < run.end }
+
+  claim rows.rows_of(parts, stretches).sum(row => charge(catalog, log, row))
+    == ways.cost(catalog, log, way)
+
+  parts_cost_the_same(catalog, log, runs)
+  sum_of_charges(catalog, log, parts, stretches, parts.size)
 }
 
 pub spec fn breaks(catalog: Catalog, log: [u8], row: Row, reading: Int, rule: Rule) -> Bool {
   later = layout_at(catalog, row.layout) else return false
   after = costs.source_of(later, reading) else return false
   if costs.breaks_value(rule, after, log, row.start) { return true }
-  earlier = layout_at(catalog, row.layout_before) else return false
+  earlier = layout_at(catalog, touching_layout(row)) else return false
   before = costs.source_of(earlier, reading) else return false
   costs.breaks_step(rule, before, after, log, row.start - earlier.size, row.start)
 }
@@ -45,7 +71,7 @@ pub spec fn step(
 
 // It has a failed step, in or out, and no passing one.
 pub spec fn is_stray(catalog: Catalog, log: [u8], row: Row, reading: Int) -> Bool {
-  inward = step(catalog, log, reading, row.layout_before, row.layout, row.start)
+  inward = step(catalog, log, reading, touching_layout(row), row.layout, row.start)
   outward = step(catalog, log, reading, row.layout, row.layout_after, row.end)
   (inward == false or outward == false) and inward != true and outward != true
 }

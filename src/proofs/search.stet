@@ -49,6 +49,7 @@ spec fn Walk.is_cheapest(self, catalog: Catalog, log: [u8]) -> Bool {
     and ways.cost(catalog, log, pieces) == @chosen.spent
     and @least_cost == cheapest.from(catalog, log, ways.beginning)
     and @least_cost == @chosen.spent + cheapest.from(catalog, log, @chosen.place)
+    and timeline.are_joined(@runs)
     and @chosen.place.at <= log.size
     and outlook.is_known(catalog, @chosen.place)
     and if @runs.last() is some(last) {
