@@ -20,13 +20,8 @@ pub fn write<E>(catalog: Catalog, log: [u8], findings: Findings, add: fn([u8]) f
   all_rows = Rows(findings, catalog.layouts)
   write_section("Stray readings", all_rows, row => stray_line(catalog, log, row), add)
 
-  var finder = jumps.Finder()
-  write_section(
-    "Jumps",
-    all_rows,
-    row => jump_line(catalog, log, row, finder.advance(catalog, log, row)),
-    add,
-  )
+  var finder = jumps.Finder(catalog, log)
+  write_section("Jumps", all_rows, row => jump_line(catalog, log, row, finder.advance(row)), add)
 }
 
 fn describe_count(catalog: Catalog, total: Total) -> Text {

@@ -3,33 +3,80 @@
 import ./audit
 import ./catalog { Catalog }
 import ./rows { Row }
+import ./verdicts
 
 // `from` is the earlier record.
 pub data Jump { reading: Size, from: Row, is_across_gap: Bool }
 
+// Whether it's a jump into the row that comes after those that have been seen.
+spec fn Jump.leads_to(self, catalog: Catalog, log: [u8], seen: [Row], row: Row) -> Bool {
+  if not @is_across_gap {
+    return seen.last() == @from and verdicts.is_jump(catalog, log, @from, row, @reading)
+  }
+
+  at = verdicts.find_last_dated(catalog, log, seen) else return false
+  catalog.date_reading == @reading
+    and seen[at] == @from
+    and verdicts.is_dated(catalog, log, row)
+    and (any between in seen[at..] { between.layout is none })
+    and verdicts.falls(catalog, log, @from, row, @reading)
+}
+
 pub type Finder {
+  catalog: read Catalog,
+  log: [u8],
   previous: Row? = none,
   latest_dated: Row? = none,     // the latest record that has a sound date
   has_passed_gap: Bool = false,  // since that record
+  seen: ProofOnly<List<Row>> = proof_only([]),
 }
+  claim @previous == @seen.last()
+  claim if verdicts.find_last_dated(@catalog, @log, @seen) is some(at) {
+    @latest_dated == @seen[at] and @has_passed_gap == any row in @seen[at..] { row.layout is none }
+  } else {
+    @latest_dated is none
+  }
 
-pub fn Finder.new() -> Finder { Finder {} }
+pub fn Finder.new(catalog: Catalog, log: [u8]) -> Finder { Finder { catalog, log } }
 
 // The jumps into this row, in the readings' order. It has to be given each row of the log in turn.
-pub fn Finder.advance(edit self, catalog: Catalog, log: [u8], row: Row) -> List<Jump> {
-  date = sound_date(catalog, log, row)
+pub fn Finder.advance(edit self, row: Row) -> List<Jump> {
+  claim @seen == old @seen + [row]
+  claim every jump: Jump {
+    result.has(jump)
+      == (jump.reading < @catalog.readings.size and jump.leads_to(@catalog, @log, old @seen, row))
+  }
+
+  // No failed step goes unreported.
+  claim every reading in 0..@catalog.readings.size {
+    if (old @seen).last() is some(from)
+        and verdicts.step_into(@catalog, @log, row, reading) == false {
+      verdicts.is_stray(@catalog, @log, from, reading)
+        or verdicts.is_stray(@catalog, @log, row, reading)
+        or result.has(Jump { reading, from, is_across_gap: false })
+    }
+  }
+
+  date = sound_date(@catalog, @log, row)
   var found = List<Jump>()
-  for reading in 0..catalog.readings.size {
-    if @previous is some(from) and is_jump(catalog, log, from, row, reading) {
+  for reading in 0..@catalog.readings.size {
+    invariant every jump: Jump {
+      found.has(jump) == (jump.reading < reading and jump.leads_to(@catalog, @log, @seen, row))
+    }
+
+    if @previous is some(from) and is_jump(@catalog, @log, from, row, reading) {
       found.push(Jump { reading, from, is_across_gap: false })
-    } else if date == reading
+    }
+
+    if date == reading
         and @has_passed_gap
         and @latest_dated is some(from)
-        and falls(catalog, log, from, row, reading) {
+        and falls(@catalog, @log, from, row, reading) {
       found.push(Jump { reading, from, is_across_gap: true })
     }
   }
 
+  @seen = proof_only(@seen + [row])
   @previous = row
   if row.layout is none { @has_passed_gap = true }
   if date is not none {
@@ -41,6 +88,8 @@ pub fn Finder.advance(edit self, catalog: Catalog, log: [u8], row: Row) -> List<
 }
 
 fn is_jump(catalog: Catalog, log: [u8], previous: Row, row: Row, reading: Size) -> Bool {
+  claim result == verdicts.is_jump(catalog, log, previous, row, reading)
+
   audit.step_into(catalog, log, row, reading) is :failed
     and not audit.is_stray(catalog, log, previous, reading)
     and not audit.is_stray(catalog, log, row, reading)
@@ -48,6 +97,8 @@ fn is_jump(catalog: Catalog, log: [u8], previous: Row, row: Row, reading: Size) 
 
 // The `date by` reading, if the row has it and it isn't stray.
 fn sound_date(catalog: Catalog, log: [u8], row: Row) -> Size? {
+  claim result == if verdicts.is_dated(catalog, log, row) { catalog.date_reading } else { none }
+
   reading = try catalog.date_reading
   if catalog.source(row.layout, reading) is none { return none }
   if audit.is_stray(catalog, log, row, reading) { none } else { reading }
@@ -55,6 +106,8 @@ fn sound_date(catalog: Catalog, log: [u8], row: Row) -> Size? {
 
 // A reading that wraps in either record may have gone around, so it never falls.
 fn falls(catalog: Catalog, log: [u8], earlier: Row, later: Row, reading: Size) -> Bool {
+  claim result == verdicts.falls(catalog, log, earlier, later, reading)
+
   before = catalog.source(earlier.layout, reading) else return false
   after = catalog.source(later.layout, reading) else return false
   not before.wraps

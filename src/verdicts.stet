@@ -2,7 +2,7 @@
 // what does.
 part proofs/verdicts
 
-import ./catalog { Catalog, Layout, Rule }
+import ./catalog { Catalog, Layout, Rule, Source }
 import ./costs
 import ./ambiguity { Stretch }
 import ./rows { Row }
@@ -69,9 +69,48 @@ pub spec fn step(
   }
 }
 
+pub spec fn step_into(catalog: Catalog, log: [u8], row: Row, reading: Int) -> Bool? {
+  step(catalog, log, reading, touching_layout(row), row.layout, row.start)
+}
+
 // It has a failed step, in or out, and no passing one.
 pub spec fn is_stray(catalog: Catalog, log: [u8], row: Row, reading: Int) -> Bool {
-  inward = step(catalog, log, reading, touching_layout(row), row.layout, row.start)
+  inward = step_into(catalog, log, row, reading)
   outward = step(catalog, log, reading, row.layout, row.layout_after, row.end)
   (inward == false or outward == false) and inward != true and outward != true
+}
+
+// The step fails, and the reading is stray at neither end.
+pub spec fn is_jump(catalog: Catalog, log: [u8], previous: Row, row: Row, reading: Int) -> Bool {
+  step_into(catalog, log, row, reading) == false
+    and not (is_stray(catalog, log, previous, reading) or is_stray(catalog, log, row, reading))
+}
+
+spec fn source_in(catalog: Catalog, row: Row, reading: Int) -> Source? {
+  costs.source_of(try layout_at(catalog, row.layout), reading)
+}
+
+// It has the `date by` reading, and that isn't stray.
+pub spec fn is_dated(catalog: Catalog, log: [u8], row: Row) -> Bool {
+  reading = catalog.date_reading else return false
+  source_in(catalog, row, reading) is not none and not is_stray(catalog, log, row, reading)
+}
+
+pub spec fn find_last_dated(catalog: Catalog, log: [u8], seen: [Row]) -> Int? {
+  claim if result is some(at) { 0 <= at < seen.size }
+
+  last = try seen.last()
+  if is_dated(catalog, log, last) {
+    seen.size - 1
+  } else {
+    find_last_dated(catalog, log, seen[..seen.size - 1])
+  }
+}
+
+// Neither record wraps the reading, and it's lower in the later one.
+pub spec fn falls(catalog: Catalog, log: [u8], earlier: Row, later: Row, reading: Int) -> Bool {
+  before = source_in(catalog, earlier, reading) else return false
+  after = source_in(catalog, later, reading) else return false
+  not (before.wraps or after.wraps)
+    and before.converted(log, earlier.start) > after.converted(log, later.start)
 }
