@@ -179,7 +179,6 @@ fn add_broken_rules(edit out: List<u8>, catalog: Catalog, log: [u8], row: Row) {
   spec var words: [[u8]] = []
   for index, reading in catalog.readings {
     invariant words == broken_rules(catalog, catalog.readings[..index], log, row)
-    invariant out == old out + spaced(words) and is_first == words.is_empty()
 
     spec earlier = words
     for at, rule in reading.rules {

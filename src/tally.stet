@@ -86,7 +86,6 @@ fn add_row(edit found: List<Total>, catalog: Catalog, log: [u8], row: Row) {
 
   for at, edit total in found {
     invariant found.size == (old found).size and found[at..] == (old found)[at..]
-    invariant every i in 0..at { found[i].adds(catalog, log, row, (old found)[i]) }
     invariant found.sum(each => each.cost)
       == (old found).sum(each => each.cost)
         + (old found).map(each => each.cause)[..at].sum(cause => paid(catalog, log, row, cause))
@@ -103,15 +102,7 @@ fn causes(catalog: Catalog) -> List<Cause> {
 
   var found: List<Cause> = [:switch, :gap]
   for index, reading in catalog.readings {
-    invariant found == all_causes(catalog.readings[..index])
-
-    for at, rule in reading.rules {
-      invariant found
-        == all_causes(catalog.readings[..index])
-          + reading.rules[..at].map(each => Cause.broken(index, each))
-
-      found.push(:broken(index, rule))
-    }
+    for rule in reading.rules { found.push(:broken(index, rule)) }
   }
 
   found

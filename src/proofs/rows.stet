@@ -59,6 +59,7 @@ proof fn are_first_parts(runs: [Run], layouts: [Layout], index: Int, offset: Int
   )
   claim parts_before(runs, layouts, index, offset).is_prefix_of(timeline.rows(runs, layouts))
 
+  // It holds at the next position, whose parts are these and one more.
   if runs.get(index) is some(run) {
     take_part(runs, layouts, index, offset)
     further = offset + part_size(run, layouts)
@@ -82,7 +83,10 @@ proof fn find_next_part(runs: [Run], layouts: [Layout], index: Int, offset: Int)
     before == parts
   }
 
+  // The parts so far begin the whole list.
   are_first_parts(runs, layouts, index, offset)
+
+  // So do the next position's, which end with the part that's here.
   if runs.get(index) is some(run) {
     take_part(runs, layouts, index, offset)
     further = offset + part_size(run, layouts)

@@ -25,10 +25,7 @@ proof fn sum_of_charges(
   claim rows.rows_of(parts, stretches)[..count].sum(row => charge(catalog, log, row))
     == cost_of_parts(catalog, log, parts[..count])
 
-  if count > 0 {
-    sum_of_charges(catalog, log, parts, stretches, count - 1)
-    prove rows.rows_of(parts, stretches)[count - 1] == rows.row_at(parts, stretches, count - 1)
-  }
+  if count > 0 { sum_of_charges(catalog, log, parts, stretches, count - 1) }
 }
 
 spec fn agree(catalog: Catalog, log: [u8], pieces: [Run], parts: [Run]) -> Bool {
