@@ -78,6 +78,34 @@ test "but not if it holds or rises, if either record wraps it, or if the gap is 
   expect section("Jumps", log) == ["none"]
 }
 
+test "a line is ambiguous if its record is, or the earlier record of either of its jumps" {
+  catalog = layouts_file.parse("""
+    switch cost 0
+    gap cost 30 per-byte 20
+    reading time
+    reading heat
+      drifts 1 cost 0
+    date by time
+    layout a big-endian
+      check u8 hard 0x41
+      field time u8 offset -48
+      field heat u8 offset -48
+    layout d big-endian
+      check u8 hard 0x44
+      field heat u8 offset -48
+    """)
+  log = "A59.D0D0A19A29"
+  byte = each(0..log.size)
+  findings = Findings {
+    ..search.search(Scoring(catalog), log, 0),
+    ambiguous: [Stretch { start: byte, end: byte + 1, rivals: [] }],
+  }
+
+  mark = if byte is 0..=2 | 6..=10 { " (ambiguous)" } else { "" }
+  expect written(catalog, log, findings)
+    .ends_with("\nJumps:\n  bytes 8..10: time 5 to 1 across a gap, heat 0 to 9{mark}\n")
+}
+
 // The search avoids failed steps, so the ways that it doesn't choose have many more.
 test "the sections are the plain version's, for every way to read a small log" {
   for seed in 0..150 {
