@@ -25,9 +25,10 @@ Build it with `stet release -o out/unmarked`, and then:
     0,12,v1,no,1000000055,65520,1.00,25.60,343
     12,12,v1,no,1000000129,65521,2.00,25.60,106
 
-Without `--show` it prints both. The log may be `-`, for standard input. The exit code is 2 if an
-argument or a file can't be used, 3 if output was lost, and 141 if the reader of a pipe went away, as
-`head` does. A run that finishes exits with 0, even with gaps or ties.
+Without `--show` it prints both, and [`--audit`](#the-audit) adds what each record paid and what to
+distrust. The log may be `-`, for standard input. The exit code is 2 if an argument or a file can't
+be used, 3 if output was lost, and 141 if the reader of a pipe went away, as `head` does. A run that
+finishes exits with 0, even with gaps or ties.
 
 ## The layouts file
 [examples/station.layouts](examples/station.layouts) is a whole one. `#` begins a comment, and
@@ -76,7 +77,7 @@ is judged likewise, by the last two records.
 
 An unmarked date can still be wrong. Two wrong records that agree confirm each other, and an error
 that's small enough to pass the rules goes unseen. A clock that jumps in the middle of a period isn't
-marked.
+marked, but [the audit](#the-audit) looks for that.
 
 ## Ties
 A byte is ambiguous if another way to read the whole log costs the same and puts it in a different
@@ -86,6 +87,71 @@ that each would add, as in `could be v1 (+6) or a gap (tie)`.
 
 Of the ways that tie, the one that's shown keeps the current layout for as long as it can, then
 takes the first layout in the file, and then a gap.
+
+## The audit
+`--audit` judges the chosen records, with any `--show` and `--margin`. It adds three sections to the
+summary and three columns to the CSV, and changes nothing else. In
+[examples/clock.layouts](examples/clock.layouts) a record is an `A` and then a byte of time. This
+log has a damaged record, then a reboot in a gap, and then a clock that leaps:
+
+    $ printf 'A5A6A!.A0A1A7A8' | out/unmarked examples/clock.layouts - --audit
+    ...
+    Costs:
+      1 gap, at a cost of 5
+      line 7, time rises: 2 records, at a cost of 4
+      line 8, time usually: 1 record, at a cost of 1
+
+    Stray readings:
+      bytes 4..5: time 33
+
+    Jumps:
+      bytes 7..8: time 54 to 48 across a gap
+      bytes 11..12: time 49 to 55
+
+    Records:
+    start,bytes,layout,ambiguous,time,audit:cost,audit:broke,audit:stray
+    0,2,a,no,53,0,,
+    2,2,a,no,54,0,,
+    4,2,a,no,33,3,time:rises time:usually,time
+    6,1,gap,no,,5,,
+    7,2,a,no,48,0,,
+    9,2,a,no,49,0,,
+    11,2,a,no,55,2,time:rises,
+    13,2,a,no,56,0,,
+
+**Each reading is judged separately.**
+- A *step* joins two touching records that both have the reading, whatever their layouts. It fails if
+  it breaks any `rises` or `drifts` rule, even one that costs 0. Wrapping counts as in the scoring.
+- A record's reading is *stray* if it has a failed step, in or out, and no passing one. `usually`
+  rules don't count.
+- A *jump* is a failed step at neither end of which that reading is stray.
+- The `date by` reading can also jump *across a gap*, which costs nothing. Take, in order, all the
+  records that have it, except those where it's stray. Two in a row make such a jump if a gap lies
+  anywhere between them, neither wraps the reading, and it falls.
+
+**The columns** follow the readings. A list is separated by spaces, in the layouts file's order, and
+is blank if it's empty, as a gap's are.
+- `audit:cost` is what the row paid. A record pays for its switch, its `usually` rules and the steps
+  into it. A gap pays its whole cost.
+- `audit:broke` has each rule that the record broke, even at cost 0. A step's rules belong to its
+  later record, and two broken rules of one kind appear twice.
+- `audit:stray` names the record's stray readings.
+
+**The sections** follow the ambiguous stretches, and an empty one says `none`.
+- Costs has switches, then gaps, then each rule by its line in the layouts file. A line is left out
+  just when its count is 0. The lines add up to the total cost, and so do the rows.
+- The other two have a line for each record concerned, in the log's order, with its readings in the
+  file's order. A jump is listed at its later record.
+- Such a line ends in `(ambiguous)` if its record's row is marked ambiguous, or the earlier record's
+  of any jump on it.
+
+**Its limits:**
+- Damage that's small enough to pass the rules goes unseen. A reading with no `rises` or `drifts`
+  rule is never stray, and nor is one with no step in or out, as in a record between two gaps.
+- A good reading whose only neighbor is damaged is stray too.
+- Two damaged readings in a row that agree with each other aren't stray, but may show as jumps.
+- Across a gap, only a fall of the `date by` reading is seen. With no gap, a change across a stray
+  reading, or across a record that lacks the reading, isn't listed as a jump.
 
 ## Speed
 On four cores, a simulated log of 101 MB with the example's layouts takes 1.6 s, or 2.4 s with its 8
@@ -99,6 +165,10 @@ everywhere are costly in three more ways:
 - **Many layouts take time.** Thirty take 100 s for 20 MB, or 3 s with a sync byte.
 - **So does a wide margin.** With a switch that costs 60, `--margin 1000` takes about 20 times as long.
 
+`--audit` about doubles the time for that simulated log. It takes no more memory, since its lines are
+written as they're found. A contrived log of 100 MB, in which all 50 million records are stray,
+takes 40 s.
+
 ## What's proved and what's tested
 **Proved,** for any layouts, log and margin:
 - The chosen records and gaps cover the log exactly once, and every record is whole and keeps the
@@ -108,6 +178,7 @@ everywhere are costly in three more ways:
 - If another way ties, or comes within the margin, then each record or byte of gap that it has and
   the chosen way lacks is inside an ambiguous stretch. That stretch names its layout, or a gap, at
   no more than what that way adds.
+- No gap is shown in two parts.
 - A field's number is what its bits say, and a reading is exactly that number × scale + offset.
 
 The claims are on `search` in [src/search.stet](src/search.stet). They take their words from
@@ -124,17 +195,26 @@ failure would stop the program. Given that check, it's proved that:
 - Both halves of the rule for confirming a date are judged exactly: whether a period's first two
   records touch, or its last two, and whether a step passes every `rises` and `drifts` rule of a
   reading. Picking the reading and the step, and putting the halves together as a mark, is only tested.
+- With `--audit`, the CSV is the same but for its three columns. Each row shows just what the scoring
+  charges it, the rules that it broke and its stray readings, and the rows add up to the total cost.
+- The figures for Costs are exact, none is missing, and they add up to the total cost too.
+- Given the rows in turn, the finder of jumps finds just those of both kinds, and every failed step
+  is one of them or has a stray reading at an end. Handing it the rows is only tested.
+
+The audit's claims are in src/rows.stet, src/records.stet, src/tally.stet and src/jumps.stet, and
+take their words from [src/verdicts.stet](src/verdicts.stet).
 
 **Where the proofs stop:**
 - They begin at the layouts as they were parsed, whose fields are proved to lie inside their records.
   That those are the fields, limits and costs that you wrote, and that your mistakes are refused, is
   only tested.
-- They end at the list of periods and the bytes of the CSV. Writing the summary's text, handing the
-  CSV to standard output and reading the command line are only tested.
+- They end at the lists of periods, costs and jumps, and the bytes of the CSV. Writing the summary's
+  text, with its order, its lines of stray readings and its `(ambiguous)` marks, is only tested. So
+  are handing the CSV to standard output and reading the command line.
 - They're about runs that finish. That the program doesn't crash or hang is only tested.
 
 **Also only tested:** that nothing else is called ambiguous, that a rival's extra cost isn't
-understated, which of the ways that tie is shown, and that a gap is never shown in two parts.
+understated, and which of the ways that tie is shown.
 
 **How it's tested:**
 - The search is compared with trying every way to read 1,000 random logs of up to nine bytes, and
@@ -143,6 +223,9 @@ understated, which of the ways that tie is shown, and that a gap is never shown 
 - 2,000 random sets of layouts are written out, and must be parsed back the same. So must hundreds
   more with comments, other line endings and other spellings of their numbers. A line that's cut
   short must be refused, unless the rest of it is optional.
-- All that the command prints is compared with a plain version's output, on 171 random logs.
-- The marks on dates are compared with that version's for every way to read 300 logs of seven bytes.
-- Two million simulated records go through the built program, and must all come back.
+- All that the command prints is compared with a plain version's output, on 171 random logs, with
+  and without `--audit`.
+- The marks on dates are compared with that version's for every way to read 300 logs of seven bytes,
+  and the audit's sections for 150.
+- Two million simulated records go through the built program, and must all come back. So do a
+  million whose clocks have flipped bits or are set back, and the audit must list just those.

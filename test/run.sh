@@ -41,9 +41,16 @@ expect_exit 0 "$PROGRAM" layouts log --show summary
 diff expected out
 cat log | "$PROGRAM" layouts - --show summary | diff expected -
 
+# The README's example of the audit.
+printf 'A5A6A!.A0A1A7A8' > clock.log
+expect_exit 0 "$PROGRAM" "$examples/clock.layouts" clock.log --audit
+sed -n '/^    Costs:/,/^    13,2,/{s/^    //;p;}' "$examples/../README.md" > expected
+sed -n '/^Costs:/,$p' out | diff expected -
+
 if [ -e /dev/full ]; then
   expect_exit 3 sh -c '"$PROGRAM" layouts log > /dev/full'
   expect_text err 'the output is incomplete'
+  expect_exit 3 sh -c '"$PROGRAM" layouts log --audit --show summary > /dev/full'
 fi
 
 expect_exit 2 "$PROGRAM" layouts missing
