@@ -1,7 +1,9 @@
 # Notes
 
 ## Open questions
-None.
+1. Should `--min-stretch` leave out a short stretch that has a tie? Its ticket says that short
+   stretches go, and doesn't mention ties. But rule 4 and SPEC.md say that ties are disclosed, so for
+   now such a stretch stays. If it should go, rule 4 needs an exception.
 
 ## Rules that must always hold
 1. Every byte of my log is in exactly one record or one marked gap.
@@ -19,6 +21,9 @@ None.
    end or both.
 10. `--audit` only adds its three columns and three sections. Without it, I don't pay for it in time.
 11. Time grows in proportion to my log, and the CSV is never held in memory whole.
+12. With `--min-stretch BYTES`, a stretch of BYTES or more is shown just as it is without the option.
+13. `--min-stretch` changes only the list of stretches and the marks that come from it. Without it, I
+    don't pay for it in time.
 
 ## Other rules
 - The layouts file states every cost, and the program has none of its own.
@@ -35,8 +40,12 @@ None.
   cycle is used.
 - A period runs from a layout's first record to its last before the next switch, and includes any
   gaps between them. A period whose layout lacks the `date by` reading shows no dates.
-- A gap's row in the CSV is marked ambiguous if any of its bytes is. A reading that a layout lacks is
-  left blank, and a counter that wrapped is printed as it was stored.
+- A short stretch that `--min-stretch` keeps for its tie is kept whole, with its other rivals and its
+  marks, even if only some of its bytes tie.
+- A row of the CSV, whether a record or a gap, is marked ambiguous just when one of its bytes is in a
+  stretch that `--min-stretch` hasn't left out.
+- A reading that a layout lacks is left blank in the CSV, and a counter that wrapped is printed as it
+  was stored.
 - Names are made of letters, digits, `_`, `-` and `.`. The names `start`, `bytes`, `layout`,
   `ambiguous` and `gap` are taken.
 - A number with more decimals than its reading has is refused. Counting those decimals, a number has
