@@ -8,6 +8,9 @@ pub data Rival { layout: Size?, extra_cost: Int }
 // The rivals are in the catalog's order, and then the gap.
 pub data Stretch { start: Size, end: Size, rivals: List<Rival> }
 
+// The length in bytes below which a stretch may be left out.
+pub type MinStretch = Int where 0 <= it <= 1_000_000_000_000
+
 // One stretch has all of the piece's bytes, and names its layout at no more than this extra cost.
 pub spec fn discloses(stretches: [Stretch], piece: Run, extra_cost: Int) -> Bool {
   any stretch in stretches {
@@ -68,6 +71,13 @@ fn Stretch.add(edit self, rival: Rival) {
     @rivals.push(rival)
     @rivals.sort_by(each => each.layout else Int.max_value())
   }
+}
+
+// A stretch with a tie stays however short it is, since ties are always disclosed.
+pub fn leave_out_short(edit stretches: List<Stretch>, min_stretch: MinStretch) {
+  stretches.retain(stretch => {
+    stretch.end - stretch.start >= min_stretch or stretch.rivals.any(rival => rival.extra_cost <= 0)
+  })
 }
 
 test "pieces that touch or overlap make one stretch, which keeps each rival's lowest cost" {

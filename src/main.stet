@@ -4,6 +4,7 @@
 import cli
 import io
 import system
+import ./ambiguity { MinStretch }
 import ./audit_summary
 import ./layouts_file
 import ./records
@@ -13,11 +14,12 @@ import ./summary
 
 // Works out which layout each record in a station's log uses, and where its firmware changed.
 data Options {
-  layouts: cli.File,    // the candidate layouts, and the scoring
-  log: cli.FileOrDash,  // the raw log, or - for standard input
-  margin: Margin = 0,   // besides ties, disclose what costs up to this much more
-  show: Show = :all,    // what to print
-  audit: Bool,          // add what each record paid, and which readings to distrust
+  layouts: cli.File,            // the candidate layouts, and the scoring
+  log: cli.FileOrDash,          // the raw log, or - for standard input
+  margin: Margin = 0,           // besides ties, disclose what costs up to this much more
+  min_stretch: MinStretch = 0,  // leave out shorter ambiguous stretches, unless they have a tie
+  show: Show = :all,            // what to print
+  audit: Bool,                  // add what each record paid, and which readings to distrust
 }
 
 type Show = all | summary | records
@@ -26,6 +28,7 @@ Options is cli.Cli {
   layouts as "LAYOUTS",
   log as "LOG",
   margin as "--margin COST",
+  min_stretch as "--min-stretch BYTES",
   show as "--show",
   audit as "--audit"
 }
@@ -50,7 +53,8 @@ fn read_log(file: cli.FileOrDash) -> List<u8> {
 fn run(options: Options) {
   scoring = read_scoring(options.layouts)
   log = read_log(options.log)
-  findings = search.search(scoring, log, options.margin)
+  var findings = search.search(scoring, log, options.margin)
+  ambiguity.leave_out_short(edit findings.ambiguous, options.min_stretch)
   io.with_stdout(add => {
     if options.show is :all | :summary {
       add(summary.describe(scoring.catalog, log, findings))

@@ -647,3 +647,188 @@ test "a line may have a jump across a gap, and another reading's jump by a step"
       .ends_with("\nJumps:\n  bytes 8..10: time 53 to 49 across a gap, heat 48.0 to 3.5\n")
   })
 }
+
+// Runs the tool on the given layouts, with `input` as the log.
+fn run_on(layouts_text: Str, input: Str, options: Str) -> CommandResult {
+  write_file("layouts", layouts_text)
+  run_command("layouts - {options}", input: input)
+}
+
+const cheap_gaps = unusual_clock.replace("per-byte 2", "per-byte 1")
+
+test "a short stretch is left out, and a long one stays" with scenarios {
+  two_layouts = unusual_clock
+      .replace("switch cost 1", "switch cost 4")
+      .replace("per-byte 2", "per-byte 4")
+      .replace("0x41", "0x41..0x42")
+    + "\nlayout b big-endian\ncheck u8 hard 0x42..0x43\nfield time u8\n"
+  stdout = """
+    10 records and 0 bytes of gaps, at a cost of 9
+
+    Periods:
+      bytes 0..15: a, 8 records, time 48 to 55
+      bytes 16..19: b, 2 records, time 56 to 57
+
+    Gaps: none
+
+    Ambiguous stretches:
+      bytes 10..15: could be b (tie)
+
+    """
+
+  with_tool(() => {
+    expect run_on(two_layouts, "A0A1A!A3A4B5B6B7C8C9", "--margin 6 --min-stretch 3 --show summary")
+      == CommandResult { stdout }
+  })
+}
+
+test "a stretch of exactly --min-stretch stays, and the marks follow the list" with scenarios {
+  at_four = """
+    6 records and 9 bytes of gaps, at a cost of 15
+
+    Periods:
+      bytes 0..20: a, 6 records, time 48 to 54
+
+    Gaps:
+      bytes 4..10
+      bytes 15..16
+
+    Ambiguous stretches:
+      bytes 11..14: could be a gap (+1)
+
+    Records:
+    start,bytes,layout,ambiguous,time
+    0,2,a,no,48
+    2,2,a,no,49
+    4,7,gap,no,
+    11,2,a,yes,51
+    13,2,a,yes,52
+    15,2,gap,no,
+    17,2,a,no,53
+    19,2,a,no,54
+
+    """
+  at_five = at_four.replace("\n  bytes 11..14: could be a gap (+1)", " none").replace("yes", "no")
+  with_tool(() => {
+    input = "A0A1..A2...A3A4..A5A6"
+    expect run_on(cheap_gaps, input, "--margin 2 --min-stretch 4")
+      == CommandResult { stdout: at_four }
+    expect run_on(cheap_gaps, input, "--margin 2 --min-stretch 5")
+      == CommandResult { stdout: at_five }
+  })
+}
+
+test "a gap stays marked if one of its stretches remains" with scenarios {
+  with_tool(() => {
+    options = "--margin 3 --min-stretch 3 --show records"
+    expect run_on(cheap_gaps.replace("gap cost 3", "gap cost 5"), "A0..A2..A4A5..A7", options)
+      == CommandResult {
+        stdout: "start,bytes,layout,ambiguous,time\n0,2,a,no,48\n2,12,gap,yes,\n14,2,a,no,55\n",
+      }
+  })
+}
+
+test "a stray reading loses its mark when its stretch is left out" with scenarios {
+  expected = """
+    5 records and 0 bytes of gaps, at a cost of 5
+
+    Periods:
+      bytes 0..9: a, 5 records, time 48 to 52
+
+    Gaps: none
+
+    Ambiguous stretches: none
+
+    Costs:
+      line 4, time rises: 2 records, at a cost of 4
+      line 5, time usually: 1 record, at a cost of 1
+
+    Stray readings:
+      bytes 4..5: time 33
+
+    Jumps: none
+
+    Records:
+    start,bytes,layout,ambiguous,time,audit:cost,audit:broke,audit:stray
+    0,2,a,no,48,0,,
+    2,2,a,no,49,0,,
+    4,2,a,no,33,3,time:rises time:usually,time
+    6,2,a,no,51,2,time:rises,
+    8,2,a,no,52,0,,
+
+    """
+
+  expect_audit(unusual_clock, "A0A1A!A3A4", expected, options: "--margin 2 --min-stretch 3")
+}
+
+test "and so does a jump, at the largest --min-stretch" with scenarios {
+  expected = """
+    6 records and 0 bytes of gaps, at a cost of 2
+
+    Periods:
+      bytes 0..11: a, 6 records, time 48 to 57
+
+    Gaps: none
+
+    Ambiguous stretches: none
+
+    Costs:
+      line 4, time rises: 1 record, at a cost of 2
+
+    Stray readings: none
+
+    Jumps:
+      bytes 6..7: time 50 to 55
+
+    """
+
+  options = "--margin 5 --min-stretch 1000000000000 --show summary"
+  expect_audit(unusual_clock, "A0A1A2A7A8A9", expected, options)
+}
+
+test "a --min-stretch of 0 leaves nothing out" with scenarios {
+  stdout = """
+    9 records and 1 byte of gaps, at a cost of 5
+
+    Periods:
+      bytes 0..18: a, 9 records, time 48 to 56
+
+    Gaps:
+      bytes 8..8
+
+    Ambiguous stretches:
+      bytes 6..7: could be a gap (+4)
+      bytes 9..10: could be a gap (+4)
+
+    """
+
+  with_tool(() => {
+    expect run_on(unusual_clock, "A0A1A2A3.A4A5A6A7A8", "--margin 4 --min-stretch 0 --show summary")
+      == CommandResult { stdout }
+  })
+}
+
+test "a stretch with a tie is never left out, and keeps its other rivals and its marks"
+    with scenarios {
+  with_tool(() => {
+    expect run_command("layouts log --min-stretch 4")
+      == CommandResult { stdout: "{log_summary}\nRecords:\n{log_records}" }
+    mixed = run_command("layouts log --margin 3 --min-stretch 1000000000000")
+    expect mixed.stdout.contains("bytes 1..15: could be old (+3) or new (tie)\n")
+    expect mixed == run_command("layouts log --margin 3")
+  })
+}
+
+test "a bad --min-stretch is refused as a bad --margin is" with scenarios {
+  with_tool(() => {
+    for outside in ["-1", "1000000000001"] {
+      expect run_command("layouts log --min-stretch {outside}")
+        == refusal("--min-stretch must be 0 to 1000000000000 (see --help)")
+    }
+
+    for other in ["x", "1.5", "4k", ""] {
+      expect run_command("layouts log --min-stretch={other}")
+        == refusal("--min-stretch has to be an integer (see --help)")
+    }
+  })
+}
