@@ -832,3 +832,40 @@ test "a bad --min-stretch is refused as a bad --margin is" with scenarios {
     }
   })
 }
+
+fn marked_rows(printed: Str) -> List<Text> {
+  printed.lines().filter(line => line.contains(",yes")).map(line => "{line}")
+}
+
+test "--min-stretch prints just what the plain version does, and never unmarks a tie"
+    with scenarios {
+  with_tool(() => {
+    var left_out = 0, short_but_kept = 0
+    for seed in 0..100 {
+      var rng = random.new(seed)
+      catalog = wide_worlds.random_catalog(edit rng, 1)
+      bytes = wide_worlds.random_log(edit rng, catalog, rng.below(200))
+      margin = 1 + rng.below(8)
+      whole = plain_table.findings(catalog, bytes, margin)
+
+      // The limit is one stretch's length, or just over it.
+      stretch = rng.choice(whole.ambiguous) else continue
+      min_stretch = stretch.end - stretch.start + rng.below(2)
+      findings = plain_report.remaining(whole, min_stretch)
+      left_out += whole.ambiguous.size - findings.ambiguous.size
+      short_but_kept += findings.ambiguous.count(each => each.end - each.start < min_stretch)
+
+      write_file("layouts", wide_worlds.layouts_text(catalog))
+      write_file("log", bytes)
+      printed = run_command("layouts log --audit --margin {margin} --min-stretch {min_stretch}")
+      expect printed
+        == CommandResult { stdout: plain_report.text(catalog, bytes, findings, is_audited: true) }
+
+      // With no margin, only ties are marked.
+      tied_rows = marked_rows(run_command("layouts log --audit").stdout)
+      expect Set.of(marked_rows(printed.stdout)).has_all(Set.of(tied_rows))
+    }
+
+    expect left_out >= 50 and short_but_kept >= 50
+  })
+}

@@ -1,5 +1,6 @@
 // What the command should print for some findings, written from README.md and NOTES.md.
 import decimal
+import ./ambiguity { Stretch }
 import ./catalog { Catalog }
 import ./plain
 import ./plain_audit
@@ -31,6 +32,20 @@ pub fn text(catalog: Catalog, log: [u8], findings: Findings, is_audited: Bool = 
   }
 
   "{report}\nRecords:\n{lines.join("\n")}\n"
+}
+
+// What `--min-stretch` leaves. A length counts the bytes from the line's first to its last.
+pub fn remaining(findings: Findings, min_stretch: Int) -> Findings {
+  var ambiguous = List<Stretch>()
+  for stretch in findings.ambiguous {
+    (first, last) = (stretch.start, stretch.end - 1)
+    is_short = last - first + 1 < min_stretch
+    has_tie = stretch.rivals.map(rival => rival.extra_cost).has(0)
+    if is_short and not has_tie { continue }
+    ambiguous.push(stretch)
+  }
+
+  Findings { ..findings, ambiguous }
 }
 
 fn is_ambiguous(findings: Findings, row: Run) -> Bool {
