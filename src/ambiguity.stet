@@ -9,7 +9,8 @@ pub data Rival { layout: Size?, extra_cost: Int }
 pub data Stretch { start: Size, end: Size, rivals: List<Rival> }
 
 // The length in bytes below which a stretch may be left out.
-pub type MinStretch = Int where 0 <= it <= 1_000_000_000_000
+pub type MinStretch = Int where 0 <= it <= min_stretch_limit
+pub const min_stretch_limit = 1_000_000_000_000
 
 // One stretch has all of the piece's bytes, and names its layout at no more than this extra cost.
 pub spec fn discloses(stretches: [Stretch], piece: Run, extra_cost: Int) -> Bool {

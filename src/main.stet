@@ -75,8 +75,17 @@ fn report_error(exit_code: u8, message: Str) -> u8 {
   io.report(exit_code, "unmarked: {system.unquoted_line(message)}")
 }
 
+// cli's own message leaves out the range if the number is too long for an Int.
+fn with_range(take error: cli.Error) -> cli.Error {
+  if error.reason is :invalid and error.name == "--min-stretch" {
+    cli.invalid("unmarked", "--min-stretch must be 0 to {ambiguity.min_stretch_limit}")
+  } else {
+    error
+  }
+}
+
 fn main() -> u8 {
-  options = cli.read<Options>("unmarked") catch e { return cli.report(e) }
+  options = cli.read<Options>("unmarked") catch e { return cli.report(with_range(e)) }
   run(options) catch failure {
     return match failure {
       :bad_input(message) => report_error(2, message)

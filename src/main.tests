@@ -821,7 +821,7 @@ test "a stretch with a tie is never left out, and keeps its other rivals and its
 
 test "a bad --min-stretch is refused as a bad --margin is" with scenarios {
   with_tool(() => {
-    for outside in ["-1", "1000000000001"] {
+    for outside in ["-1", "1000000000001", "9".repeat(19), "9".repeat(50), "-" + "9".repeat(50)] {
       expect run_command("layouts log --min-stretch {outside}")
         == refusal("--min-stretch must be 0 to 1000000000000 (see --help)")
     }
