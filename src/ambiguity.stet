@@ -74,8 +74,17 @@ fn Stretch.add(edit self, rival: Rival) {
   }
 }
 
+pub spec fn Stretch.is_listed(self, min_stretch: Int) -> Bool {
+  @end - @start >= min_stretch or any rival in @rivals { rival.extra_cost <= 0 }
+}
+
 // A stretch with a tie stays however short it is, since ties are always disclosed.
 pub fn leave_out_short(edit stretches: List<Stretch>, min_stretch: MinStretch) {
+  claim stretches == (old stretches).filter(each => each.is_listed(min_stretch))
+  claim every piece: Run {
+    if discloses(old stretches, piece, 0) { discloses(stretches, piece, 0) }
+  }
+
   stretches.retain(stretch => {
     stretch.end - stretch.start >= min_stretch or stretch.rivals.any(rival => rival.extra_cost <= 0)
   })

@@ -9,8 +9,9 @@ import ./audit_summary
 import ./layouts_file
 import ./records
 import ./scoring { Scoring }
-import ./search { Margin }
+import ./search { Findings, Margin }
 import ./summary
+import ./verdicts
 
 // Works out which layout each record in a station's log uses, and where its firmware changed.
 data Options {
@@ -50,11 +51,33 @@ fn read_log(file: cli.FileOrDash) -> List<u8> {
   io.reader_or_stdin(file.path()).read_all() catch e { fail Failure.bad_input("{e}") }
 }
 
+fn findings_to_print(
+  scoring: Scoring,
+  log: [u8],
+  margin: Margin,
+  min_stretch: MinStretch,
+) -> Findings {
+  spec catalog = scoring.catalog
+  spec whole = search.search(scoring, log, margin)
+  claim result.cost == whole.cost and result.runs == whole.runs
+  claim result.ambiguous == whole.ambiguous.filter(each => each.is_listed(min_stretch))
+  claim if min_stretch == 0 { result.ambiguous == whole.ambiguous }
+
+  // No tie is hidden, and the search's other promises still hold.
+  claim result.disclose_rivals(catalog, log, 0)
+  claim result.are_cheapest(catalog, log) and result.are_sound(catalog, log)
+  claim result.cost == verdicts.total_charge(catalog, log, result)
+
+  var findings = search.search(scoring, log, margin)
+  ambiguity.leave_out_short(edit findings.ambiguous, min_stretch)
+  proof verdicts.charges_ignore_stretches(catalog, log, whole, findings)
+  findings
+}
+
 fn run(options: Options) {
   scoring = read_scoring(options.layouts)
   log = read_log(options.log)
-  var findings = search.search(scoring, log, options.margin)
-  ambiguity.leave_out_short(edit findings.ambiguous, options.min_stretch)
+  findings = findings_to_print(scoring, log, options.margin, options.min_stretch)
   io.with_stdout(add => {
     if options.show is :all | :summary {
       add(summary.describe(scoring.catalog, log, findings))

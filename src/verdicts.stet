@@ -42,6 +42,17 @@ pub proof fn charges_add_up(catalog: Catalog, log: [u8], runs: [Run], stretches:
   sum_of_charges(catalog, log, parts, stretches, parts.size)
 }
 
+pub proof fn charges_ignore_stretches(catalog: Catalog, log: [u8], a: Findings, b: Findings) {
+  spec parts = timeline.rows(a.runs, catalog.layouts)
+
+  require a.runs == b.runs
+
+  claim total_charge(catalog, log, a) == total_charge(catalog, log, b)
+
+  sum_of_charges(catalog, log, parts, a.ambiguous, parts.size)
+  sum_of_charges(catalog, log, parts, b.ambiguous, parts.size)
+}
+
 pub spec fn breaks(catalog: Catalog, log: [u8], row: Row, reading: Int, rule: Rule) -> Bool {
   later = layout_at(catalog, row.layout) else return false
   after = costs.source_of(later, reading) else return false
