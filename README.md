@@ -88,6 +88,17 @@ that each would add, as in `could be v1 (+6) or a gap (tie)`.
 Of the ways that tie, the one that's shown keeps the current layout for as long as it can, then
 takes the first layout in the file, and then a gap.
 
+### Short stretches
+A margin can list hundreds of short stretches around damage. `--min-stretch BYTES` leaves out those
+that are shorter than BYTES, with any `--show`, `--margin` and `--audit`. BYTES is a whole number from
+0, the default, to 1,000,000,000,000.
+- A stretch's length includes both ends, so `bytes 4..5` is 2 bytes long. One of exactly BYTES stays.
+- **A stretch with a `(tie)` always stays,** whole, since ties are always disclosed. So the option
+  does nothing without a margin.
+- A stretch that's left out has no line. If none remains, the section says `none`.
+- A row of the CSV says `yes` just when one of its bytes is in a stretch that remains, and the audit's
+  `(ambiguous)` marks follow the rows. Nothing else changes.
+
 ## The audit
 `--audit` judges the chosen records, with any `--show` and `--margin`. It adds three sections to the
 summary and three columns to the CSV, and changes nothing else. In
@@ -178,18 +189,21 @@ takes 40 s.
 - If another way ties, or comes within the margin, then each record or byte of gap that it has and
   the chosen way lacks is inside an ambiguous stretch. That stretch names its layout, or a gap, at
   no more than what that way adds.
+- `--min-stretch` then leaves out just the stretches that are shorter than it and have no tie, so
+  every tie is still disclosed. The other stretches, the records, the gaps and the cost are unchanged.
 - No gap is shown in two parts.
 - A field's number is what its bits say, and a reading is exactly that number × scale + offset.
 
 The claims are on `search` in [src/search.stet](src/search.stet). They take their words from
 [src/ways.stet](src/ways.stet) and [src/costs.stet](src/costs.stet), which restate the scoring above
 apart from the code that works it out, and from `stored`, `converted` and `is_kept_at` in
-src/field.stet and src/catalog.stet. Read those to judge what's proved.
+src/field.stet and src/catalog.stet. Those about `--min-stretch` are on `findings_to_print` in
+[src/main.stet](src/main.stet). Read those to judge what's proved.
 
 **Checked on every run:** the cover and the hard limits, once more, before anything is printed. A
 failure would stop the program. Given that check, it's proved that:
 - The CSV has one row for each record and each gap, in order, with every reading written exactly. A
-  row is marked ambiguous just when one of its bytes is in a stretch.
+  row is marked ambiguous just when one of its bytes is in a stretch that remains.
 - Each record is in one period, which has its layout. A period begins and ends with a record and
   counts those that it holds, and neighboring periods have different layouts.
 - Both halves of the rule for confirming a date are judged exactly: whether a period's first two
@@ -224,7 +238,7 @@ understated, and which of the ways that tie is shown.
   more with comments, other line endings and other spellings of their numbers. A line that's cut
   short must be refused, unless the rest of it is optional.
 - All that the command prints is compared with a plain version's output, on 171 random logs, with
-  and without `--audit`.
+  and without `--audit`, and on up to 100 more with `--min-stretch`.
 - The marks on dates are compared with that version's for every way to read 300 logs of seven bytes,
   and the audit's sections for 150.
 - Two million simulated records go through the built program, and must all come back. So do a
