@@ -182,23 +182,15 @@ takes 40 s.
 
 ## What's proved and what's tested
 **Proved,** for any layouts, log and margin:
-- The chosen records and gaps cover the log exactly once, and every record is whole and keeps the
-  hard limits of all its layout's fields.
-- The cost that the search reports is the cost of those records and gaps, and no other way to read
-  the log costs less.
-- If another way ties, or comes within the margin, then each record or byte of gap that it has and
-  the chosen way lacks is inside an ambiguous stretch. That stretch names its layout, or a gap, at
-  no more than what that way adds.
-- `--min-stretch` then leaves out just the stretches that are shorter than it and have no tie, so
+- The chosen records and gaps cover the log exactly once, and no gap is shown in two parts.
+- Every record is whole, and keeps all its layout's hard limits.
+- The total cost is the cost of those records and gaps, and no other way to read the log costs less.
+- If another way ties, or comes within the margin, every byte that it reads differently is in an
+  ambiguous stretch. The stretch names the other layout, or a gap, and doesn't overstate what it
+  would add to the cost.
+- `--min-stretch` then leaves out just the stretches that are shorter than BYTES and have no tie, so
   every tie is still disclosed. The other stretches, the records, the gaps and the cost are unchanged.
-- No gap is shown in two parts.
 - A field's number is what its bits say, and a reading is exactly that number × scale + offset.
-
-The claims are on `search` in [src/search.stet](src/search.stet). They take their words from
-[src/ways.stet](src/ways.stet) and [src/costs.stet](src/costs.stet), which restate the scoring above
-apart from the code that works it out, and from `stored`, `converted` and `is_kept_at` in
-src/field.stet and src/catalog.stet. Those about `--min-stretch` are on `findings_to_print` in
-[src/main.stet](src/main.stet). Read those to judge what's proved.
 
 **Checked on every run:** the cover and the hard limits, once more, before anything is printed. A
 failure would stop the program. Given that check, it's proved that:
@@ -206,29 +198,36 @@ failure would stop the program. Given that check, it's proved that:
   row is marked ambiguous just when one of its bytes is in a stretch that remains.
 - Each record is in one period, which has its layout. A period begins and ends with a record and
   counts those that it holds, and neighboring periods have different layouts.
-- Both halves of the rule for confirming a date are judged exactly: whether a period's first two
-  records touch, or its last two, and whether a step passes every `rises` and `drifts` rule of a
-  reading. Picking the reading and the step, and putting the halves together as a mark, is only tested.
 - With `--audit`, the CSV is the same but for its three columns. Each row shows just what the scoring
   charges it, the rules that it broke and its stray readings, and the rows add up to the total cost.
 - The figures for Costs are exact, none is missing, and they add up to the total cost too.
-- Given the rows in turn, the finder of jumps finds just those of both kinds, and every failed step
-  is one of them or has a stray reading at an end. Handing it the rows is only tested.
 
-The audit's claims are in src/rows.stet, src/records.stet, src/tally.stet and src/jumps.stet, and
-take their words from [src/verdicts.stet](src/verdicts.stet).
+**Partly proved:**
+- A period's date is unmarked just when the record next to it confirms it. Whether those two records
+  touch, and whether a step passes a reading's rules, are proved to be judged rightly. That the
+  summary shows the right dates, with the right marks, is only tested.
+- The audit lists every jump and nothing else, and every failed step is a jump or has a stray reading
+  at one end. That's proved as long as each record and gap is looked at once, in order. That they are
+  is only tested.
 
-**Where the proofs stop:**
-- They begin at the layouts as they were parsed, whose fields are proved to lie inside their records.
-  That those are the fields, limits and costs that you wrote, and that your mistakes are refused, is
-  only tested.
-- They end at the lists of periods, costs and jumps, and the bytes of the CSV. Writing the summary's
-  text, with its order, its lines of stray readings and its `(ambiguous)` marks, is only tested. So
-  are handing the CSV to standard output and reading the command line.
-- They're about runs that finish. That the program doesn't crash or hang is only tested.
+**Only tested:**
+- Reading the command line and the two files. The proofs begin at the layouts as they were read, whose
+  fields are proved to lie inside their records. They don't show that those are the fields, limits
+  and costs that you wrote, or that your mistakes are refused.
+- Writing the summary, with its counts of records and bytes on the first line, its order, its list of
+  stray readings and its `(ambiguous)` marks. So is sending the CSV to standard output.
+- That nothing is called ambiguous without cause, and that a stretch doesn't understate what another
+  way would add, as by calling it a tie.
+- Which of the ways that tie is shown.
+- That the program doesn't crash or hang. The proofs are about runs that finish.
 
-**Also only tested:** that nothing else is called ambiguous, that a rival's extra cost isn't
-understated, and which of the ways that tie is shown.
+To judge the proofs, read their claims. Those about the search are on `search` in
+[src/search.stet](src/search.stet), and those about `--min-stretch` are on `findings_to_print` in
+[src/main.stet](src/main.stet). The rest are in field.stet, catalog.stet, timeline.stet, scoring.stet,
+rows.stet, records.stet, tally.stet and jumps.stet, in src/. The rules that they refer to are in
+[src/ways.stet](src/ways.stet), [src/costs.stet](src/costs.stet) and
+[src/verdicts.stet](src/verdicts.stet), which restate the scoring and the audit apart from the code
+that works them out.
 
 **How it's tested:**
 - The search is compared with trying every way to read 1,000 random logs of up to nine bytes, and
