@@ -869,3 +869,64 @@ test "--min-stretch prints just what the plain version does, and never unmarks a
     expect left_out >= 50 and short_but_kept >= 50
   })
 }
+
+test "a rule below another reading's `date by` is refused" with scenarios {
+  misplaced = """
+    switch cost 1
+    gap cost 3 per-byte 2
+    reading time
+      rises 1..3 cost 2
+    reading heat
+    date by time
+    # the clock
+      drifts 2 cost 1
+    layout a big-endian
+      check u8 hard 0x41
+      field time u8
+      field heat u8
+    """
+
+  with_tool(() => {
+    expect run_on(misplaced, "A0xA1y", "")
+      == refusal("layouts:8: rules go under their reading, but this one follows `date by time`")
+  })
+}
+
+test "a rule may follow its own reading's `date by`, or a `switch` line" with scenarios {
+  interleaved = """
+    gap cost 3 per-byte 2
+    reading time
+    date by time
+      rises 1..3 cost 2
+    reading heat
+    switch cost 1
+      drifts 2 cost 1
+    layout a big-endian
+      check u8 hard 0x41
+      field time u8
+      field heat u8
+    """
+  expected = """
+    4 records and 0 bytes of gaps, at a cost of 3
+
+    Periods:
+      bytes 0..11: a, 4 records, time 48 to 56
+
+    Gaps: none
+
+    Ambiguous stretches: none
+
+    Costs:
+      line 4, time rises: 1 record, at a cost of 2
+      line 7, heat drifts: 1 record, at a cost of 1
+
+    Stray readings:
+      bytes 9..11: heat 120
+
+    Jumps:
+      bytes 6..8: time 49 to 55
+
+    """
+
+  expect_audit(interleaved, "A0aA1bA7cA8x", expected, options: "--show summary")
+}
