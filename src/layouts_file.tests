@@ -229,3 +229,59 @@ test "no line is lost to any other kind of line break, wherever it is" {
     }
   }
 }
+
+// Three readings and a layout, with rules and the lines that stand alone put anywhere among them.
+fn scattered_lines(edit rng: Rng) -> List<Text> {
+  var lines: List<Text> = [
+    "reading r0",
+    "reading r1",
+    "reading r2",
+    "layout a big-endian",
+    "skip 1 byte",
+  ]
+  dated = rng.below(3)
+  lines.insert(dated + 1 + rng.below(lines.size - dated), "date by r{dated}")
+
+  var rules: List<Text> = ["usually 1..2 cost 1", "rises 1..2 cost 1", "drifts 2 cost 1"]
+  rng.shuffle(edit rules)
+  rules.truncate(1 + rng.below(3))
+  for line in rules + ["switch cost 1", "gap cost 2 per-byte 3", "# reading r0", ""] {
+    lines.insert(rng.below(lines.size + 1), line)
+  }
+
+  lines
+}
+
+// The reading that someone who looks up from the end of these lines would take a rule to be for.
+// It's none if they'd be in doubt, or if there's no such reading.
+fn reading_above(lines: [Text]) -> Text? {
+  heading = try lines.find_last_where(line => line.starts_with("reading "))
+  name = lines[heading].trim_prefix("reading ")
+  is_interrupted = lines[heading..].any(line => {
+    line.starts_with("layout ") or (line.starts_with("date ") and line != "date by {name}")
+  })
+
+  if is_interrupted { none } else { "{name}" }
+}
+
+test "in any order of lines, a rule goes to the reading that it stands under, or else is refused" {
+  var accepted = 0
+  for seed in 0..3000 {
+    var rng = random.new(seed)
+    lines = scattered_lines(edit rng)
+    rule_lines = List.filled_by(lines.size, index => index + 1).filter(number => {
+      lines[number - 1].cut(' ').0 is "usually" | "rises" | "drifts"
+    })
+
+    misplaced = rule_lines.first_where(number => reading_above(lines[..number]) is none)
+    expect refused_line(lines.join("\n")) == misplaced
+    if misplaced is not none { continue }
+    accepted += 1
+    for reading in parse(lines.join("\n")).readings {
+      expect reading.rules.map(rule => rule.line)
+        == rule_lines.filter(number => reading_above(lines[..number]) == reading.name)
+    }
+  }
+
+  expect 500 <= accepted <= 2500
+}
