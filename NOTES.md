@@ -24,6 +24,7 @@
 12. With `--min-stretch BYTES`, a stretch of BYTES or more is shown just as it is without the option.
 13. `--min-stretch` changes only the list of stretches and the marks that come from it. Without it, I
     don't pay for it in time.
+14. A rule in my layouts file is never given to a reading that it doesn't stand under.
 
 ## Other rules
 - The layouts file states every cost, and the program has none of its own.

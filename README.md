@@ -49,6 +49,8 @@ Numbers are exact decimals or `0x` hex, and a cost is a whole number from 0 to 1
 | `check TYPE hard RANGE` | A number that isn't a reading, such as a sync byte. It's refused without `hard`. |
 | `skip N bits` | Or `bytes`. |
 
+- A rule is for the latest `reading` above it. It's refused if a `date by` line that names another
+  reading lies anywhere between them. That reading's own `date by` may, and so may `switch` or `gap`.
 - A TYPE is `u1` to `u64`, or `i1` to `i64` in two's complement. Big-endian layouts fill each byte
   from its top bit, and little-endian ones from its bottom bit.
 - `hard` limits the **stored** number, before it's scaled. A record that breaks one can't have that
@@ -236,6 +238,8 @@ that works them out.
 - 2,000 random sets of layouts are written out, and must be parsed back the same. So must hundreds
   more with comments, other line endings and other spellings of their numbers. A line that's cut
   short must be refused, unless the rest of it is optional.
+- In 3,000 files whose lines are in random orders, each rule must go to the reading that it stands
+  under, or else be refused with its line.
 - All that the command prints is compared with a plain version's output, on 171 random logs, with
   and without `--audit`, and on up to 100 more with `--min-stretch`.
 - The marks on dates are compared with that version's for every way to read 300 logs of seven bytes,

@@ -17,6 +17,7 @@ type Draft {
   gap_costs: (Cost, Cost)? = none,
   date_reading: Size? = none,
   readings: List<Reading> = [],
+  other_reading: Text? = none,  // one that `date by` has named below the latest `reading` line
   layouts: List<LayoutDraft> = [],
 }
 
@@ -72,13 +73,13 @@ fn Draft.add(edit self, edit line: Line) {
     opening = line.cost("cost")
     @gap_costs = (opening, line.cost("per-byte"))
   } else if line.accept("date") {
-    if @date_reading is not none { fail line.mistake("there's already a `date` line") }
-    line.demand("by")
-    @date_reading = known_reading(edit line, @readings)
+    @add_date(edit line)
   } else if line.accept("reading") {
     @add_reading(edit line)
   } else if line.accept("layout") {
     @add_layout(edit line)
+  } else if @other_reading is some(name) and is_rule(line) {
+    fail line.mistake("rules go under their reading, but this one follows `date by {name}`")
   } else if edit @layouts.last() is some(layout) {
     layout.add_part(edit line, @readings)
   } else if edit @readings.last() is some(reading) {
@@ -86,6 +87,14 @@ fn Draft.add(edit self, edit line: Line) {
   } else {
     fail line.expected("`switch`, `gap`, `reading` or `layout`")
   }
+}
+
+fn Draft.add_date(edit self, edit line: Line) {
+  if @date_reading is not none { fail line.mistake("there's already a `date` line") }
+  line.demand("by")
+  index = known_reading(edit line, @readings)
+  @date_reading = index
+  if index != @readings.size - 1 { @other_reading = @readings[index].name }
 }
 
 fn Draft.add_reading(edit self, edit line: Line) {
@@ -97,6 +106,7 @@ fn Draft.add_reading(edit self, edit line: Line) {
   }
 
   @readings.push(Reading { name, decimals })
+  @other_reading = none
 }
 
 fn Draft.add_layout(edit self, edit line: Line) {
@@ -120,6 +130,8 @@ fn known_reading(edit line: Line, readings: [Reading]) -> Size {
     Size.of(try readings.find_where(reading => reading.name == word))
   })
 }
+
+fn is_rule(line: Line) -> Bool { RuleKind.all.any(kind => line.is_at(kind.name)) }
 
 fn add_rule(edit reading: Reading, edit line: Line) {
   kind = line.next("`usually`, `rises` or `drifts`", word => RuleKind.from_name(word))

@@ -79,6 +79,15 @@ test "mistakes in a reading" {
     == "4: expected a number of up to 30 digits, with 1 decimal, but found `0.25`"
 }
 
+test "a rule below another reading's `date by` is told where rules go, whatever lies between" {
+  above = "reading t\nreading u\ndate by t"
+  between = each("", "# t", "layout a big-endian")
+  expect mistake_in([above, between, each("usually 1 cost 1", "rises 1 cost 1", "drifts 0.5")])
+    == "7: rules go under their reading, but this one follows `date by t`"
+  expect mistake_in([above, "falls 1 cost 1"])
+    == "6: expected `usually`, `rises` or `drifts`, but found `falls`"
+}
+
 test "mistakes in a layout" {
   expect mistake_in_part("field t u8") == "none"
   expect mistake_in_part("") == "4: `a` has 0 bits, but needs 1 or more whole bytes"

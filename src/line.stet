@@ -43,9 +43,12 @@ pub fn Line.next<T: Owned>(edit self, wanted: Str, convert: fn(Str) -> T?) -> T 
   value
 }
 
+// Whether the next word is this one.
+pub fn Line.is_at(self, keyword: Str) -> Bool { @words.get(@used) == keyword }
+
 // Takes the next word only if it's this one.
 pub fn Line.accept(edit self, keyword: Str) -> Bool {
-  if @words.get(@used) != keyword { return false }
+  if not @is_at(keyword) { return false }
   @used += 1
   true
 }
