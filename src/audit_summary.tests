@@ -73,8 +73,14 @@ test "a date that falls across a gap is a jump, past any records that lack it or
   expect section("Jumps", "A5A6A0.A9A1A2") == ["bytes 9..10: time 6 to 1 across a gap"]
 }
 
-test "but not if it holds or rises, if either record wraps it, or if the gap is elsewhere" {
-  log = each("A5.A5", "A0.A8", "B5.A4", "A5.B4", "A5.B6.A4", ".A5CA4.", "A1.A5CA4", "A5A6A9A1A2")
+test "so is one that falls across such records alone, even if there's a gap elsewhere" {
+  expect section("Jumps", ".A5CA4.") == ["bytes 4..5: time 5 to 4 across other records"]
+  expect section("Jumps", "A1.A5CA4") == ["bytes 6..7: time 5 to 4 across other records"]
+  expect section("Jumps", "A5A6A9A1A2") == ["bytes 6..7: time 6 to 1 across other records"]
+}
+
+test "but not if it holds or rises, or if either record wraps it" {
+  log = each("A5.A5", "A0.A8", "B5.A4", "A5.B4", "A5.B6.A4").replace(".", each(".", "C"))
   expect section("Jumps", log) == ["none"]
 }
 

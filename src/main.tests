@@ -930,3 +930,118 @@ test "a rule may follow its own reading's `date by`, or a `switch` line" with sc
 
   expect_audit(interleaved, "A0aA1bA7cA8x", expected, options: "--show summary")
 }
+
+test "a clock that's set back just after a damaged record is a jump" with scenarios {
+  expected = """
+    7 records and 0 bytes of gaps, at a cost of 5
+
+    Periods:
+      bytes 0..13: a, 7 records, time 53 to 50
+
+    Gaps: none
+
+    Ambiguous stretches: none
+
+    Costs:
+      line 4, time rises: 2 records, at a cost of 4
+      line 5, time usually: 1 record, at a cost of 1
+
+    Stray readings:
+      bytes 6..7: time 33
+
+    Jumps:
+      bytes 8..9: time 55 to 48 across other records
+
+    """
+
+  expect_audit(unusual_clock, "A5A6A7A!A0A1A2", expected, options: "--show summary")
+}
+
+test "a fall is across other records unless a gap is among them, and a hold or a rise isn't listed"
+    with scenarios {
+  expected = """
+    14 records and 1 byte of gaps, at a cost of 20
+
+    Periods:
+      bytes 0..3: a, 2 records, time 53 to 54
+      bytes 4..4: c, 1 record
+      bytes 5..27: a, 11 records, time 51 to 57
+
+    Gaps:
+      bytes 11..11
+
+    Ambiguous stretches: none
+
+    Costs:
+      2 switches, at a cost of 2
+      1 gap, at a cost of 5
+      line 4, time rises: 5 records, at a cost of 10
+      line 5, time usually: 3 records, at a cost of 3
+
+    Stray readings:
+      bytes 9..10: time 33
+      bytes 16..17: time 33
+      bytes 22..23: time 33
+
+    Jumps:
+      bytes 5..6: time 54 to 51 across other records
+      bytes 12..13: time 52 to 49 across a gap
+
+    """
+
+  with_undated = unusual_clock + "\nlayout c big-endian\ncheck u8 hard 0x43\n"
+  expect_audit(with_undated, "A5A6CA3A4A!.A1A2A!A2A3A!A8A9", expected, options: "--show summary")
+}
+
+test "a clock may wrap across a damaged record" with scenarios {
+  expected = """
+    5 records and 0 bytes of gaps, at a cost of 4
+
+    Periods:
+      bytes 0..9: a, 5 records, time 7 to 1
+
+    Gaps: none
+
+    Ambiguous stretches: none
+
+    Costs:
+      line 4, time rises: 2 records, at a cost of 4
+
+    Stray readings:
+      bytes 4..5: time 3
+
+    Jumps: none
+
+    """
+
+  wrapping = clock_layouts(rises, "hard 48..57 offset -48 wraps")
+  expect_audit(wrapping, "A7A8A3A0A1", expected, options: "--show summary")
+}
+
+test "a jump across other records is ambiguous if its earlier record is" with scenarios {
+  expected = """
+    5 records and 0 bytes of gaps, at a cost of 4
+
+    Periods:
+      bytes 0..9: a, 5 records, time 53 to 49
+
+    Gaps: none
+
+    Ambiguous stretches:
+      bytes 0..3: could be b (+1)
+
+    Costs:
+      line 4, time rises: 2 records, at a cost of 4
+
+    Stray readings:
+      bytes 4..5: time 33
+
+    Jumps:
+      bytes 6..7: time 54 to 48 across other records (ambiguous)
+
+    """
+
+  with_rival =
+    clock_layouts(rises) + "layout b big-endian\ncheck u8 hard 0x41\nfield time u8 hard 53..54\n"
+  expect_audit(with_rival, "A5A6A!A0A1", expected, options: "--show summary --margin 1")
+}
