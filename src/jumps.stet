@@ -57,6 +57,21 @@ pub fn Finder.advance(edit self, row: Row) -> List<Jump> {
     }
   }
 
+  // Nor does a fall of the clock from one sound date to the next, whatever lies between them,
+  // unless they touch and the step passes.
+  spec earlier = old @seen
+  claim if @catalog.date_reading is some(reading)
+      and reading < @catalog.readings.size
+      and verdicts.touching_layout(row) == earlier.last()?.layout {
+    every at, from in earlier {
+      if verdicts.are_successive_dates(@catalog, @log, from, earlier[at + 1..], row)
+          and verdicts.falls(@catalog, @log, from, row, reading) {
+        (any jump in result { jump.reading == reading and jump.from == from })
+          or (at == earlier.size - 1 and verdicts.step_into(@catalog, @log, row, reading) == true)
+      }
+    }
+  }
+
   date = sound_date(@catalog, @log, row)
   var found = List<Jump>()
   for reading in 0..@catalog.readings.size {

@@ -57,8 +57,8 @@ pub fn is_jump(catalog: Catalog, log: [u8], rows: [Run], at: Int, reading: Int) 
     and [at - 1, at].all(end => not is_stray(catalog, log, rows, end, reading))
 }
 
-// The positions of the two ends of each jump across a gap.
-pub fn jumps_across_gaps(catalog: Catalog, log: [u8], rows: [Run]) -> List<(Int, Int)> {
+// The positions of the two ends of each jump across a gap or other records.
+pub fn jumps_across_rows(catalog: Catalog, log: [u8], rows: [Run]) -> List<(Int, Int)> {
   date = catalog.date_reading else return []
   dated = List.filled_by(rows.size, at => at).filter(at => {
     source(catalog, rows, at, date) is not none and not is_stray(catalog, log, rows, at, date)
@@ -68,7 +68,7 @@ pub fn jumps_across_gaps(catalog: Catalog, log: [u8], rows: [Run]) -> List<(Int,
   for n in 1..dated.size {
     ends = [dated[n - 1], dated[n]]
     values = ends.filter_map(at => value(catalog, log, rows, at, date))
-    if rows[ends[0]..ends[1]].any(row => row.layout is none)
+    if rows[ends[0]].end != rows[ends[1]].start
         and ends.all(at => source(catalog, rows, at, date)?.wraps == false)
         and values[1] < values[0] {
       found.push((ends[0], ends[1]))

@@ -152,15 +152,17 @@ fn stray_lines(catalog: Catalog, log: [u8], findings: Findings, rows: [Run]) -> 
 }
 
 fn jump_lines(catalog: Catalog, log: [u8], findings: Findings, rows: [Run]) -> List<Text> {
-  across_gaps = plain_audit.jumps_across_gaps(catalog, log, rows)
+  across_rows = plain_audit.jumps_across_rows(catalog, log, rows)
   var lines = List<Text>()
   for at, row in rows {
     var items = List<Text>(), ends: List<Run> = [row]
     for index, reading in catalog.readings {
       var origins = List<(Int, Text)>()
       if plain_audit.is_jump(catalog, log, rows, at, index) { origins.push((at - 1, "")) }
-      for (from, to) in across_gaps {
-        if to == at and catalog.date_reading == index { origins.push((from, " across a gap")) }
+      for (from, to) in across_rows {
+        if to != at or catalog.date_reading != index { continue }
+        has_gap = rows[from..to].any(between => between.layout is none)
+        origins.push((from, if has_gap { " across a gap" } else { " across other records" }))
       }
 
       for (from, remark) in origins {

@@ -107,8 +107,24 @@ pub spec fn is_dated(catalog: Catalog, log: [u8], row: Row) -> Bool {
   source_in(catalog, row, reading) is not none and not is_stray(catalog, log, row, reading)
 }
 
+// Both are dated, and no row between them is.
+pub spec fn are_successive_dates(
+  catalog: Catalog,
+  log: [u8],
+  earlier: Row,
+  between: [Row],
+  later: Row,
+) -> Bool {
+  is_dated(catalog, log, earlier)
+    and is_dated(catalog, log, later)
+    and every row in between { not is_dated(catalog, log, row) }
+}
+
 pub spec fn find_last_dated(catalog: Catalog, log: [u8], seen: [Row]) -> Int? {
-  claim if result is some(at) { 0 <= at < seen.size }
+  claim if result is some(at) { 0 <= at < seen.size and is_dated(catalog, log, seen[at]) }
+  claim every at, row in seen {
+    if is_dated(catalog, log, row) { result is some(latest) and at <= latest }
+  }
 
   last = try seen.last()
   if is_dated(catalog, log, last) {

@@ -7,27 +7,38 @@ import os, pathlib, random, re, struct, subprocess, sys
 
 LAYOUTS = pathlib.Path(__file__).resolve().parent.parent / "examples" / "station.layouts"
 
+# The mishaps that set the clock back, and how each one's jump ends.
+REMARKS = {"reset": "", "reboot": " across a gap", "crash": " across other records"}
+
+
+def record(clock, event):
+    return struct.pack("<BIIh", 0xA5, clock, event, 1000) + b"\xc4\x49\x06"
+
 
 def simulate(count):
     """Returns a log of v3 records, and the lines that its strays and jumps should have."""
     rng = random.Random(1)
     log, strays, jumps, clock = bytearray(), [], [], 900_000_000
     for event in range(count):
-        # Mishaps are ten records apart, so that each has sound neighbors.
-        mishaps = ["flip", "reset", "reboot", None]
+        # Mishaps are ten records apart, so that each has sound neighbors. The counter goes up in
+        # twos, which leaves room for a crash's record.
+        mishaps = ["flip", "reset", "reboot", "crash", None]
         mishap = rng.choice(mishaps) if event % 10 == 5 and event < count - 1 else None
         if mishap == "reboot":
             log += b"\xff" * rng.randrange(1, 9)
+        elif mishap == "crash":  # an extra record, whose time is far from both of its neighbors'
+            garbled = clock ^ (1 << rng.randrange(10, 32))
+            strays.append(f"  bytes {len(log)}..{len(log) + 13}: time {garbled}")
+            log += record(garbled, 2 * event - 1)
 
         span, earlier = f"  bytes {len(log)}..{len(log) + 13}", clock
-        clock += -rng.randrange(1, 500) if mishap in ("reset", "reboot") else rng.randrange(30, 90)
+        clock += -rng.randrange(1, 500) if mishap in REMARKS else rng.randrange(30, 90)
         stored = clock ^ (1 << rng.randrange(9, 32)) if mishap == "flip" else clock
         if mishap == "flip":
             strays.append(f"{span}: time {stored}")
         elif mishap:
-            remark = " across a gap" if mishap == "reboot" else ""
-            jumps.append(f"{span}: time {earlier} to {clock}{remark}")
-        log += struct.pack("<BIIh", 0xA5, stored, event, 1000) + b"\xc4\x49\x06"
+            jumps.append(f"{span}: time {earlier} to {clock}{REMARKS[mishap]}")
+        log += record(stored, 2 * event)
 
     return log, strays, jumps
 
