@@ -25,13 +25,15 @@
 13. `--min-stretch` changes only the list of stretches and the marks that come from it. Without it, I
     don't pay for it in time.
 14. A rule in my layouts file is never given to a reading that it doesn't stand under.
+15. With `--audit`, every fall of my clock from one date that isn't stray to the next is listed as a
+    jump, whatever lies between them, unless either record wraps it or they touch and the step passes.
 
 ## Other rules
 - The layouts file states every cost, and the program has none of its own.
-- No cost compares records across a gap, even where `--audit` lists a fall of the clock as a jump. A
-  change of layout across a gap still pays for the switch, on the first record after the gap.
-- On a line of Jumps, `across a gap` follows the `date by` reading's own jump, and says nothing about
-  the other readings on that line.
+- No cost compares records that don't touch, even where `--audit` lists a fall of the clock as a jump.
+  A change of layout across a gap still pays for the switch, on the first record after the gap.
+- On a line of Jumps, `across a gap` or `across other records` follows the `date by` reading's own
+  jump, and says nothing about the other readings on that line.
 - A good record between two gaps is kept only as the costs decide. With the example's costs it's left
   out of the CSV, and only a `--margin` shows it.
 - Any layout may follow any other, so a station can go back to an older one.

@@ -138,9 +138,10 @@ log has a damaged record, then a reboot in a gap, and then a clock that leaps:
 - A record's reading is *stray* if it has a failed step, in or out, and no passing one. `usually`
   rules don't count.
 - A *jump* is a failed step at neither end of which that reading is stray.
-- The `date by` reading can also jump *across a gap*, which costs nothing. Take, in order, all the
-  records that have it, except those where it's stray. Two in a row make such a jump if a gap lies
-  anywhere between them, neither wraps the reading, and it falls.
+- The `date by` reading can also jump between records that don't touch, which costs nothing. Take, in
+  order, all the records that have it, except those where it's stray. Two in a row that don't touch
+  make a jump if neither wraps the reading, and it falls. It's `across a gap` if a gap lies anywhere
+  between them, and otherwise `across other records`, whether those are stray or lack the reading.
 
 **The columns** follow the readings. A list is separated by spaces, in the layouts file's order, and
 is blank if it's empty, as a gap's are.
@@ -163,8 +164,8 @@ is blank if it's empty, as a gap's are.
   rule is never stray, and nor is one with no step in or out, as in a record between two gaps.
 - A good reading whose only neighbor is damaged is stray too.
 - Two damaged readings in a row that agree with each other aren't stray, but may show as jumps.
-- Across a gap, only a fall of the `date by` reading is seen. With no gap, a change across a stray
-  reading, or across a record that lacks the reading, isn't listed as a jump.
+- Across a gap, a stray reading or a record that lacks the reading, only a fall of the `date by`
+  reading is seen. A leap forward isn't listed there, and nor is a change in any other reading.
 
 ## Speed
 On four cores, a simulated log of 101 MB with the example's layouts takes 1.6 s, or 2.4 s with its 8
@@ -209,15 +210,17 @@ failure would stop the program. Given that check, it's proved that:
   touch, and whether a step passes a reading's rules, are proved to be judged rightly. That the
   summary shows the right dates, with the right marks, is only tested.
 - The audit lists every jump and nothing else, and every failed step is a jump or has a stray reading
-  at one end. That's proved as long as each record and gap is looked at once, in order. That they are
-  is only tested.
+  at one end. Every fall of the clock from one date that isn't stray to the next is a jump, whatever
+  lies between them, unless either record wraps it or they touch and the step passes. That's proved
+  as long as each record and gap is looked at once, in order. That they are is only tested.
 
 **Only tested:**
 - Reading the command line and the two files. The proofs begin at the layouts as they were read, whose
   fields are proved to lie inside their records. They don't show that those are the fields, limits
   and costs that you wrote, or that your mistakes are refused.
 - Writing the summary, with its counts of records and bytes on the first line, its order, its list of
-  stray readings and its `(ambiguous)` marks. So is sending the CSV to standard output.
+  stray readings, the wording of its jumps and its `(ambiguous)` marks. So is sending the CSV to
+  standard output.
 - That nothing is called ambiguous without cause, and that a stretch doesn't understate what another
   way would add, as by calling it a tie.
 - Which of the ways that tie is shown.

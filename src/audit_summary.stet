@@ -2,7 +2,7 @@
 import decimal
 import ./audit
 import ./catalog { Catalog }
-import ./jumps { Jump }
+import ./jumps { Between, Jump }
 import ./rows { Row, Rows }
 import ./search { Findings }
 import ./summary
@@ -63,11 +63,16 @@ fn jump_line(catalog: Catalog, log: [u8], row: Row, found: [Jump]) -> Text? {
   items = found.map(jump => {
     from = value_text(catalog, log, jump.from, jump.reading)
     to = value_text(catalog, log, row, jump.reading)
-    remark = if jump.is_across_gap { " across a gap" } else { "" }
-    "{catalog.readings[jump.reading].name} {from} to {to}{remark}"
+    "{catalog.readings[jump.reading].name} {from} to {to}{remark(jump.across)}"
   })
 
   record_line(row, items, row.is_ambiguous or found.any(jump => jump.from.is_ambiguous))
+}
+
+table remark(across: Between) -> Str {
+  :nothing => ""
+  :records => " across other records"
+  :gap     => " across a gap"
 }
 
 fn value_text(catalog: Catalog, log: [u8], row: Row, reading: Size) -> Text {

@@ -99,8 +99,11 @@ test "a line is ambiguous if its record is, or the earlier record of either of i
     layout d big-endian
       check u8 hard 0x44
       field heat u8 offset -48
+    layout c big-endian
+      check u8 hard 0x43
     """)
-  log = "A59.D0D0A19A29"
+  (first, remark) = each((".", "a gap"), ("C", "other records"))
+  log = "A59{first}D0D0A19A29"
   byte = each(0..log.size)
   findings = Findings {
     ..search.search(Scoring(catalog), log, 0),
@@ -109,7 +112,7 @@ test "a line is ambiguous if its record is, or the earlier record of either of i
 
   mark = if byte is 0..=2 | 6..=10 { " (ambiguous)" } else { "" }
   expect written(catalog, log, findings)
-    .ends_with("\nJumps:\n  bytes 8..10: time 5 to 1 across a gap, heat 0 to 9{mark}\n")
+    .ends_with("\nJumps:\n  bytes 8..10: time 5 to 1 across {remark}, heat 0 to 9{mark}\n")
 }
 
 // The search avoids failed steps, so the ways that it doesn't choose have many more.

@@ -1,16 +1,24 @@
 // Finds where a reading jumps: by a failed step that no stray reading explains, or by a date that
-// falls across a gap.
+// falls across a gap or other records.
 import ./audit
 import ./catalog { Catalog }
 import ./rows { Row }
 import ./verdicts
 
+// What lies between two records. It's a gap if there's any gap, with or without other records.
+pub type Between = nothing | records | gap
+
+spec fn Between.of(between: [Row]) -> Between {
+  if between.size == 0 { return :nothing }
+  if any row in between { row.layout is none } { :gap } else { :records }
+}
+
 // `from` is the earlier record.
-pub data Jump { reading: Size, from: Row, is_across_gap: Bool }
+pub data Jump { reading: Size, from: Row, across: Between }
 
 // Whether it's a jump into the row that comes after those that have been seen.
 spec fn Jump.leads_to(self, catalog: Catalog, log: [u8], seen: [Row], row: Row) -> Bool {
-  if not @is_across_gap {
+  if @across is :nothing {
     return seen.last() == @from and verdicts.is_jump(catalog, log, @from, row, @reading)
   }
 
@@ -18,7 +26,7 @@ spec fn Jump.leads_to(self, catalog: Catalog, log: [u8], seen: [Row], row: Row) 
   catalog.date_reading == @reading
     and seen[at] == @from
     and verdicts.is_dated(catalog, log, row)
-    and (any between in seen[at..] { between.layout is none })
+    and @across == Between.of(seen[at + 1..])
     and verdicts.falls(catalog, log, @from, row, @reading)
 }
 
@@ -26,13 +34,13 @@ pub type Finder {
   catalog: read Catalog,
   log: [u8],
   previous: Row? = none,
-  latest_dated: Row? = none,     // the latest record that has a sound date
-  has_passed_gap: Bool = false,  // since that record
+  latest_dated: Row? = none,   // the latest record that has a sound date
+  passed: Between = :nothing,  // since that record
   seen: ProofOnly<List<Row>> = proof_only([]),
 }
   claim @previous == @seen.last()
   claim if verdicts.find_last_dated(@catalog, @log, @seen) is some(at) {
-    @latest_dated == @seen[at] and @has_passed_gap == any row in @seen[at..] { row.layout is none }
+    @latest_dated == @seen[at] and @passed == Between.of(@seen[at + 1..])
   } else {
     @latest_dated is none
   }
@@ -53,7 +61,7 @@ pub fn Finder.advance(edit self, row: Row) -> List<Jump> {
         and verdicts.step_into(@catalog, @log, row, reading) == false {
       verdicts.is_stray(@catalog, @log, from, reading)
         or verdicts.is_stray(@catalog, @log, row, reading)
-        or result.has(Jump { reading, from, is_across_gap: false })
+        or result.has(Jump { reading, from, across: :nothing })
     }
   }
 
@@ -80,23 +88,26 @@ pub fn Finder.advance(edit self, row: Row) -> List<Jump> {
     }
 
     if @previous is some(from) and is_jump(@catalog, @log, from, row, reading) {
-      found.push(Jump { reading, from, is_across_gap: false })
+      found.push(Jump { reading, from, across: :nothing })
     }
 
     if date == reading
-        and @has_passed_gap
+        and @passed is not :nothing
         and @latest_dated is some(from)
         and falls(@catalog, @log, from, row, reading) {
-      found.push(Jump { reading, from, is_across_gap: true })
+      found.push(Jump { reading, from, across: @passed })
     }
   }
 
   @seen = proof_only(@seen + [row])
   @previous = row
-  if row.layout is none { @has_passed_gap = true }
   if date is not none {
     @latest_dated = row
-    @has_passed_gap = false
+    @passed = :nothing
+  } else if row.layout is none {
+    @passed = :gap
+  } else if @passed is :nothing {
+    @passed = :records
   }
 
   found
