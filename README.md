@@ -63,6 +63,23 @@ Numbers are exact decimals or `0x` hex, and a cost is a whole number from 0 to 1
 The cost of a log is the sum of all these. A layout pays nothing for a reading that it lacks, so one
 with few rules and no hard limits will win too easily.
 
+## What the costs can hide
+The answer is the cheapest under your costs, which isn't always what the station wrote.
+
+### A missed change of firmware
+**A change is missed when misreading the records costs less than switching.** Take the example
+station, with 100 v1 records that warm from 0 to 16 degrees and then 1,000 v2 records at 16 degrees,
+all at 25.6 V. Read as v1, those 1,000 say 24.00 degrees and 22.40 V, which are usual and steady. So
+the misreading pays 12, once, where a switch costs 60. You get one v1 period, and no ambiguous
+stretch even at `--margin 40`. The log can't settle which is right, so look for such a change:
+- **Use a margin of the switch's cost,** which is `--margin 60` here. The stretch then says
+  `could be v2 (+48)`.
+- **Use twice that for a period inside another,** as when v1 gives way to v2 and then comes back,
+  since that takes two switches. Either margin is enough unless the true records pay more for their
+  rules than the misread ones do.
+- **Look at [the audit's](#the-audit) jumps.** Readings that jump together may be where the layout
+  changed. Here it lists `temperature 16.00 to 24.00, battery 25.60 to 22.40` at the first v2 record.
+
 ## Dates
 A period's dates are the `date by` reading of its first and last records. One damaged record can make
 either wrong, so a date is marked unless the record next to it confirms it:

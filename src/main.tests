@@ -1045,3 +1045,88 @@ test "a jump across other records is ambiguous if its earlier record is" with sc
     clock_layouts(rises) + "layout b big-endian\ncheck u8 hard 0x41\nfield time u8 hard 53..54\n"
   expect_audit(with_rival, "A5A6A!A0A1", expected, options: "--show summary --margin 1")
 }
+
+test "a missed change shows at a margin of the switch's cost, and as a jump" with scenarios {
+  swapped = """
+    switch cost 6
+    gap cost 9 per-byte 2
+    reading heat
+      drifts 2 cost 1
+    reading volts
+      drifts 2 cost 1
+    layout a big-endian
+      check u8 hard 0x41
+      field heat u8
+      field volts u8 hard 48..57
+    layout b big-endian
+      check u8 hard 0x41
+      field volts u8 hard 49..57
+      field heat u8
+    """
+  expected = """
+    5 records and 0 bytes of gaps, at a cost of 2
+
+    Periods:
+      bytes 0..14: a, 5 records
+
+    Gaps: none
+
+    Ambiguous stretches:
+      bytes 9..14: could be b (+4)
+
+    Costs:
+      line 4, heat drifts: 1 record, at a cost of 1
+      line 6, volts drifts: 1 record, at a cost of 1
+
+    Stray readings: none
+
+    Jumps:
+      bytes 9..11: heat 50 to 56, volts 56 to 50 (ambiguous)
+
+    """
+
+  expect_audit(swapped, "A08A18A28A82A82", expected, options: "--show summary --margin 6")
+}
+
+const station: Str = embed "../examples/station.layouts"
+
+// The example station's v1 or v2 record for this minute, at 25.6 V.
+fn station_record(layout: Str, minute: Int, degrees: Int) -> List<u8> {
+  (heat, volts) = (u8(2 * (degrees + 40)), u8(128))
+  var record: List<u8> = [0xA5]
+  record.put_be32(u32(1_000_000_000 + 60 * minute))
+  record.put_be16(u16(minute))
+  record.extend(if layout == "v1" { [heat, volts] } else { [volts, heat] })
+  record.put_be16(300)
+  record.push(0)
+  record
+}
+
+// The summary of a log, as its lines.
+fn summary_lines(layouts_text: Str, bytes: [u8], options: Str = "") -> List<Text> {
+  write_file("layouts", layouts_text)
+  write_file("log", bytes)
+  run_command("layouts log --show summary {options}").stdout.lines().map(line => "{line.trim()}")
+}
+
+test "README.md's missed change, at the end of a log and inside a period" with scenarios {
+  var bytes = List<u8>()
+  for minute in 0..100 { bytes += station_record("v1", minute, 16 * minute / 99) }
+  for minute in 100..1100 { bytes += station_record("v2", minute, 16) }
+  with_tool(() => {
+    missed = summary_lines(station, bytes, "--margin 47 --audit")
+    expect missed.has("bytes 0..13199: v1, 1,100 records, time 1000000000 to 1000065940")
+    expect missed.has("Ambiguous stretches: none")
+    expect missed.last() == "bytes 1200..1211: temperature 16.00 to 24.00, battery 25.60 to 22.40"
+    expect summary_lines(station, bytes, "--margin 60").last()
+      == "bytes 1188..13199: could be v2 (+48) or a gap (+52)"
+
+    for minute in 1100..1200 {
+      bytes += station_record("v1", minute, 16 * (1199 - minute) / 99)
+    }
+
+    expect not summary_lines(station, bytes, "--margin 60").any(line => line.contains("v2"))
+    expect summary_lines(station, bytes, "--margin 120").last()
+      == "bytes 0..14399: could be v2 (+80) or a gap (+52)"
+  })
+}
