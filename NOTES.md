@@ -34,8 +34,6 @@
   A change of layout across a gap still pays for the switch, on the first record after the gap.
 - On a line of Jumps, `across a gap` or `across other records` follows the `date by` reading's own
   jump, and says nothing about the other readings on that line.
-- A good record between two gaps is kept only as the costs decide. With the example's costs it's left
-  out of the CSV, and only a `--margin` shows it.
 - Any layout may follow any other, so a station can go back to an older one.
 - A field is an integer, and all the records of a layout have one size.
 - Memory has no set limit.

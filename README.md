@@ -80,6 +80,19 @@ stretch even at `--margin 40`. The log can't settle which is right, so look for 
 - **Look at [the audit's](#the-audit) jumps.** Readings that jump together may be where the layout
   changed. Here it lists `temperature 16.00 to 24.00, battery 25.60 to 22.40` at the first v2 record.
 
+### Good records between gaps
+**Good records become part of a gap when that costs less than keeping them,** however many there are.
+With the example's `gap cost 40 per-byte 2`, 1,000 good v3 records with one `FF` byte on each side of
+every one become a single gap, with no rows of their own and no ambiguous stretch. Keeping one would
+open another gap, for 40, and save only 14 bytes at 2 each. `--margin 12` shows each as
+`could be v3 (+12)`, unless `--min-stretch` leaves it out.
+
+To keep such records, **make `gap cost` less than `per-byte` times the size of your shortest record.**
+Leave room for any `usually` rules that a good record may break, and for the switch if its layout
+isn't that of the records around it. The example's shortest has 12 bytes, so `gap cost 20 per-byte 2`
+or `gap cost 40 per-byte 4` keeps all 1,000. But noise that happens to fit a layout is then kept too,
+and a lone record has no neighbor to be checked against.
+
 ## Dates
 A period's dates are the `date by` reading of its first and last records. One damaged record can make
 either wrong, so a date is marked unless the record next to it confirms it:

@@ -1130,3 +1130,28 @@ test "README.md's missed change, at the end of a log and inside a period" with s
       == "bytes 0..14399: could be v2 (+80) or a gap (+52)"
   })
 }
+
+test "README.md's good records between gaps are kept once a gap costs less than their bytes"
+    with scenarios {
+  var bytes: List<u8> = [0xFF]
+  for minute in 0..1000 {
+    bytes.push(0xA5)
+    bytes.put_le32(u32(1_000_000_000 + 60 * minute))
+    bytes.put_le32(u32(minute))
+    bytes.extend([0xE8, 0x03, 0xC4, 0x49, 0x06])  // 10 degrees, 25 V and a signal of 100
+    bytes.push(0xFF)
+  }
+
+  with_tool(() => {
+    lost = summary_lines(station, bytes)
+    expect lost[0] == "0 records and 15,001 bytes of gaps, at a cost of 30042"
+    expect lost.last() == "Ambiguous stretches: none"
+    expect summary_lines(station, bytes, "--margin 12").has("bytes 1..14: could be v3 (+12)")
+
+    for costs in ["27 per-byte 2", "20 per-byte 2", "40 per-byte 4"] {
+      kept = summary_lines(station.replace("40 per-byte 2", costs), bytes)
+      expect kept[0].starts_with("1,000 records and 1,001 bytes of gaps,")
+      expect kept.last() == "Ambiguous stretches: none"
+    }
+  })
+}
