@@ -36,7 +36,6 @@
   jump, and says nothing about the other readings on that line.
 - Any layout may follow any other, so a station can go back to an older one.
 - A field is an integer, and all the records of a layout have one size.
-- Memory has no set limit.
 - If both of two neighboring records wrap a reading, the shorter cycle is used. If one does, its
   cycle is used.
 - A period runs from a layout's first record to its last before the next switch, and includes any

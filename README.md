@@ -202,10 +202,20 @@ On four cores, a simulated log of 101 MB with the example's layouts takes 1.6 s,
 million rows of CSV, and 140 MB of memory. The log is held in memory, and time grows in proportion
 to it. Without their hard limits those layouts fit at every byte, and it takes 8 to 20 times as long.
 
-So give each layout a sync byte or another tight limit if you can. Layouts that fit nearly
+Memory has no set limit, and **two things take a lot of it even with a sync byte:**
+- **One long layout, even if it never fits.** The log is searched in blocks whose size grows with the
+  square root of the longest layout's size times the log's. Adding one layout of 64 KB, with a
+  four-byte sync word that's nowhere in the log, takes that 101 MB log from 140 MB to over 900 MB.
+- **Many layouts, however short the log is.** This grows with the square of their number, since the
+  rules are prepared for every pair. 720 layouts with a sync byte take over 500 MB for the 919-byte
+  example log, and 360 take about 140 MB.
+
+So leave out any layouts that the station can't have used.
+
+A sync byte or another tight limit is still worth giving to each layout. Layouts that fit nearly
 everywhere are costly in three more ways:
-- **Long records take memory.** Three layouts of 4 KB take 1.5 GB for a log of 100 MB, or 0.2 GB with
-  a sync byte. Three of 64 KB take 2.6 GB for a log of 20 MB.
+- **Long records take still more memory.** Three layouts of 4 KB take 1.5 GB for a log of 100 MB.
+  Three of 64 KB take 2.6 GB for a log of 20 MB.
 - **Many layouts take time.** Thirty take 100 s for 20 MB, or 3 s with a sync byte.
 - **So does a wide margin.** With a switch that costs 60, `--margin 1000` takes about 20 times as long.
 
