@@ -1,15 +1,14 @@
 # Notes
 
 ## Open questions
-1. Should `--min-stretch` leave out a short stretch that has a tie? Its ticket says that short
-   stretches go, and doesn't mention ties. But rule 4 and SPEC.md say that ties are disclosed, so for
-   now such a stretch stays. If it should go, rule 4 needs an exception.
+None.
 
 ## Rules that must always hold
 1. Every byte of my log is in exactly one record or one marked gap.
 2. No record is given a layout whose hard limits it breaks.
 3. No other way to read my log costs less than the one I'm shown.
-4. If another way costs the same, I'm told about every byte that it reads differently.
+4. If another way costs the same, I'm told about every byte that it reads differently, whatever
+   `--min-stretch` is.
 5. A converted reading is exactly what the station stored, scaled as my layout says, with no
    rounding.
 6. A mistake in my layouts file is refused with its line, and never guessed at.

@@ -88,3 +88,11 @@ the worst is first. The seven above are still open.
 6. **A log that's edited in place while it's read can be read half old and half new.** Erase the first
    1,200 bytes of a 162 MB log and then its last 1,400, 10 ms after the start. The summary has just the
    later change, and the exit code is 0. A log that's cut short or copied over meanwhile is refused.
+
+## 2027-01-09, the owner's decisions
+Nothing above is still open.
+- **Changed:** a rule below another reading's `date by` is refused, and a clock that falls across other
+  records is listed as a jump.
+- **Kept, and described in README.md:** a missed change of firmware, good records that are lost between
+  gaps, and the memory that one long layout or many layouts take.
+- **Kept:** a short stretch with a tie stays. Everything else stays as built too.

@@ -1155,3 +1155,34 @@ test "README.md's good records between gaps are kept once a gap costs less than 
     }
   })
 }
+
+test "a short stretch where two layouts tie stays, and so do its rows' marks" with scenarios {
+  overlapping = clock_layouts(rises, "hard 48..52")
+    + "layout b big-endian\ncheck u8 hard 0x41\nfield time u8 hard 51..57\n"
+  stdout = """
+    6 records and 0 bytes of gaps, at a cost of 1
+
+    Periods:
+      bytes 0..7: a, 4 records, time 48 to 52
+      bytes 8..11: b, 2 records, time 53 to 54
+
+    Gaps: none
+
+    Ambiguous stretches:
+      bytes 4..7: could be b (tie)
+
+    Records:
+    start,bytes,layout,ambiguous,time
+    0,2,a,no,48
+    2,2,a,no,49
+    4,2,a,yes,51
+    6,2,a,yes,52
+    8,2,b,no,53
+    10,2,b,no,54
+
+    """
+
+  with_tool(() => {
+    expect run_on(overlapping, "A0A1A3A4A5A6", "--min-stretch 30") == CommandResult { stdout }
+  })
+}
