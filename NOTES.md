@@ -1,8 +1,5 @@
 # Notes
 
-## Open questions
-None.
-
 ## Rules that must always hold
 1. Every byte of my log is in exactly one record or one marked gap.
 2. No record is given a layout whose hard limits it breaks.
@@ -11,26 +8,24 @@ None.
    `--min-stretch` is.
 5. A converted reading is exactly what the station stored, scaled as my layout says, with no
    rounding.
-6. A mistake in my layouts file is refused with its line, and never guessed at.
+6. A mistake in my layouts file is refused with its line, and never guessed at. So a rule is never
+   given to a reading that it doesn't stand under.
 7. A period's date is shown unmarked just when the record next to it in that period confirms it. A
    mark changes nothing else in the output.
 8. With `--audit`, each row shows just what the scoring charges it. The rows' costs add up to the
    total cost, and so do the lines under Costs.
-9. With `--audit`, every failed step is either listed as a jump, or has a listed stray reading at one
-   end or both.
+9. With `--audit`, no break in my readings goes unlisted. Every failed step is a listed jump, or has
+   a listed stray reading at one end or both. Every fall of my clock from one date that isn't stray
+   to the next is a listed jump, whatever lies between them, unless either record wraps it or they
+   touch and the step passes.
 10. `--audit` only adds its three columns and three sections. Without it, I don't pay for it in time.
-11. Time grows in proportion to my log, and the CSV is never held in memory whole.
-12. With `--min-stretch BYTES`, a stretch of BYTES or more is shown just as it is without the option.
-13. `--min-stretch` changes only the list of stretches and the marks that come from it. Without it, I
-    don't pay for it in time.
-14. A rule in my layouts file is never given to a reading that it doesn't stand under.
-15. With `--audit`, every fall of my clock from one date that isn't stray to the next is listed as a
-    jump, whatever lies between them, unless either record wraps it or they touch and the step passes.
+11. `--min-stretch BYTES` changes only the list of stretches and the marks that come from it, and a
+    stretch of BYTES or more is shown just as it is without the option. Without it, I don't pay for
+    it in time.
+12. Time grows in proportion to my log, and the CSV is never held in memory whole.
 
 ## Other rules
 - The layouts file states every cost, and the program has none of its own.
-- No cost compares records that don't touch, even where `--audit` lists a fall of the clock as a jump.
-  A change of layout across a gap still pays for the switch, on the first record after the gap.
 - On a line of Jumps, `across a gap` or `across other records` follows the `date by` reading's own
   jump, and says nothing about the other readings on that line.
 - Any layout may follow any other, so a station can go back to an older one.
@@ -39,10 +34,6 @@ None.
   cycle is used.
 - A period runs from a layout's first record to its last before the next switch, and includes any
   gaps between them. A period whose layout lacks the `date by` reading shows no dates.
-- A short stretch that `--min-stretch` keeps for its tie is kept whole, with its other rivals and its
-  marks, even if only some of its bytes tie.
-- A row of the CSV, whether a record or a gap, is marked ambiguous just when one of its bytes is in a
-  stretch that `--min-stretch` hasn't left out.
 - A reading that a layout lacks is left blank in the CSV, and a counter that wrapped is printed as it
   was stored.
 - Names are made of letters, digits, `_`, `-` and `.`. The names `start`, `bytes`, `layout`,
