@@ -53,11 +53,36 @@ const log_records = """
 
   """
 
+// Plays the scene on a machine that has the tool, and the files `layouts` and `log` from above.
 fn with_tool(scene: fn()) {
   scenarios.run(main, autostart: false, files: [("layouts", layouts)], () => {
     write_file("log", log)
     scene()
   })
+}
+
+type LogSource = stdin | file
+
+// Runs the tool once, on a machine of its own.
+fn run_on(
+  layouts_text: Str,
+  bytes: [u8],
+  options: Str = "",
+  from: LogSource = :stdin,
+) -> CommandResult {
+  var outcome = CommandResult {}
+  with_tool(() => {
+    write_file("layouts", layouts_text)
+    outcome = match from {
+      :stdin => run_command("layouts - {options}", input: bytes)
+      :file => {
+        write_file("log", bytes)
+        run_command("layouts log {options}")
+      }
+    }
+  })
+
+  outcome
 }
 
 fn refusal(message: Str) -> CommandResult {
@@ -83,20 +108,12 @@ test "a margin discloses near ties too" with scenarios {
 }
 
 test "a gap that may hide a record is flagged, and a missing reading is blank" with scenarios {
-  with_tool(() => {
-    write_file(
-      "tie",
-      "switch cost 0\ngap cost 1 per-byte 1\nreading t\nlayout v big-endian\ncheck u8 hard 65",
-    )
-    expect run_command("tie - --show records", input: ".A.AA").stdout
-      == "start,bytes,layout,ambiguous,t\n0,1,gap,no,\n1,1,v,yes,\n2,1,gap,no,\n3,1,v,no,\n4,1,v,no,\n"
-    write_file(
-      "near",
-      "switch cost 0\ngap cost 2 per-byte 1\nlayout v big-endian\ncheck u8 hard 65",
-    )
-    expect run_command("near - --show records --margin 1", input: ".A.").stdout
-      == "start,bytes,layout,ambiguous\n0,3,gap,yes\n"
-  })
+  tie = "switch cost 0\ngap cost 1 per-byte 1\nreading t\nlayout v big-endian\ncheck u8 hard 65"
+  expect run_on(tie, ".A.AA", "--show records").stdout
+    == "start,bytes,layout,ambiguous,t\n0,1,gap,no,\n1,1,v,yes,\n2,1,gap,no,\n3,1,v,no,\n4,1,v,no,\n"
+  near = "switch cost 0\ngap cost 2 per-byte 1\nlayout v big-endian\ncheck u8 hard 65"
+  expect run_on(near, ".A.", "--show records --margin 1").stdout
+    == "start,bytes,layout,ambiguous\n0,3,gap,yes\n"
 }
 
 // A record is an A and then its time, so "A5" has the time 53.
@@ -107,96 +124,80 @@ fn clock_layouts(rules: Str, field_options: Str = "") -> Text {
 
 const rises = "rises 1..3 cost 2"
 
-fn expect_summary(layouts_text: Str, input: Str, totals: Str, periods: [Str], gap: Str? = none) {
-  write_file("layouts", layouts_text)
+// The result of `--show summary`, for a log with no ambiguous stretch and at most one gap.
+fn summary_with(totals: Str, periods: [Str], gap: Str? = none) -> CommandResult {
   gaps = if gap is some(span) { "\n  {span}" } else { " none" }
-  expect run_command("layouts - --show summary", input: input) == CommandResult {
+  CommandResult {
     stdout: "{totals}\n\nPeriods:\n  {periods.join("\n  ")}\n\nGaps:{gaps}\n\n"
       + "Ambiguous stretches: none\n",
   }
 }
 
 test "a date beyond a gap is unconfirmed, even if its reading has no rules" with scenarios {
-  with_tool(() => {
-    expect_summary(
-      clock_layouts(rises),
-      "A5A6A7..A0",
-      "4 records and 2 bytes of gaps, at a cost of 7",
-      ["bytes 0..9: a, 4 records, time 53 to 48 (unconfirmed)"],
-      gap: "bytes 6..7",
-    )
-    expect_summary(
-      clock_layouts(""),
-      "A9A0.A5",
-      "3 records and 1 byte of gaps, at a cost of 5",
-      ["bytes 0..6: a, 3 records, time 57 to 53 (unconfirmed)"],
-      gap: "bytes 4..4",
-    )
-  })
+  expect run_on(clock_layouts(rises), "A5A6A7..A0", "--show summary") == summary_with(
+    "4 records and 2 bytes of gaps, at a cost of 7",
+    ["bytes 0..9: a, 4 records, time 53 to 48 (unconfirmed)"],
+    gap: "bytes 6..7",
+  )
+  expect run_on(clock_layouts(""), "A9A0.A5", "--show summary") == summary_with(
+    "3 records and 1 byte of gaps, at a cost of 5",
+    ["bytes 0..6: a, 3 records, time 57 to 53 (unconfirmed)"],
+    gap: "bytes 4..4",
+  )
 }
 
 test "a first date that breaks a rule is marked, but not in the CSV" with scenarios {
-  with_tool(() => {
-    write_file("layouts", clock_layouts(rises))
-    expect run_command("layouts -", input: "A!A5A6A9") == CommandResult {
-      stdout: "4 records and 0 bytes of gaps, at a cost of 2\n\n"
-        + "Periods:\n  bytes 0..7: a, 4 records, time 33 (unconfirmed) to 57\n\n"
-        + "Gaps: none\n\nAmbiguous stretches: none\n\n"
-        + "Records:\nstart,bytes,layout,ambiguous,time\n"
-        + "0,2,a,no,33\n2,2,a,no,53\n4,2,a,no,54\n6,2,a,no,57\n",
-    }
-  })
+  expect run_on(clock_layouts(rises), "A!A5A6A9") == CommandResult {
+    stdout: "4 records and 0 bytes of gaps, at a cost of 2\n\n"
+      + "Periods:\n  bytes 0..7: a, 4 records, time 33 (unconfirmed) to 57\n\n"
+      + "Gaps: none\n\nAmbiguous stretches: none\n\n"
+      + "Records:\nstart,bytes,layout,ambiguous,time\n"
+      + "0,2,a,no,33\n2,2,a,no,53\n4,2,a,no,54\n6,2,a,no,57\n",
+  }
 }
 
 test "another period confirms nothing, and one with no dates has no mark" with scenarios {
-  with_tool(() => {
-    expect_summary(
-      clock_layouts(rises)
-        + "layout b big-endian\ncheck u8 hard 0x42\nfield time u8\n"
-        + "layout c big-endian\ncheck u8 hard 0x43\n",
-      "A0A1B2A3.A4C",
-      "6 records and 1 byte of gaps, at a cost of 8",
-      [
-        "bytes 0..3: a, 2 records, time 48 to 49",
-        "bytes 4..5: b, 1 record, time 50 (unconfirmed) to 50 (unconfirmed)",
-        "bytes 6..10: a, 2 records, time 51 (unconfirmed) to 52 (unconfirmed)",
-        "bytes 11..11: c, 1 record",
-      ],
-      gap: "bytes 8..8",
-    )
-  })
+  three = clock_layouts(rises)
+    + "layout b big-endian\ncheck u8 hard 0x42\nfield time u8\n"
+    + "layout c big-endian\ncheck u8 hard 0x43\n"
+  expect run_on(three, "A0A1B2A3.A4C", "--show summary") == summary_with(
+    "6 records and 1 byte of gaps, at a cost of 8",
+    [
+      "bytes 0..3: a, 2 records, time 48 to 49",
+      "bytes 4..5: b, 1 record, time 50 (unconfirmed) to 50 (unconfirmed)",
+      "bytes 6..10: a, 2 records, time 51 (unconfirmed) to 52 (unconfirmed)",
+      "bytes 11..11: c, 1 record",
+    ],
+    gap: "bytes 8..8",
+  )
 }
 
 test "an unusual date isn't marked, and nor is a jump in the middle of a period" with scenarios {
-  with_tool(() => {
-    expect_summary(
-      clock_layouts("{rises}\nusually 50..60 cost 1"),
-      "A5A6.A0A1",
+  expect run_on(clock_layouts("{rises}\nusually 50..60 cost 1"), "A5A6.A0A1", "--show summary")
+    == summary_with(
       "4 records and 1 byte of gaps, at a cost of 7",
       ["bytes 0..8: a, 4 records, time 53 to 49"],
       gap: "bytes 4..4",
     )
-  })
 }
 
 test "a clock may wrap, and has to keep even a rule that costs nothing" with scenarios {
-  with_tool(() => {
-    expect_summary(
-      clock_layouts("{rises}\ndrifts 2 cost 0", "hard 48..57 offset -48 wraps"),
-      "A9A0A1A4",
-      "4 records and 0 bytes of gaps, at a cost of 0",
-      ["bytes 0..7: a, 4 records, time 9 to 4 (unconfirmed)"],
-    )
-  })
+  expect run_on(
+    clock_layouts("{rises}\ndrifts 2 cost 0", "hard 48..57 offset -48 wraps"),
+    "A9A0A1A4",
+    "--show summary",
+  )
+    == summary_with("4 records and 0 bytes of gaps, at a cost of 0", [
+      "bytes 0..7: a, 4 records, time 9 to 4 (unconfirmed)",
+    ])
 }
 
 fn expect_plain_report(catalog: Catalog, bytes: [u8], margin: Int) {
-  write_file("layouts", wide_worlds.layouts_text(catalog))
-  write_file("log", bytes)
+  text = wide_worlds.layouts_text(catalog)
   findings = plain_table.findings(catalog, bytes, margin)
-  expect run_command("layouts log --margin {margin}")
+  expect run_on(text, bytes, "--margin {margin}", from: :file)
     == CommandResult { stdout: plain_report.text(catalog, bytes, findings) }
-  audited = run_command("layouts log --margin {margin} --audit")
+  audited = run_on(text, bytes, "--margin {margin} --audit", from: :file)
   expect audited
     == CommandResult { stdout: plain_report.text(catalog, bytes, findings, is_audited: true) }
   expect_costs_to_add_up(audited.stdout)
@@ -212,44 +213,36 @@ fn expect_costs_to_add_up(printed: Str) {
 }
 
 test "prints just what the plain versions do, for random layouts and logs" with scenarios {
-  with_tool(() => {
-    for seed in 0..150 {
-      var rng = random.new(seed)
-      unit = [1, 1000][seed % 2]
-      catalog = wide_worlds.random_catalog(edit rng, unit)
-      bytes = wide_worlds.random_log(edit rng, catalog, rng.below(200))
-      expect_plain_report(catalog, bytes, rng.below(4) * unit)
-    }
-  })
+  for seed in 0..150 {
+    var rng = random.new(seed)
+    unit = [1, 1000][seed % 2]
+    catalog = wide_worlds.random_catalog(edit rng, unit)
+    bytes = wide_worlds.random_log(edit rng, catalog, rng.below(200))
+    expect_plain_report(catalog, bytes, rng.below(4) * unit)
+  }
 }
 
 test "and at the widest margin, with costs of up to a million" with scenarios {
-  with_tool(() => {
-    for seed in 0..20 {
-      var rng = random.new(seed)
-      catalog = wide_worlds.random_catalog(edit rng, 125_000)
-      expect_plain_report(catalog, wide_worlds.random_log(edit rng, catalog, 60), 1_000_000_000_000)
-    }
-  })
+  for seed in 0..20 {
+    var rng = random.new(seed)
+    catalog = wide_worlds.random_catalog(edit rng, 125_000)
+    expect_plain_report(catalog, wide_worlds.random_log(edit rng, catalog, 60), 1_000_000_000_000)
+  }
 }
 
 test "and for a log that fills two blocks, and whose CSV is written in several parts"
     with scenarios {
-  with_tool(() => {
-    var rng = random.new(1)
-    catalog = layouts_file.parse(layouts)
-    expect_plain_report(catalog, wide_worlds.random_log(edit rng, catalog, 20_000), 0)
-  })
+  var rng = random.new(1)
+  catalog = layouts_file.parse(layouts)
+  expect_plain_report(catalog, wide_worlds.random_log(edit rng, catalog, 20_000), 0)
 }
 
 test "an empty log, on standard input" with scenarios {
-  with_tool(() => {
-    expect run_command("layouts -", input: "") == CommandResult {
-      stdout: "0 records and 0 bytes of gaps, at a cost of 0\n\n"
-        + "Periods: none\n\nGaps: none\n\nAmbiguous stretches: none\n\n"
-        + "Records:\nstart,bytes,layout,ambiguous,count,heat\n",
-    }
-  })
+  expect run_on(layouts, "") == CommandResult {
+    stdout: "0 records and 0 bytes of gaps, at a cost of 0\n\n"
+      + "Periods: none\n\nGaps: none\n\nAmbiguous stretches: none\n\n"
+      + "Records:\nstart,bytes,layout,ambiguous,count,heat\n",
+  }
 }
 
 test "input that can't be used is refused, and nothing is printed" with scenarios {
@@ -271,13 +264,22 @@ test "a check with no hard limit is refused, and one that allows its whole type 
     write_file("station.layouts", clock_layouts(rises).replace(" hard 0x41", ""))
     expect run_command("station.layouts -", input: "A0A1")
       == refusal("station.layouts:7: expected `hard`, but the line ends")
-    expect_summary(
-      clock_layouts(rises).replace("0x41", "0..255"),
-      "A0Z1",
-      "2 records and 0 bytes of gaps, at a cost of 0",
-      ["bytes 0..3: a, 2 records, time 48 to 49"],
-    )
   })
+
+  stdout = """
+    2 records and 0 bytes of gaps, at a cost of 0
+
+    Periods:
+      bytes 0..3: a, 2 records, time 48 to 49
+
+    Gaps: none
+
+    Ambiguous stretches: none
+
+    """
+
+  any_sync = clock_layouts(rises).replace("0x41", "0..255")
+  expect run_on(any_sync, "A0Z1", "--show summary") == CommandResult { stdout }
 }
 
 test "a degree sign that was saved as Latin-1 is refused with its line" with scenarios {
@@ -312,30 +314,24 @@ test "a reader that goes away ends the tool with 141" with scenarios {
 }
 
 test "a reading may be called `cost`, and a gap's lists are blank" with scenarios {
-  with_tool(() => {
-    write_file(
-      "layouts",
-      "switch cost 0\ngap cost 3 per-byte 2\n"
-        + "reading cost\n  usually 48..49 cost 1\n  drifts 1 cost 1\n"
-        + "layout a big-endian\n  check u8 hard 0x41\n  field cost u8\n"
-        + "layout b big-endian\n  check u8 hard 0x42\n  field cost u8\n",
-    )
-    expect run_command("layouts - --audit --show records", input: "..A0A1.B9B:A1.")
-      == CommandResult {
-        stdout: """
-          start,bytes,layout,ambiguous,cost,audit:cost,audit:broke,audit:stray
-          0,2,gap,no,,7,,
-          2,2,a,no,48,0,,
-          4,2,a,no,49,0,,
-          6,1,gap,no,,5,,
-          7,2,b,no,57,1,cost:usually,
-          9,2,b,no,58,1,cost:usually,
-          11,2,a,no,49,1,cost:drifts,cost
-          13,1,gap,no,,5,,
+  named_cost = "switch cost 0\ngap cost 3 per-byte 2\n"
+    + "reading cost\n  usually 48..49 cost 1\n  drifts 1 cost 1\n"
+    + "layout a big-endian\n  check u8 hard 0x41\n  field cost u8\n"
+    + "layout b big-endian\n  check u8 hard 0x42\n  field cost u8\n"
+  expect run_on(named_cost, "..A0A1.B9B:A1.", "--audit --show records") == CommandResult {
+    stdout: """
+      start,bytes,layout,ambiguous,cost,audit:cost,audit:broke,audit:stray
+      0,2,gap,no,,7,,
+      2,2,a,no,48,0,,
+      4,2,a,no,49,0,,
+      6,1,gap,no,,5,,
+      7,2,b,no,57,1,cost:usually,
+      9,2,b,no,58,1,cost:usually,
+      11,2,a,no,49,1,cost:drifts,cost
+      13,1,gap,no,,5,,
 
-          """,
-      }
-  })
+      """,
+  }
 }
 
 const unusual_clock = """
@@ -385,15 +381,8 @@ const three_layouts = """
     field time u8
   """
 
-fn expect_audit(layouts_text: Str, input: Str, stdout: Str, options: Str = "") {
-  with_tool(() => {
-    write_file("layouts", layouts_text)
-    expect run_command("layouts - --audit {options}", input: input) == CommandResult { stdout }
-  })
-}
-
 test "a damaged record is stray, and the next one pays for the step out of it" with scenarios {
-  expected = """
+  stdout = """
     5 records and 0 bytes of gaps, at a cost of 5
 
     Periods:
@@ -422,11 +411,11 @@ test "a damaged record is stray, and the next one pays for the step out of it" w
 
     """
 
-  expect_audit(unusual_clock, "A0A1A!A3A4", expected)
+  expect run_on(unusual_clock, "A0A1A!A3A4", "--audit") == CommandResult { stdout }
 }
 
 test "a line of the audit has each of its record's readings, whatever the layouts" with scenarios {
-  expected = """
+  stdout = """
     7 records and 0 bytes of gaps, at a cost of 11
 
     Periods:
@@ -461,11 +450,11 @@ test "a line of the audit has each of its record's readings, whatever the layout
 
     """
 
-  expect_audit(three_layouts, "A00A11B99B::B0!B9<A=9", expected)
+  expect run_on(three_layouts, "A00A11B99B::B0!B9<A=9", "--audit") == CommandResult { stdout }
 }
 
 test "a fall across a gap is measured from the latest date that isn't stray" with scenarios {
-  expected = """
+  stdout = """
     6 records and 2 bytes of gaps, at a cost of 13
 
     Periods:
@@ -501,12 +490,12 @@ test "a fall across a gap is measured from the latest date that isn't stray" wit
 
     """
 
-  expect_audit(unusual_clock, "A5A6A!.A0A1.A9", expected)
+  expect run_on(unusual_clock, "A5A6A!.A0A1.A9", "--audit") == CommandResult { stdout }
 }
 
 test "the audit lists free rules and repeated ones, and lets a clock wrap across a gap"
     with scenarios {
-  expected = """
+  stdout = """
     8 records and 1 byte of gaps, at a cost of 8
 
     Periods:
@@ -543,11 +532,11 @@ test "the audit lists free rules and repeated ones, and lets a clock wrap across
 
     """
 
-  expect_audit(wrapping_clock, "A8A9A0A3A4.A0A1A7", expected)
+  expect run_on(wrapping_clock, "A8A9A0A3A4.A0A1A7", "--audit") == CommandResult { stdout }
 }
 
 test "the audit marks a line whose record is ambiguous" with scenarios {
-  expected = """
+  stdout = """
     7 records and 0 bytes of gaps, at a cost of 7
 
     Periods:
@@ -570,11 +559,12 @@ test "the audit marks a line whose record is ambiguous" with scenarios {
 
     """
 
-  expect_audit(unusual_clock, "A0A1A!A3A4A8A9", expected, options: "--show summary --margin 2")
+  expect run_on(unusual_clock, "A0A1A!A3A4A8A9", "--audit --show summary --margin 2")
+    == CommandResult { stdout }
 }
 
 test "a layout that lacks a reading has no step for it" with scenarios {
-  expected = """
+  stdout = """
     5 records and 1 byte of gaps, at a cost of 14
 
     Periods:
@@ -610,11 +600,11 @@ test "a layout that lacks a reading has no step for it" with scenarios {
 
     """
 
-  expect_audit(three_layouts, "A00A19C2A39.A09", expected)
+  expect run_on(three_layouts, "A00A19C2A39.A09", "--audit") == CommandResult { stdout }
 }
 
 test "the audit of an empty log" with scenarios {
-  expected = """
+  stdout = """
     0 records and 0 bytes of gaps, at a cost of 0
 
     Periods: none
@@ -634,24 +624,13 @@ test "the audit of an empty log" with scenarios {
 
     """
 
-  expect_audit(unusual_clock, "", expected)
+  expect run_on(unusual_clock, "", "--audit") == CommandResult { stdout }
 }
 
 test "a line may have a jump across a gap, and another reading's jump by a step" with scenarios {
-  with_tool(() => {
-    write_file(
-      "layouts",
-      three_layouts + "\nlayout d big-endian\ncheck u8 hard 0x44\nfield heat u8",
-    )
-    expect run_command("layouts - --audit --show summary", input: "A59.D0D0A19A29").stdout
-      .ends_with("\nJumps:\n  bytes 8..10: time 53 to 49 across a gap, heat 48.0 to 3.5\n")
-  })
-}
-
-// Runs the tool on the given layouts, with `input` as the log.
-fn run_on(layouts_text: Str, input: Str, options: Str) -> CommandResult {
-  write_file("layouts", layouts_text)
-  run_command("layouts - {options}", input: input)
+  with_undated = three_layouts + "\nlayout d big-endian\ncheck u8 hard 0x44\nfield heat u8"
+  expect run_on(with_undated, "A59.D0D0A19A29", "--audit --show summary").stdout
+    .ends_with("\nJumps:\n  bytes 8..10: time 53 to 49 across a gap, heat 48.0 to 3.5\n")
 }
 
 const cheap_gaps = unusual_clock.replace("per-byte 2", "per-byte 1")
@@ -676,10 +655,8 @@ test "a short stretch is left out, and a long one stays" with scenarios {
 
     """
 
-  with_tool(() => {
-    expect run_on(two_layouts, "A0A1A!A3A4B5B6B7C8C9", "--margin 6 --min-stretch 3 --show summary")
-      == CommandResult { stdout }
-  })
+  expect run_on(two_layouts, "A0A1A!A3A4B5B6B7C8C9", "--margin 6 --min-stretch 3 --show summary")
+    == CommandResult { stdout }
 }
 
 test "a stretch of exactly --min-stretch stays, and the marks follow the list" with scenarios {
@@ -709,27 +686,23 @@ test "a stretch of exactly --min-stretch stays, and the marks follow the list" w
 
     """
   at_five = at_four.replace("\n  bytes 11..14: could be a gap (+1)", " none").replace("yes", "no")
-  with_tool(() => {
-    input = "A0A1..A2...A3A4..A5A6"
-    expect run_on(cheap_gaps, input, "--margin 2 --min-stretch 4")
-      == CommandResult { stdout: at_four }
-    expect run_on(cheap_gaps, input, "--margin 2 --min-stretch 5")
-      == CommandResult { stdout: at_five }
-  })
+  input = "A0A1..A2...A3A4..A5A6"
+  expect run_on(cheap_gaps, input, "--margin 2 --min-stretch 4")
+    == CommandResult { stdout: at_four }
+  expect run_on(cheap_gaps, input, "--margin 2 --min-stretch 5")
+    == CommandResult { stdout: at_five }
 }
 
 test "a gap stays marked if one of its stretches remains" with scenarios {
-  with_tool(() => {
-    options = "--margin 3 --min-stretch 3 --show records"
-    expect run_on(cheap_gaps.replace("gap cost 3", "gap cost 5"), "A0..A2..A4A5..A7", options)
-      == CommandResult {
-        stdout: "start,bytes,layout,ambiguous,time\n0,2,a,no,48\n2,12,gap,yes,\n14,2,a,no,55\n",
-      }
-  })
+  options = "--margin 3 --min-stretch 3 --show records"
+  expect run_on(cheap_gaps.replace("gap cost 3", "gap cost 5"), "A0..A2..A4A5..A7", options)
+    == CommandResult {
+      stdout: "start,bytes,layout,ambiguous,time\n0,2,a,no,48\n2,12,gap,yes,\n14,2,a,no,55\n",
+    }
 }
 
 test "a stray reading loses its mark when its stretch is left out" with scenarios {
-  expected = """
+  stdout = """
     5 records and 0 bytes of gaps, at a cost of 5
 
     Periods:
@@ -758,11 +731,12 @@ test "a stray reading loses its mark when its stretch is left out" with scenario
 
     """
 
-  expect_audit(unusual_clock, "A0A1A!A3A4", expected, options: "--margin 2 --min-stretch 3")
+  expect run_on(unusual_clock, "A0A1A!A3A4", "--audit --margin 2 --min-stretch 3")
+    == CommandResult { stdout }
 }
 
 test "and so does a jump, at the largest --min-stretch" with scenarios {
-  expected = """
+  stdout = """
     6 records and 0 bytes of gaps, at a cost of 2
 
     Periods:
@@ -782,8 +756,8 @@ test "and so does a jump, at the largest --min-stretch" with scenarios {
 
     """
 
-  options = "--margin 5 --min-stretch 1000000000000 --show summary"
-  expect_audit(unusual_clock, "A0A1A2A7A8A9", expected, options)
+  options = "--audit --margin 5 --min-stretch 1000000000000 --show summary"
+  expect run_on(unusual_clock, "A0A1A2A7A8A9", options) == CommandResult { stdout }
 }
 
 test "a --min-stretch of 0 leaves nothing out" with scenarios {
@@ -802,10 +776,8 @@ test "a --min-stretch of 0 leaves nothing out" with scenarios {
 
     """
 
-  with_tool(() => {
-    expect run_on(unusual_clock, "A0A1A2A3.A4A5A6A7A8", "--margin 4 --min-stretch 0 --show summary")
-      == CommandResult { stdout }
-  })
+  expect run_on(unusual_clock, "A0A1A2A3.A4A5A6A7A8", "--margin 4 --min-stretch 0 --show summary")
+    == CommandResult { stdout }
 }
 
 test "a stretch with a tie is never left out, and keeps its other rivals and its marks"
@@ -839,35 +811,33 @@ fn marked_rows(printed: Str) -> List<Text> {
 
 test "--min-stretch prints just what the plain version does, and never unmarks a tie"
     with scenarios {
-  with_tool(() => {
-    var left_out = 0, short_but_kept = 0
-    for seed in 0..100 {
-      var rng = random.new(seed)
-      catalog = wide_worlds.random_catalog(edit rng, 1)
-      bytes = wide_worlds.random_log(edit rng, catalog, rng.below(200))
-      margin = 1 + rng.below(8)
-      whole = plain_table.findings(catalog, bytes, margin)
+  var left_out = 0, short_but_kept = 0
+  for seed in 0..100 {
+    var rng = random.new(seed)
+    catalog = wide_worlds.random_catalog(edit rng, 1)
+    bytes = wide_worlds.random_log(edit rng, catalog, rng.below(200))
+    margin = 1 + rng.below(8)
+    whole = plain_table.findings(catalog, bytes, margin)
 
-      // The limit is one stretch's length, or just over it.
-      stretch = rng.choice(whole.ambiguous) else continue
-      min_stretch = stretch.end - stretch.start + rng.below(2)
-      findings = plain_report.remaining(whole, min_stretch)
-      left_out += whole.ambiguous.size - findings.ambiguous.size
-      short_but_kept += findings.ambiguous.count(each => each.end - each.start < min_stretch)
+    // The limit is one stretch's length, or just over it.
+    stretch = rng.choice(whole.ambiguous) else continue
+    min_stretch = stretch.end - stretch.start + rng.below(2)
+    findings = plain_report.remaining(whole, min_stretch)
+    left_out += whole.ambiguous.size - findings.ambiguous.size
+    short_but_kept += findings.ambiguous.count(each => each.end - each.start < min_stretch)
 
-      write_file("layouts", wide_worlds.layouts_text(catalog))
-      write_file("log", bytes)
-      printed = run_command("layouts log --audit --margin {margin} --min-stretch {min_stretch}")
-      expect printed
-        == CommandResult { stdout: plain_report.text(catalog, bytes, findings, is_audited: true) }
+    text = wide_worlds.layouts_text(catalog)
+    options = "--audit --margin {margin} --min-stretch {min_stretch}"
+    printed = run_on(text, bytes, options, from: :file)
+    expect printed
+      == CommandResult { stdout: plain_report.text(catalog, bytes, findings, is_audited: true) }
 
-      // With no margin, only ties are marked.
-      tied_rows = marked_rows(run_command("layouts log --audit").stdout)
-      expect Set.of(marked_rows(printed.stdout)).has_all(Set.of(tied_rows))
-    }
+    // With no margin, only ties are marked.
+    tied_rows = marked_rows(run_on(text, bytes, "--audit", from: :file).stdout)
+    expect Set.of(marked_rows(printed.stdout)).has_all(Set.of(tied_rows))
+  }
 
-    expect left_out >= 50 and short_but_kept >= 50
-  })
+  expect left_out >= 50 and short_but_kept >= 50
 }
 
 test "a rule below another reading's `date by` is refused" with scenarios {
@@ -886,10 +856,8 @@ test "a rule below another reading's `date by` is refused" with scenarios {
       field heat u8
     """
 
-  with_tool(() => {
-    expect run_on(misplaced, "A0xA1y", "")
-      == refusal("layouts:8: rules go under their reading, but this one follows `date by time`")
-  })
+  expect run_on(misplaced, "A0xA1y", "")
+    == refusal("layouts:8: rules go under their reading, but this one follows `date by time`")
 }
 
 test "a rule may follow its own reading's `date by`, or a `switch` line" with scenarios {
@@ -906,7 +874,7 @@ test "a rule may follow its own reading's `date by`, or a `switch` line" with sc
       field time u8
       field heat u8
     """
-  expected = """
+  stdout = """
     4 records and 0 bytes of gaps, at a cost of 3
 
     Periods:
@@ -928,11 +896,11 @@ test "a rule may follow its own reading's `date by`, or a `switch` line" with sc
 
     """
 
-  expect_audit(interleaved, "A0aA1bA7cA8x", expected, options: "--show summary")
+  expect run_on(interleaved, "A0aA1bA7cA8x", "--audit --show summary") == CommandResult { stdout }
 }
 
 test "a clock that's set back just after a damaged record is a jump" with scenarios {
-  expected = """
+  stdout = """
     7 records and 0 bytes of gaps, at a cost of 5
 
     Periods:
@@ -954,12 +922,13 @@ test "a clock that's set back just after a damaged record is a jump" with scenar
 
     """
 
-  expect_audit(unusual_clock, "A5A6A7A!A0A1A2", expected, options: "--show summary")
+  expect run_on(unusual_clock, "A5A6A7A!A0A1A2", "--audit --show summary")
+    == CommandResult { stdout }
 }
 
 test "a fall is across other records unless a gap is among them, and a hold or a rise isn't listed"
     with scenarios {
-  expected = """
+  stdout = """
     14 records and 1 byte of gaps, at a cost of 20
 
     Periods:
@@ -990,11 +959,12 @@ test "a fall is across other records unless a gap is among them, and a hold or a
     """
 
   with_undated = unusual_clock + "\nlayout c big-endian\ncheck u8 hard 0x43\n"
-  expect_audit(with_undated, "A5A6CA3A4A!.A1A2A!A2A3A!A8A9", expected, options: "--show summary")
+  expect run_on(with_undated, "A5A6CA3A4A!.A1A2A!A2A3A!A8A9", "--audit --show summary")
+    == CommandResult { stdout }
 }
 
 test "a clock may wrap across a damaged record" with scenarios {
-  expected = """
+  stdout = """
     5 records and 0 bytes of gaps, at a cost of 4
 
     Periods:
@@ -1015,11 +985,11 @@ test "a clock may wrap across a damaged record" with scenarios {
     """
 
   wrapping = clock_layouts(rises, "hard 48..57 offset -48 wraps")
-  expect_audit(wrapping, "A7A8A3A0A1", expected, options: "--show summary")
+  expect run_on(wrapping, "A7A8A3A0A1", "--audit --show summary") == CommandResult { stdout }
 }
 
 test "a jump across other records is ambiguous if its earlier record is" with scenarios {
-  expected = """
+  stdout = """
     5 records and 0 bytes of gaps, at a cost of 4
 
     Periods:
@@ -1043,7 +1013,8 @@ test "a jump across other records is ambiguous if its earlier record is" with sc
 
   with_rival =
     clock_layouts(rises) + "layout b big-endian\ncheck u8 hard 0x41\nfield time u8 hard 53..54\n"
-  expect_audit(with_rival, "A5A6A!A0A1", expected, options: "--show summary --margin 1")
+  expect run_on(with_rival, "A5A6A!A0A1", "--audit --show summary --margin 1")
+    == CommandResult { stdout }
 }
 
 test "a missed change shows at a margin of the switch's cost, and as a jump" with scenarios {
@@ -1063,7 +1034,7 @@ test "a missed change shows at a margin of the switch's cost, and as a jump" wit
       field volts u8 hard 49..57
       field heat u8
     """
-  expected = """
+  stdout = """
     5 records and 0 bytes of gaps, at a cost of 2
 
     Periods:
@@ -1085,7 +1056,8 @@ test "a missed change shows at a margin of the switch's cost, and as a jump" wit
 
     """
 
-  expect_audit(swapped, "A08A18A28A82A82", expected, options: "--show summary --margin 6")
+  expect run_on(swapped, "A08A18A28A82A82", "--audit --show summary --margin 6")
+    == CommandResult { stdout }
 }
 
 const station: Str = embed "../examples/station.layouts"
@@ -1102,33 +1074,29 @@ fn station_record(layout: Str, minute: Int, degrees: Int) -> List<u8> {
   record
 }
 
-// The summary of a log, as its lines.
-fn summary_lines(layouts_text: Str, bytes: [u8], options: Str = "") -> List<Text> {
-  write_file("layouts", layouts_text)
-  write_file("log", bytes)
-  run_command("layouts log --show summary {options}").stdout.lines().map(line => "{line.trim()}")
+fn lines_of(outcome: CommandResult) -> List<Text> {
+  outcome.stdout.lines().map(line => "{line.trim()}")
 }
 
 test "README.md's missed change, at the end of a log and inside a period" with scenarios {
   var bytes = List<u8>()
   for minute in 0..100 { bytes += station_record("v1", minute, 16 * minute / 99) }
   for minute in 100..1100 { bytes += station_record("v2", minute, 16) }
-  with_tool(() => {
-    missed = summary_lines(station, bytes, "--margin 47 --audit")
-    expect missed.has("bytes 0..13199: v1, 1,100 records, time 1000000000 to 1000065940")
-    expect missed.has("Ambiguous stretches: none")
-    expect missed.last() == "bytes 1200..1211: temperature 16.00 to 24.00, battery 25.60 to 22.40"
-    expect summary_lines(station, bytes, "--margin 60").last()
-      == "bytes 1188..13199: could be v2 (+48) or a gap (+52)"
+  missed = lines_of(run_on(station, bytes, "--show summary --margin 47 --audit", from: :file))
+  expect missed.has("bytes 0..13199: v1, 1,100 records, time 1000000000 to 1000065940")
+  expect missed.has("Ambiguous stretches: none")
+  expect missed.last() == "bytes 1200..1211: temperature 16.00 to 24.00, battery 25.60 to 22.40"
+  shown = lines_of(run_on(station, bytes, "--show summary --margin 60", from: :file))
+  expect shown.last() == "bytes 1188..13199: could be v2 (+48) or a gap (+52)"
 
-    for minute in 1100..1200 {
-      bytes += station_record("v1", minute, 16 * (1199 - minute) / 99)
-    }
+  for minute in 1100..1200 {
+    bytes += station_record("v1", minute, 16 * (1199 - minute) / 99)
+  }
 
-    expect not summary_lines(station, bytes, "--margin 60").any(line => line.contains("v2"))
-    expect summary_lines(station, bytes, "--margin 120").last()
-      == "bytes 0..14399: could be v2 (+80) or a gap (+52)"
-  })
+  missed_inside = lines_of(run_on(station, bytes, "--show summary --margin 60", from: :file))
+  expect not missed_inside.any(line => line.contains("v2"))
+  shown_inside = lines_of(run_on(station, bytes, "--show summary --margin 120", from: :file))
+  expect shown_inside.last() == "bytes 0..14399: could be v2 (+80) or a gap (+52)"
 }
 
 test "README.md's good records between gaps are kept once a gap costs less than their bytes"
@@ -1142,18 +1110,18 @@ test "README.md's good records between gaps are kept once a gap costs less than 
     bytes.push(0xFF)
   }
 
-  with_tool(() => {
-    lost = summary_lines(station, bytes)
-    expect lost[0] == "0 records and 15,001 bytes of gaps, at a cost of 30042"
-    expect lost.last() == "Ambiguous stretches: none"
-    expect summary_lines(station, bytes, "--margin 12").has("bytes 1..14: could be v3 (+12)")
+  lost = lines_of(run_on(station, bytes, "--show summary", from: :file))
+  expect lost[0] == "0 records and 15,001 bytes of gaps, at a cost of 30042"
+  expect lost.last() == "Ambiguous stretches: none"
+  shown = lines_of(run_on(station, bytes, "--show summary --margin 12", from: :file))
+  expect shown.has("bytes 1..14: could be v3 (+12)")
 
-    for costs in ["27 per-byte 2", "20 per-byte 2", "40 per-byte 4"] {
-      kept = summary_lines(station.replace("40 per-byte 2", costs), bytes)
-      expect kept[0].starts_with("1,000 records and 1,001 bytes of gaps,")
-      expect kept.last() == "Ambiguous stretches: none"
-    }
-  })
+  for costs in ["27 per-byte 2", "20 per-byte 2", "40 per-byte 4"] {
+    repriced = station.replace("40 per-byte 2", costs)
+    kept = lines_of(run_on(repriced, bytes, "--show summary", from: :file))
+    expect kept[0].starts_with("1,000 records and 1,001 bytes of gaps,")
+    expect kept.last() == "Ambiguous stretches: none"
+  }
 }
 
 test "a short stretch where two layouts tie stays, and so do its rows' marks" with scenarios {
@@ -1182,7 +1150,5 @@ test "a short stretch where two layouts tie stays, and so do its rows' marks" wi
 
     """
 
-  with_tool(() => {
-    expect run_on(overlapping, "A0A1A3A4A5A6", "--min-stretch 30") == CommandResult { stdout }
-  })
+  expect run_on(overlapping, "A0A1A3A4A5A6", "--min-stretch 30") == CommandResult { stdout }
 }
