@@ -1,16 +1,14 @@
 import ./layouts_file
 import ./rows { Rows }
 import ./search
+import ./toy_clock { clock, timed }
 
-// What `judge` says of each row. A record is an A and then its time, and a dot is a gap.
+// What `judge` says of each row. A record is an A or a B and then one digit, its time.
 fn judged<T: Owned>(rules: Str, log: Str, judge: fn(Scoring, Row) -> T) -> List<T> {
-  scoring = Scoring(
-    layouts_file.parse(
-      "switch cost 1\ngap cost 30 per-byte 20\nreading time\n{rules}\n"
-        + "layout a big-endian\ncheck u8 hard 0x41\nfield time u8 offset -48\n"
-        + "layout b big-endian\ncheck u8 hard 0x42\nfield time u8 offset -48\n"
-    )
-  )
+  time = "offset -48"
+  others = [timed("b", "hard 0x42", time)]
+  layouts = clock(gap_cost: 30, per_byte: 20, rules: [rules], time: time, others: others)
+  scoring = Scoring(layouts_file.parse(layouts))
   findings = search.search(scoring, log, 0)
   Rows(findings, scoring.catalog.layouts).map(row => judge(scoring, row))
 }

@@ -5,25 +5,17 @@ import ./plain
 import ./plain_report
 import ./scoring { Scoring }
 import ./small_worlds
+import ./toy_clock { clock, timed, untimed, wrapping_digit }
 
 // A record is a letter and then one digit, its time, except that a C has no time. A dot is a gap.
-const clock = """
-  switch cost 0
-  gap cost 3000 per-byte 2000
-  reading time
-    drifts 3 cost 0
-    usually 0..8 cost 1
-    rises 1..2 cost 2
-  date by time
-  layout a big-endian
-    check u8 hard 0x41
-    field time u8 offset -48
-  layout b big-endian
-    check u8 hard 0x42
-    field time u8 hard 48..57 offset -48 wraps
-  layout c big-endian
-    check u8 hard 0x43
-  """
+const digit_clock = clock(
+  switch_cost: 0,
+  gap_cost: 3000,
+  per_byte: 2000,
+  rules: ["drifts 3 cost 0", "usually 0..8 cost 1", "rises 1..2 cost 2"],
+  time: "offset -48",
+  others: [timed("b", "hard 0x42", time: wrapping_digit), untimed],
+)
 
 fn written(catalog: Catalog, log: [u8], findings: Findings) -> Text {
   var bytes = List<u8>()
@@ -33,7 +25,7 @@ fn written(catalog: Catalog, log: [u8], findings: Findings) -> Text {
 
 // The lines under one heading.
 fn section(title: Str, log: Str) -> List<Text> {
-  catalog = layouts_file.parse(clock)
+  catalog = layouts_file.parse(digit_clock)
   text = written(catalog, log, search.search(Scoring(catalog), log, 0))
   (_, some(rest)) = text.cut_text("\n{title}:") else panic("there's no such heading")
   rest.cut_text("\n\n").0.trim().lines().map(line => "{line.trim()}")

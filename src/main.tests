@@ -2,8 +2,10 @@
 import random
 import server/scenarios { CommandResult, run_command, start_command, write_file }
 import ./catalog { Catalog }
+import ./example_station { early_record, v3_record }
 import ./plain_report
 import ./plain_table
+import ./toy_clock { clock, rises, timed, untimed, wrapping_digit }
 import ./wide_worlds
 
 // The new firmware swapped the two bytes, and changed the unit of heat.
@@ -116,14 +118,6 @@ test "a gap that may hide a record is flagged, and a missing reading is blank" w
     == "start,bytes,layout,ambiguous\n0,3,gap,yes\n"
 }
 
-// A record is an A and then its time, so "A5" has the time 53.
-fn clock_layouts(rules: Str, field_options: Str = "") -> Text {
-  "switch cost 1\ngap cost 3 per-byte 2\nreading time\n{rules}\ndate by time\n"
-    + "layout a big-endian\ncheck u8 hard 0x41\nfield time u8 {field_options}\n"
-}
-
-const rises = "rises 1..3 cost 2"
-
 // The result of `--show summary`, for a log with no ambiguous stretch and at most one gap.
 fn summary_with(totals: Str, periods: [Str], gap: Str? = none) -> CommandResult {
   gaps = if gap is some(span) { "\n  {span}" } else { " none" }
@@ -134,12 +128,12 @@ fn summary_with(totals: Str, periods: [Str], gap: Str? = none) -> CommandResult 
 }
 
 test "a date beyond a gap is unconfirmed, even if its reading has no rules" with scenarios {
-  expect run_on(clock_layouts(rises), "A5A6A7..A0", "--show summary") == summary_with(
+  expect run_on(clock(rules: [rises]), "A5A6A7..A0", "--show summary") == summary_with(
     "4 records and 2 bytes of gaps, at a cost of 7",
     ["bytes 0..9: a, 4 records, time 53 to 48 (unconfirmed)"],
     gap: "bytes 6..7",
   )
-  expect run_on(clock_layouts(""), "A9A0.A5", "--show summary") == summary_with(
+  expect run_on(clock(rules: []), "A9A0.A5", "--show summary") == summary_with(
     "3 records and 1 byte of gaps, at a cost of 5",
     ["bytes 0..6: a, 3 records, time 57 to 53 (unconfirmed)"],
     gap: "bytes 4..4",
@@ -147,7 +141,7 @@ test "a date beyond a gap is unconfirmed, even if its reading has no rules" with
 }
 
 test "a first date that breaks a rule is marked, but not in the CSV" with scenarios {
-  expect run_on(clock_layouts(rises), "A!A5A6A9") == CommandResult {
+  expect run_on(clock(rules: [rises]), "A!A5A6A9") == CommandResult {
     stdout: "4 records and 0 bytes of gaps, at a cost of 2\n\n"
       + "Periods:\n  bytes 0..7: a, 4 records, time 33 (unconfirmed) to 57\n\n"
       + "Gaps: none\n\nAmbiguous stretches: none\n\n"
@@ -157,9 +151,7 @@ test "a first date that breaks a rule is marked, but not in the CSV" with scenar
 }
 
 test "another period confirms nothing, and one with no dates has no mark" with scenarios {
-  three = clock_layouts(rises)
-    + "layout b big-endian\ncheck u8 hard 0x42\nfield time u8\n"
-    + "layout c big-endian\ncheck u8 hard 0x43\n"
+  three = clock(rules: [rises], others: [timed("b", "hard 0x42"), untimed])
   expect run_on(three, "A0A1B2A3.A4C", "--show summary") == summary_with(
     "6 records and 1 byte of gaps, at a cost of 8",
     [
@@ -173,23 +165,19 @@ test "another period confirms nothing, and one with no dates has no mark" with s
 }
 
 test "an unusual date isn't marked, and nor is a jump in the middle of a period" with scenarios {
-  expect run_on(clock_layouts("{rises}\nusually 50..60 cost 1"), "A5A6.A0A1", "--show summary")
-    == summary_with(
-      "4 records and 1 byte of gaps, at a cost of 7",
-      ["bytes 0..8: a, 4 records, time 53 to 49"],
-      gap: "bytes 4..4",
-    )
+  narrow = clock(rules: [rises, "usually 50..60 cost 1"])
+  expect run_on(narrow, "A5A6.A0A1", "--show summary") == summary_with(
+    "4 records and 1 byte of gaps, at a cost of 7",
+    ["bytes 0..8: a, 4 records, time 53 to 49"],
+    gap: "bytes 4..4",
+  )
 }
 
 test "a clock may wrap, and has to keep even a rule that costs nothing" with scenarios {
-  expect run_on(
-    clock_layouts("{rises}\ndrifts 2 cost 0", "hard 48..57 offset -48 wraps"),
-    "A9A0A1A4",
-    "--show summary",
-  )
-    == summary_with("4 records and 0 bytes of gaps, at a cost of 0", [
-      "bytes 0..7: a, 4 records, time 9 to 4 (unconfirmed)",
-    ])
+  wrapping = clock(rules: [rises, "drifts 2 cost 0"], time: wrapping_digit)
+  period = "bytes 0..7: a, 4 records, time 9 to 4 (unconfirmed)"
+  expect run_on(wrapping, "A9A0A1A4", "--show summary")
+    == summary_with("4 records and 0 bytes of gaps, at a cost of 0", [period])
 }
 
 fn expect_plain_report(catalog: Catalog, bytes: [u8], margin: Int) {
@@ -261,7 +249,7 @@ test "input that can't be used is refused, and nothing is printed" with scenario
 test "a check with no hard limit is refused, and one that allows its whole type isn't"
     with scenarios {
   with_tool(() => {
-    write_file("station.layouts", clock_layouts(rises).replace(" hard 0x41", ""))
+    write_file("station.layouts", clock(rules: [rises], sync: ""))
     expect run_command("station.layouts -", input: "A0A1")
       == refusal("station.layouts:7: expected `hard`, but the line ends")
   })
@@ -278,7 +266,7 @@ test "a check with no hard limit is refused, and one that allows its whole type 
 
     """
 
-  any_sync = clock_layouts(rises).replace("0x41", "0..255")
+  any_sync = clock(rules: [rises], sync: "hard 0..255")
   expect run_on(any_sync, "A0Z1", "--show summary") == CommandResult { stdout }
 }
 
@@ -334,32 +322,6 @@ test "a reading may be called `cost`, and a gap's lists are blank" with scenario
   }
 }
 
-const unusual_clock = """
-  switch cost 1
-  gap cost 3 per-byte 2
-  reading time
-    rises 1..3 cost 2
-    usually 48..57 cost 1
-  date by time
-  layout a big-endian
-    check u8 hard 0x41
-    field time u8
-  """
-
-const wrapping_clock = """
-  switch cost 1
-  gap cost 3 per-byte 2
-  # One digit, which wraps.
-  reading time
-    rises 1..3 cost 2
-    drifts 2 cost 0
-    rises 1..4 cost 1
-  date by time
-  layout a big-endian
-    check u8 hard 0x41
-    field time u8 hard 48..57 offset -48 wraps
-  """
-
 const three_layouts = """
   switch cost 1
   gap cost 9 per-byte 2
@@ -411,7 +373,7 @@ test "a damaged record is stray, and the next one pays for the step out of it" w
 
     """
 
-  expect run_on(unusual_clock, "A0A1A!A3A4", "--audit") == CommandResult { stdout }
+  expect run_on(clock(), "A0A1A!A3A4", "--audit") == CommandResult { stdout }
 }
 
 test "a line of the audit has each of its record's readings, whatever the layouts" with scenarios {
@@ -490,7 +452,7 @@ test "a fall across a gap is measured from the latest date that isn't stray" wit
 
     """
 
-  expect run_on(unusual_clock, "A5A6A!.A0A1.A9", "--audit") == CommandResult { stdout }
+  expect run_on(clock(), "A5A6A!.A0A1.A9", "--audit") == CommandResult { stdout }
 }
 
 test "the audit lists free rules and repeated ones, and lets a clock wrap across a gap"
@@ -532,7 +494,9 @@ test "the audit lists free rules and repeated ones, and lets a clock wrap across
 
     """
 
-  expect run_on(wrapping_clock, "A8A9A0A3A4.A0A1A7", "--audit") == CommandResult { stdout }
+  rules = ["# One digit, which wraps.", rises, "drifts 2 cost 0", "rises 1..4 cost 1"]
+  wrapping = clock(rules: rules, time: wrapping_digit)
+  expect run_on(wrapping, "A8A9A0A3A4.A0A1A7", "--audit") == CommandResult { stdout }
 }
 
 test "the audit marks a line whose record is ambiguous" with scenarios {
@@ -559,7 +523,7 @@ test "the audit marks a line whose record is ambiguous" with scenarios {
 
     """
 
-  expect run_on(unusual_clock, "A0A1A!A3A4A8A9", "--audit --show summary --margin 2")
+  expect run_on(clock(), "A0A1A!A3A4A8A9", "--audit --show summary --margin 2")
     == CommandResult { stdout }
 }
 
@@ -624,7 +588,7 @@ test "the audit of an empty log" with scenarios {
 
     """
 
-  expect run_on(unusual_clock, "", "--audit") == CommandResult { stdout }
+  expect run_on(clock(), "", "--audit") == CommandResult { stdout }
 }
 
 test "a line may have a jump across a gap, and another reading's jump by a step" with scenarios {
@@ -633,14 +597,9 @@ test "a line may have a jump across a gap, and another reading's jump by a step"
     .ends_with("\nJumps:\n  bytes 8..10: time 53 to 49 across a gap, heat 48.0 to 3.5\n")
 }
 
-const cheap_gaps = unusual_clock.replace("per-byte 2", "per-byte 1")
-
 test "a short stretch is left out, and a long one stays" with scenarios {
-  two_layouts = unusual_clock
-      .replace("switch cost 1", "switch cost 4")
-      .replace("per-byte 2", "per-byte 4")
-      .replace("0x41", "0x41..0x42")
-    + "\nlayout b big-endian\ncheck u8 hard 0x42..0x43\nfield time u8\n"
+  rival = timed("b", "hard 0x42..0x43")
+  two_layouts = clock(switch_cost: 4, per_byte: 4, sync: "hard 0x41..0x42", others: [rival])
   stdout = """
     10 records and 0 bytes of gaps, at a cost of 9
 
@@ -687,18 +646,17 @@ test "a stretch of exactly --min-stretch stays, and the marks follow the list" w
     """
   at_five = at_four.replace("\n  bytes 11..14: could be a gap (+1)", " none").replace("yes", "no")
   input = "A0A1..A2...A3A4..A5A6"
-  expect run_on(cheap_gaps, input, "--margin 2 --min-stretch 4")
+  expect run_on(clock(per_byte: 1), input, "--margin 2 --min-stretch 4")
     == CommandResult { stdout: at_four }
-  expect run_on(cheap_gaps, input, "--margin 2 --min-stretch 5")
+  expect run_on(clock(per_byte: 1), input, "--margin 2 --min-stretch 5")
     == CommandResult { stdout: at_five }
 }
 
 test "a gap stays marked if one of its stretches remains" with scenarios {
   options = "--margin 3 --min-stretch 3 --show records"
-  expect run_on(cheap_gaps.replace("gap cost 3", "gap cost 5"), "A0..A2..A4A5..A7", options)
-    == CommandResult {
-      stdout: "start,bytes,layout,ambiguous,time\n0,2,a,no,48\n2,12,gap,yes,\n14,2,a,no,55\n",
-    }
+  expect run_on(clock(gap_cost: 5, per_byte: 1), "A0..A2..A4A5..A7", options) == CommandResult {
+    stdout: "start,bytes,layout,ambiguous,time\n0,2,a,no,48\n2,12,gap,yes,\n14,2,a,no,55\n",
+  }
 }
 
 test "a stray reading loses its mark when its stretch is left out" with scenarios {
@@ -731,7 +689,7 @@ test "a stray reading loses its mark when its stretch is left out" with scenario
 
     """
 
-  expect run_on(unusual_clock, "A0A1A!A3A4", "--audit --margin 2 --min-stretch 3")
+  expect run_on(clock(), "A0A1A!A3A4", "--audit --margin 2 --min-stretch 3")
     == CommandResult { stdout }
 }
 
@@ -757,7 +715,7 @@ test "and so does a jump, at the largest --min-stretch" with scenarios {
     """
 
   options = "--audit --margin 5 --min-stretch 1000000000000 --show summary"
-  expect run_on(unusual_clock, "A0A1A2A7A8A9", options) == CommandResult { stdout }
+  expect run_on(clock(), "A0A1A2A7A8A9", options) == CommandResult { stdout }
 }
 
 test "a --min-stretch of 0 leaves nothing out" with scenarios {
@@ -776,7 +734,7 @@ test "a --min-stretch of 0 leaves nothing out" with scenarios {
 
     """
 
-  expect run_on(unusual_clock, "A0A1A2A3.A4A5A6A7A8", "--margin 4 --min-stretch 0 --show summary")
+  expect run_on(clock(), "A0A1A2A3.A4A5A6A7A8", "--margin 4 --min-stretch 0 --show summary")
     == CommandResult { stdout }
 }
 
@@ -922,8 +880,7 @@ test "a clock that's set back just after a damaged record is a jump" with scenar
 
     """
 
-  expect run_on(unusual_clock, "A5A6A7A!A0A1A2", "--audit --show summary")
-    == CommandResult { stdout }
+  expect run_on(clock(), "A5A6A7A!A0A1A2", "--audit --show summary") == CommandResult { stdout }
 }
 
 test "a fall is across other records unless a gap is among them, and a hold or a rise isn't listed"
@@ -958,7 +915,7 @@ test "a fall is across other records unless a gap is among them, and a hold or a
 
     """
 
-  with_undated = unusual_clock + "\nlayout c big-endian\ncheck u8 hard 0x43\n"
+  with_undated = clock(others: [untimed])
   expect run_on(with_undated, "A5A6CA3A4A!.A1A2A!A2A3A!A8A9", "--audit --show summary")
     == CommandResult { stdout }
 }
@@ -984,7 +941,7 @@ test "a clock may wrap across a damaged record" with scenarios {
 
     """
 
-  wrapping = clock_layouts(rises, "hard 48..57 offset -48 wraps")
+  wrapping = clock(rules: [rises], time: wrapping_digit)
   expect run_on(wrapping, "A7A8A3A0A1", "--audit --show summary") == CommandResult { stdout }
 }
 
@@ -1011,8 +968,7 @@ test "a jump across other records is ambiguous if its earlier record is" with sc
 
     """
 
-  with_rival =
-    clock_layouts(rises) + "layout b big-endian\ncheck u8 hard 0x41\nfield time u8 hard 53..54\n"
+  with_rival = clock(rules: [rises], others: [timed("b", "hard 0x41", time: "hard 53..54")])
   expect run_on(with_rival, "A5A6A!A0A1", "--audit --show summary --margin 1")
     == CommandResult { stdout }
 }
@@ -1060,19 +1016,7 @@ test "a missed change shows at a margin of the switch's cost, and as a jump" wit
     == CommandResult { stdout }
 }
 
-const station: Str = embed "../examples/station.layouts"
-
-// The example station's v1 or v2 record for this minute, at 25.6 V.
-fn station_record(layout: Str, minute: Int, degrees: Int) -> List<u8> {
-  (heat, volts) = (u8(2 * (degrees + 40)), u8(128))
-  var record: List<u8> = [0xA5]
-  record.put_be32(u32(1_000_000_000 + 60 * minute))
-  record.put_be16(u16(minute))
-  record.extend(if layout == "v1" { [heat, volts] } else { [volts, heat] })
-  record.put_be16(300)
-  record.push(0)
-  record
-}
+const station = example_station.layouts
 
 fn lines_of(outcome: CommandResult) -> List<Text> {
   outcome.stdout.lines().map(line => "{line.trim()}")
@@ -1080,8 +1024,8 @@ fn lines_of(outcome: CommandResult) -> List<Text> {
 
 test "README.md's missed change, at the end of a log and inside a period" with scenarios {
   var bytes = List<u8>()
-  for minute in 0..100 { bytes += station_record("v1", minute, 16 * minute / 99) }
-  for minute in 100..1100 { bytes += station_record("v2", minute, 16) }
+  for minute in 0..100 { bytes += early_record("v1", minute, 16 * minute / 99) }
+  for minute in 100..1100 { bytes += early_record("v2", minute, 16) }
   missed = lines_of(run_on(station, bytes, "--show summary --margin 47 --audit", from: :file))
   expect missed.has("bytes 0..13199: v1, 1,100 records, time 1000000000 to 1000065940")
   expect missed.has("Ambiguous stretches: none")
@@ -1090,7 +1034,7 @@ test "README.md's missed change, at the end of a log and inside a period" with s
   expect shown.last() == "bytes 1188..13199: could be v2 (+48) or a gap (+52)"
 
   for minute in 1100..1200 {
-    bytes += station_record("v1", minute, 16 * (1199 - minute) / 99)
+    bytes += early_record("v1", minute, 16 * (1199 - minute) / 99)
   }
 
   missed_inside = lines_of(run_on(station, bytes, "--show summary --margin 60", from: :file))
@@ -1103,10 +1047,7 @@ test "README.md's good records between gaps are kept once a gap costs less than 
     with scenarios {
   var bytes: List<u8> = [0xFF]
   for minute in 0..1000 {
-    bytes.push(0xA5)
-    bytes.put_le32(u32(1_000_000_000 + 60 * minute))
-    bytes.put_le32(u32(minute))
-    bytes.extend([0xE8, 0x03, 0xC4, 0x49, 0x06])  // 10 degrees, 25 V and a signal of 100
+    bytes += v3_record(u32(1_000_000_000 + 60 * minute), u32(minute))
     bytes.push(0xFF)
   }
 
@@ -1125,8 +1066,8 @@ test "README.md's good records between gaps are kept once a gap costs less than 
 }
 
 test "a short stretch where two layouts tie stays, and so do its rows' marks" with scenarios {
-  overlapping = clock_layouts(rises, "hard 48..52")
-    + "layout b big-endian\ncheck u8 hard 0x41\nfield time u8 hard 51..57\n"
+  rival = timed("b", "hard 0x41", time: "hard 51..57")
+  overlapping = clock(rules: [rises], time: "hard 48..52", others: [rival])
   stdout = """
     6 records and 0 bytes of gaps, at a cost of 1
 

@@ -1,5 +1,6 @@
 // Which dates are marked as unconfirmed.
 import random
+import ./example_station { v3_record }
 import ./layouts_file
 import ./plain
 import ./plain_report
@@ -7,16 +8,9 @@ import ./scoring { Scoring }
 import ./search
 import ./small_worlds
 
-const example: Str = embed "../examples/station.layouts"
-
-fn summary_of(layouts: Str, log: [u8]) -> Text {
-  catalog = layouts_file.parse(layouts)
+fn summary_of(log: [u8]) -> Text {
+  catalog = layouts_file.parse(example_station.layouts)
   describe(catalog, log, search.search(Scoring(catalog), log, 0))
-}
-
-// A record in the example's third layout. Its other readings are steady and usual.
-fn v3_record(time: u32, event: u32) -> List<u8> {
-  concat([[u8(0xA5)], time.le_bytes(), event.le_bytes(), [u8(0xE8), 0x03, 0xC4, 0x49, 0x06]])
 }
 
 // Twenty records, a minute apart.
@@ -26,7 +20,7 @@ fn good_records(first_time: u32) -> List<List<u8>> {
 
 test "a stray record after a gap doesn't date a period without a warning" {
   log = good_records(1_000_000_000).join([]) + List.filled(5, u8(0xFF)) + v3_record(7, 20)
-  expect summary_of(example, log)
+  expect summary_of(log)
     .contains("\n  bytes 0..298: v3, 21 records, time 1000000000 to 7 (unconfirmed)\n")
 }
 
@@ -38,7 +32,7 @@ test "no flipped bit in an end record's clock gives an unmarked date that's five
         wrong_time = true_time ^ (1 << bit)
         var records = good_records(first_time)
         records[end] = v3_record(wrong_time, u32(end))
-        text = summary_of(example, records.join([]))
+        text = summary_of(records.join([]))
         if (Int(wrong_time) - true_time).abs() >= 300 {
           expect text.contains(" {wrong_time} (unconfirmed)") and text.count("(unconfirmed)") == 1
         }
