@@ -65,13 +65,13 @@ test "a date that falls across a gap is a jump, past any records that lack it or
   expect section("Jumps", "A5A6A0.A9A1A2") == ["bytes 9..10: time 6 to 1 across a gap"]
 }
 
-test "so is one that falls across such records alone, even if there's a gap elsewhere" {
+test "a date that falls across only stray or undated records is a jump, whatever gaps lie elsewhere" {
   expect section("Jumps", ".A5CA4.") == ["bytes 4..5: time 5 to 4 across other records"]
   expect section("Jumps", "A1.A5CA4") == ["bytes 6..7: time 5 to 4 across other records"]
   expect section("Jumps", "A5A6A9A1A2") == ["bytes 6..7: time 6 to 1 across other records"]
 }
 
-test "but not if it holds or rises, or if either record wraps it" {
+test "a date doesn't jump across a gap or other records if it holds, rises or wraps at either end" {
   log = each("A5.A5", "A0.A8", "B5.A4", "A5.B4", "A5.B6.A4").replace(".", each(".", "C"))
   expect section("Jumps", log) == ["none"]
 }
@@ -108,7 +108,7 @@ test "a line is ambiguous if its record is, or the earlier record of either of i
 }
 
 // The search avoids failed steps, so the ways that it doesn't choose have many more.
-test "the sections are the plain version's, for every way to read a small log" {
+test "the audit's sections are the plain version's, for every way to read a small log" {
   for seed in 0..150 {
     var rng = random.new(seed)
     catalog = Catalog { ..small_worlds.random_catalog(edit rng), date_reading: seed % 2 }

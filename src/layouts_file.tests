@@ -13,7 +13,7 @@ fn mistake_in(lines: [Str]) -> Text {
 fn mistake_in_rule(rule: Str) -> Text { mistake_in(["reading t decimals 1", rule]) }
 fn mistake_in_part(part: Str) -> Text { mistake_in(["reading t", "layout a big-endian", part]) }
 
-test "the example" {
+test "the example's costs, rules and fields are read as they're written" {
   parsed = parse(example)
   expect (parsed.switch_cost, parsed.gap_cost, parsed.gap_byte_cost) == (60, 40, 2)
   expect parsed.date_reading == 0

@@ -81,7 +81,7 @@ pub fn run_on(
   outcome
 }
 
-test "prints the summary, the records or both" with scenarios {
+test "--show prints the summary, the records or both" with scenarios {
   with_tool(() => {
     expect run_command("layouts log --show summary") == CommandResult { stdout: sample_summary }
     expect run_command("layouts log --show records") == CommandResult { stdout: sample_records }
@@ -90,9 +90,9 @@ test "prints the summary, the records or both" with scenarios {
   })
 }
 
-test "a margin discloses near ties too" with scenarios {
+test "a margin discloses near ties, and can't be negative" with scenarios {
   with_tool(() => {
-    // With no switch, two counts would jump: 4 + 4 in place of 5.
+    // With no switch, two counts would fail to rise by 1: 4 + 4 in place of 5.
     expect run_command("layouts log --margin 3").stdout
       .contains("bytes 1..15: could be old (+3) or new (tie)\n")
     expect run_command("layouts log --margin -1").exit_code == 2
@@ -108,7 +108,7 @@ test "a gap that may hide a record is flagged, and a missing reading is blank" w
     == "start,bytes,layout,ambiguous\n0,3,gap,yes\n"
 }
 
-test "an empty log, on standard input" with scenarios {
+test "an empty log on standard input has empty sections and no rows" with scenarios {
   expect run_on(sample_layouts, "") == CommandResult {
     stdout: "0 records and 0 bytes of gaps, at a cost of 0\n\n"
       + "Periods: none\n\nGaps: none\n\nAmbiguous stretches: none\n\n"

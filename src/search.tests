@@ -93,7 +93,7 @@ test "agrees with trying every way to read a small log" {
   }
 }
 
-test "the plain table agrees with trying every way too" {
+test "the plain table agrees with trying every way to read a small log" {
   for seed in 0..300 {
     var rng = random.new(seed)
     catalog = small_worlds.random_catalog(edit rng)

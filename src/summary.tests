@@ -41,7 +41,7 @@ test "no flipped bit in an end record's clock gives an unmarked date that's five
   }
 }
 
-test "the marks are the plain version's, for every way to read a small log" {
+test "the marks on dates are the plain version's, for every way to read a small log" {
   for seed in 0..300 {
     var rng = random.new(seed)
     catalog = Catalog { ..small_worlds.random_catalog(edit rng), date_reading: seed % 2 }

@@ -52,7 +52,8 @@ test "a missed change shows at a margin of the switch's cost, and as a jump" wit
     == CommandResult { stdout }
 }
 
-test "README.md's missed change, at the end of a log and inside a period" with scenarios {
+test "README.md's missed change shows at the switch's cost, or at twice that inside a period"
+    with scenarios {
   var bytes = List<u8>()
   for minute in 0..100 { bytes += early_record("v1", minute, 16 * minute / 99) }
   for minute in 100..1100 { bytes += early_record("v2", minute, 16) }

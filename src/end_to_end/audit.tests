@@ -235,7 +235,7 @@ test "a reading may be called `cost`, and a gap's lists are blank" with scenario
   }
 }
 
-test "the audit of an empty log" with scenarios {
+test "the audit of an empty log has empty sections, and its columns in the header" with scenarios {
   stdout = """
     0 records and 0 bytes of gaps, at a cost of 0
 

@@ -58,7 +58,8 @@ test "an unusual date isn't marked, and nor is a jump in the middle of a period"
   )
 }
 
-test "a clock may wrap, and has to keep even a rule that costs nothing" with scenarios {
+test "a date is confirmed across a wrap, but not if its step breaks a rule that costs nothing"
+    with scenarios {
   wrapping = clock(rules: [rises, "drifts 2 cost 0"], time: wrapping_digit)
   period = "bytes 0..7: a, 4 records, time 9 to 4 (unconfirmed)"
   expect run_on(wrapping, "A9A0A1A4", "--show summary")

@@ -106,7 +106,7 @@ test "a fall is across other records unless a gap is among them, and a hold or a
     == CommandResult { stdout }
 }
 
-test "a clock may wrap across a damaged record" with scenarios {
+test "a clock that wraps across a damaged record isn't a jump" with scenarios {
   stdout = """
     5 records and 0 bytes of gaps, at a cost of 4
 

@@ -123,7 +123,7 @@ test "a stray reading loses its mark when its stretch is left out" with scenario
     == CommandResult { stdout }
 }
 
-test "and so does a jump, at the largest --min-stretch" with scenarios {
+test "a jump loses its mark when the largest --min-stretch leaves its stretch out" with scenarios {
   stdout = """
     6 records and 0 bytes of gaps, at a cost of 2
 

@@ -28,7 +28,7 @@ fn expect_costs_to_add_up(printed: Str) {
   expect cells.sum(row => row[row.size - 3].to_int() else panic("not a cost")) == costs[0]
 }
 
-test "prints just what the plain versions do, for random layouts and logs" with scenarios {
+test "the output is the plain versions', for random layouts and logs" with scenarios {
   for seed in 0..150 {
     var rng = random.new(seed)
     unit = [1, 1000][seed % 2]
@@ -38,7 +38,8 @@ test "prints just what the plain versions do, for random layouts and logs" with 
   }
 }
 
-test "and at the widest margin, with costs of up to a million" with scenarios {
+test "the output is the plain versions' at the widest margin, with costs up to a million"
+    with scenarios {
   for seed in 0..20 {
     var rng = random.new(seed)
     catalog = wide_worlds.random_catalog(edit rng, 125_000)
@@ -46,7 +47,7 @@ test "and at the widest margin, with costs of up to a million" with scenarios {
   }
 }
 
-test "and for a log that fills two blocks, and whose CSV is written in several parts"
+test "the output is the plain versions' for a log of two blocks, whose CSV takes several writes"
     with scenarios {
   var rng = random.new(1)
   catalog = layouts_file.parse(sample_layouts)
