@@ -123,3 +123,68 @@ test "a reader that goes away ends the tool with 141" with scenarios {
     expect process.wait_for_exit(1m) == 141
   })
 }
+
+test "a reading may share its bytes, in either order, and a small negative one keeps its sign"
+    with scenarios {
+  packed = """
+    switch cost 1
+    gap cost 3 per-byte 2
+    reading tilt decimals 3
+    reading level
+    layout a little-endian
+      check u8 hard 0x41
+      field tilt i4 scale 0.005
+      field level u8
+      skip 4 bits
+    layout b big-endian
+      check u8 hard 0x42
+      field tilt i4 scale 0.005
+      field level u8
+      skip 4 bits
+    """
+  stdout = """
+    start,bytes,layout,ambiguous,tilt,level
+    0,3,a,no,-0.005,19
+    3,3,a,no,0.000,19
+    6,3,b,no,0.015,243
+
+    """
+
+  expect run_on(packed, "A?1A01B?1", "--show records") == CommandResult { stdout }
+}
+
+test "a stretch's rivals are in the layouts file's order, and a gap comes last" with scenarios {
+  shifted = """
+    switch cost 1
+    gap cost 3 per-byte 2
+    reading time
+      usually 48..57 cost 2
+    layout c big-endian
+      check u8 hard 0x41
+      field time u8 offset 20
+    layout b big-endian
+      check u8 hard 0x41
+      field time u8
+    layout a big-endian
+      check u8 hard 0x41
+      field time u8 offset 1
+    """
+  stdout = """
+    1 record and 0 bytes of gaps, at a cost of 0
+
+    Periods:
+      bytes 0..1: b, 1 record
+
+    Gaps: none
+
+    Ambiguous stretches:
+      bytes 0..1: could be c (+2) or a (tie) or a gap (+7)
+
+    Records:
+    start,bytes,layout,ambiguous,time
+    0,2,b,yes,53
+
+    """
+
+  expect run_on(shifted, "A5", "--margin 7") == CommandResult { stdout }
+}

@@ -1,7 +1,7 @@
 // What `--audit` adds: costs, stray readings and three columns. jumps.tests has the clock's falls.
 import server/scenarios { CommandResult }
 import ../main { run_on }
-import ../toy_clock { clock, rises, wrapping_digit }
+import ../toy_clock { clock, rises, timed, wrapping_digit }
 
 const three_layouts = """
   switch cost 1
@@ -257,4 +257,110 @@ test "the audit of an empty log has empty sections, and its columns in the heade
     """
 
   expect run_on(clock(), "", "--audit") == CommandResult { stdout }
+}
+
+test "a reading that's too large for an Int is exact in every section and in the CSV"
+    with scenarios {
+  huge = """
+    switch cost 1
+    gap cost 3 per-byte 2
+    reading energy decimals 2
+      drifts 1000 cost 1
+    date by energy
+    layout a big-endian
+      check u8 hard 0x41
+      field energy u64 scale -1000.01
+    """
+  stdout = """
+    2 records and 0 bytes of gaps, at a cost of 1
+
+    Periods:
+      bytes 0..17: a, 2 records, energy -3472363019510642580803.04 (unconfirmed) to -3472363019510642581803.05 (unconfirmed)
+
+    Gaps: none
+
+    Ambiguous stretches: none
+
+    Costs:
+      line 4, energy drifts: 1 record, at a cost of 1
+
+    Stray readings:
+      bytes 0..8: energy -3472363019510642580803.04
+      bytes 9..17: energy -3472363019510642581803.05
+
+    Jumps: none
+
+    Records:
+    start,bytes,layout,ambiguous,energy,audit:cost,audit:broke,audit:stray
+    0,9,a,no,-3472363019510642580803.04,0,,energy
+    9,9,a,no,-3472363019510642581803.05,1,energy:drifts,energy
+
+    """
+
+  expect run_on(huge, "A00000000A00000001", "--audit") == CommandResult { stdout }
+}
+
+test "counts have thousands separators, and costs and positions have none" with scenarios {
+  log = "A0".repeat(1200) + ".".repeat(1000)
+  narrow = clock(rules: ["usually 49..57 cost 1"])
+  stdout = """
+    1,200 records and 1,000 bytes of gaps, at a cost of 3203
+
+    Periods:
+      bytes 0..2399: a, 1,200 records, time 48 to 48
+
+    Gaps:
+      bytes 2400..3399
+
+    Ambiguous stretches: none
+
+    Costs:
+      1 gap, at a cost of 2003
+      line 4, time usually: 1,200 records, at a cost of 1200
+
+    Stray readings: none
+
+    Jumps: none
+
+    """
+
+  expect run_on(narrow, log, "--show summary --audit") == CommandResult { stdout }
+}
+
+test "a step between two layouts that wrap is judged by the shorter cycle" with scenarios {
+  longer = timed("b", "hard 0x42", time: wrapping_digit)
+  two_cycles =
+    clock(rules: ["rises 1 cost 2"], time: "hard 48..51 offset -48 wraps", others: [longer])
+  stdout = """
+    6 records and 0 bytes of gaps, at a cost of 3
+
+    Periods:
+      bytes 0..3: a, 2 records, time 1 to 2
+      bytes 4..11: b, 4 records, time 7 to 4
+
+    Gaps: none
+
+    Ambiguous stretches: none
+
+    Costs:
+      1 switch, at a cost of 1
+      line 4, time rises: 1 record, at a cost of 2
+
+    Stray readings: none
+
+    Jumps:
+      bytes 8..9: time 8 to 3
+
+    Records:
+    start,bytes,layout,ambiguous,time,audit:cost,audit:broke,audit:stray
+    0,2,a,no,1,0,,
+    2,2,a,no,2,0,,
+    4,2,b,no,7,1,,
+    6,2,b,no,8,0,,
+    8,2,b,no,3,2,time:rises,
+    10,2,b,no,4,0,,
+
+    """
+
+  expect run_on(two_cycles, "A1A2B7B8B3B4", "--audit") == CommandResult { stdout }
 }

@@ -158,3 +158,48 @@ test "a jump across other records is ambiguous if its earlier record is" with sc
   expect run_on(with_rival, "A5A6A!A0A1", "--audit --show summary --margin 1")
     == CommandResult { stdout }
 }
+
+test "a line's jumps are in the readings' order, and the remark follows the date's own"
+    with scenarios {
+  heat_first = """
+    switch cost 1
+    gap cost 9 per-byte 2
+    reading heat
+      drifts 1 cost 1
+    reading time
+      rises 1..3 cost 2
+    date by time
+    layout a big-endian
+      check u8 hard 0x41
+      field time u8
+      field heat u8
+    layout d big-endian
+      check u8 hard 0x44
+      field heat u8
+    """
+  stdout = """
+    6 records and 0 bytes of gaps, at a cost of 3
+
+    Periods:
+      bytes 0..5: a, 2 records, time 53 to 54
+      bytes 6..9: d, 2 records
+      bytes 10..15: a, 2 records, time 49 to 50
+
+    Gaps: none
+
+    Ambiguous stretches: none
+
+    Costs:
+      2 switches, at a cost of 2
+      line 4, heat drifts: 1 record, at a cost of 1
+
+    Stray readings: none
+
+    Jumps:
+      bytes 10..12: heat 48 to 57, time 54 to 49 across other records
+
+    """
+
+  expect run_on(heat_first, "A50A60D0D0A19A29", "--show summary --audit")
+    == CommandResult { stdout }
+}

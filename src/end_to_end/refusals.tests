@@ -34,6 +34,15 @@ test "a bad --min-stretch is refused as a bad --margin is" with scenarios {
   })
 }
 
+test "a number that's too long for an Int is told --min-stretch's range, but not --margin's"
+    with scenarios {
+  sync_only = "switch cost 1\ngap cost 3 per-byte 2\nlayout a big-endian\ncheck u8 hard 0x41"
+  expect run_on(sync_only, "AA", "--min-stretch 99999999999999999999")
+    == refusal("--min-stretch must be 0 to 1000000000000 (see --help)")
+  expect run_on(sync_only, "AA", "--margin 99999999999999999999")
+    == refusal("--margin is out of range (see --help)")
+}
+
 test "a check with no hard limit is refused, and one that allows its whole type isn't"
     with scenarios {
   with_tool(() => {
@@ -138,4 +147,47 @@ test "a rule may follow its own reading's `date by`, or a `switch` line" with sc
     """
 
   expect run_on(interleaved, "A0aA1bA7cA8x", "--audit --show summary") == CommandResult { stdout }
+}
+
+test "a rule may follow another reading's `date by` once its own reading is declared"
+    with scenarios {
+  declared_later = """
+    switch cost 1
+    gap cost 3 per-byte 2
+    reading time
+    reading heat
+    date by time
+    reading volts
+      usually 48..50 cost 1
+    layout a big-endian
+      check u8 hard 0x41
+      field time u8
+      field heat u8
+      field volts u8
+    """
+  stdout = """
+    2 records and 0 bytes of gaps, at a cost of 1
+
+    Periods:
+      bytes 0..7: a, 2 records, time 48 to 49
+
+    Gaps: none
+
+    Ambiguous stretches: none
+
+    Costs:
+      line 7, volts usually: 1 record, at a cost of 1
+
+    Stray readings: none
+
+    Jumps: none
+
+    Records:
+    start,bytes,layout,ambiguous,time,heat,volts,audit:cost,audit:broke,audit:stray
+    0,4,a,no,48,57,48,0,,
+    4,4,a,no,49,48,57,1,volts:usually,
+
+    """
+
+  expect run_on(declared_later, "A090A109", "--audit") == CommandResult { stdout }
 }
