@@ -1,4 +1,5 @@
-// Goes through a log's records and gaps one at a time, without ever listing them all.
+// Goes through a log's records and gaps one at a time, without ever listing them all. timeline.stet
+// tells rows, segments, runs and pieces apart.
 part proofs/rows
 
 import ./ambiguity { Stretch }
@@ -36,7 +37,7 @@ pub type Rows {
 }
   claim are_whole(@runs, @layouts) and ambiguity.are_in_order(@stretches, Int.max_value())
   claim is_position(@runs, @layouts, @next_run, @offset)
-  claim @given == parts_before(@runs, @layouts, @next_run, @offset)
+  claim @given == segments_before(@runs, @layouts, @next_run, @offset)
   claim @latest_layout == ways.place_after(@given).latest_layout
   claim @follows_gap == ways.place_after(@given).is_in_gap
   claim @next_stretch <= @stretches.size
@@ -55,32 +56,32 @@ pub spec fn are_whole(runs: [Run], layouts: [Layout]) -> Bool {
 
 // All that `Rows` gives.
 pub spec fn listed(findings: Findings, layouts: [Layout]) -> [Row] {
-  rows_of(timeline.rows(findings.runs, layouts), findings.ambiguous)
+  rows_of(timeline.segments(findings.runs, layouts), findings.ambiguous)
 }
 
-pub spec fn rows_of(parts: [Run], stretches: [Stretch]) -> [Row] {
-  range_list(0, parts.size).map(at => row_at(parts, stretches, at))
+pub spec fn rows_of(segments: [Run], stretches: [Stretch]) -> [Row] {
+  range_list(0, segments.size).map(at => row_at(segments, stretches, at))
 }
 
-pub spec fn row_at(parts: [Run], stretches: [Stretch], at: Int) -> Row {
-  part = parts.get(at) else Run { start: 0, end: 0, layout: none }
-  from = ways.place_after(parts.first_items(at))
+pub spec fn row_at(segments: [Run], stretches: [Stretch], at: Int) -> Row {
+  segment = segments.get(at) else Run { start: 0, end: 0, layout: none }
+  from = ways.place_after(segments.first_items(at))
   Row {
-    start: part.start,
-    end: part.end,
-    layout: part.layout,
+    start: segment.start,
+    end: segment.end,
+    layout: segment.layout,
     is_ambiguous: any stretch in stretches {
-      stretch.start < part.end and part.start < stretch.end
+      stretch.start < segment.end and segment.start < stretch.end
     },
     latest_layout: from.latest_layout,
     follows_gap: from.is_in_gap,
-    layout_after: parts.get(at + 1)?.layout,
+    layout_after: segments.get(at + 1)?.layout,
   }
 }
 
 pub spec fn Rows.remaining(self) -> [Row] {
-  rows_of(timeline.rows(@runs, @layouts), @stretches)
-    .last_items(timeline.rows(@runs, @layouts).size - @given.size)
+  rows_of(timeline.segments(@runs, @layouts), @stretches)
+    .last_items(timeline.segments(@runs, @layouts).size - @given.size)
 }
 
 pub fn Rows.new(findings: Findings, layouts: [Layout]) -> Rows {
@@ -99,13 +100,13 @@ pub Rows is Iterator {
       (old self).remaining() == [] and @remaining() == []
     }
 
-    spec parts = timeline.rows(@runs, @layouts)
+    spec segments = timeline.segments(@runs, @layouts)
     spec count = @given.size
-    proof find_next_part(@runs, @layouts, @next_run, @offset)
+    proof find_next_segment(@runs, @layouts, @next_run, @offset)
     run = try @runs.get(@next_run)
     start = run.start + @offset
     end = if run.layout is some(index) { start + @layouts[index].size } else { run.end }
-    proof take_part(@runs, @layouts, @next_run, @offset)
+    proof take_segment(@runs, @layouts, @next_run, @offset)
     if end == run.end {
       @next_run += 1
       @offset = 0
@@ -113,7 +114,7 @@ pub Rows is Iterator {
       @offset = end - run.start
     }
 
-    proof find_next_part(@runs, @layouts, @next_run, @offset)
+    proof find_next_segment(@runs, @layouts, @next_run, @offset)
     while @stretches.get(@next_stretch) is some(stretch) and stretch.end <= start {
       invariant @next_stretch <= @stretches.size
         and every i in 0..@next_stretch { @stretches[i].end <= start }
@@ -133,8 +134,8 @@ pub Rows is Iterator {
 
     @latest_layout = run.layout else @latest_layout
     @follows_gap = run.layout is none
-    prove parts[..count] == @given and parts[count] == Run { start, end, layout: run.layout }
-    prove row == row_at(parts, @stretches, count)
+    prove segments[..count] == @given and segments[count] == Run { start, end, layout: run.layout }
+    prove row == row_at(segments, @stretches, count)
     @given = proof_only(@given + [Run { start, end, layout: run.layout }])
     row
   }

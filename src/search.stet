@@ -78,10 +78,12 @@ pub fn search(scoring: Scoring, log: [u8], margin: Margin) -> Findings {
   claim result.disclose_rivals(scoring.catalog, log, margin)
   claim result.are_sound(scoring.catalog, log)
 
-  // The rows of the CSV cover the log once and keep their limits too.
-  spec rows = timeline.rows(result.runs, scoring.catalog.layouts)
-  claim timeline.is_exact_cover(rows, log.size)
-  claim every row in rows { timeline.is_gap_or_record(row, scoring.catalog.layouts, log) }
+  // The segments, which become the CSV's rows, cover the log once and keep their limits too.
+  spec segments = timeline.segments(result.runs, scoring.catalog.layouts)
+  claim timeline.is_exact_cover(segments, log.size)
+  claim every each in segments {
+    timeline.is_gap_or_record(each, scoring.catalog.layouts, log)
+  }
 
   // No gap is shown in two parts, and what the rows are charged adds up to the whole cost.
   claim timeline.are_joined(result.runs)
@@ -95,7 +97,7 @@ pub fn search(scoring: Scoring, log: [u8], margin: Margin) -> Findings {
     panic("the search chose records that break a limit, or that don't cover the log")
   }
 
-  proof timeline.rows_are_sound(findings.runs, scoring.catalog.layouts, log)
+  proof timeline.segments_are_sound(findings.runs, scoring.catalog.layouts, log)
   proof verdicts.charges_add_up(scoring.catalog, log, findings.runs, findings.ambiguous)
   findings
 }

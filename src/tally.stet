@@ -58,7 +58,7 @@ pub fn totals(catalog: Catalog, log: [u8], findings: Findings) -> List<Total> {
 
   var found = causes(catalog).map(cause => Total { cause })
   spec var done = 0
-  proof timeline.rows_are_sound(findings.runs, catalog.layouts, log)
+  proof timeline.segments_are_sound(findings.runs, catalog.layouts, log)
   for row in Rows(findings, catalog.layouts) {
     invariant 0 <= done <= all_rows.size and _rest.remaining() == all_rows[done..]
     invariant found.map(total => total.cause) == all_causes(catalog.readings)

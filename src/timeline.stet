@@ -1,9 +1,16 @@
-// How a log is divided into records and gaps.
+// How a log is divided into records and gaps. One division can be listed in three ways, each of
+// which is a list of `Run` values:
+// - A *run* is all the touching records of one layout, or a whole gap. The search returns these.
+// - A *segment* is one record, or a whole gap. Only claims list these.
+// - A *piece* is one record, or one byte of a gap. The search moves by one piece at a time.
+//
+// A *row*, in rows.stet, is a segment along with its neighbors' layouts and whether it's ambiguous.
+// The CSV has a line for each row, and the audit judges them.
 part proofs/timeline
 
 import ./catalog { Layout }
 
-// Records of one layout with nothing between them, or a gap if `layout` is none.
+// Bytes that are records of one layout, or that are in a gap if `layout` is none.
 pub data Run { start: Size, end: Size, layout: Size? }
 
 // The time from one change of firmware to the next. It may have gaps inside, but not at its ends.
@@ -23,9 +30,9 @@ pub spec fn pieces(runs: [Run], layouts: [Layout]) -> [Run] {
 }
 
 // The runs, cut into single records and whole gaps.
-pub spec fn rows(runs: [Run], layouts: [Layout]) -> [Run] {
+pub spec fn segments(runs: [Run], layouts: [Layout]) -> [Run] {
   last = runs.last() else return []
-  rows(runs[..runs.size - 1], layouts)
+  segments(runs[..runs.size - 1], layouts)
     + if last.layout is none { [last] } else { pieces_of(last, piece_size(last, layouts)) }
 }
 
@@ -46,7 +53,7 @@ pub spec fn are_joined(runs: [Run]) -> Bool {
   every i in 1..runs.size { runs[i - 1].layout != runs[i].layout }
 }
 
-// Adds a record or a part of a gap, which begins where the last run ends.
+// Adds a piece, which begins where the last run ends.
 pub fn append(edit runs: List<Run>, piece: Run) {
   spec joins = piece.start < piece.end
     and if (old runs).last() is some(last) {
@@ -178,24 +185,24 @@ pub spec fn keeps_limits(run: Run, layouts: [Layout], log: [u8]) -> Bool {
   }
 }
 
-pub spec fn is_gap_or_record(row: Run, layouts: [Layout], log: [u8]) -> Bool {
-  index = row.layout else return true
+pub spec fn is_gap_or_record(segment: Run, layouts: [Layout], log: [u8]) -> Bool {
+  index = segment.layout else return true
   layout = layouts.get(index) else return false
-  row.end == row.start + layout.size and layout.is_kept_at(log, row.start)
+  segment.end == segment.start + layout.size and layout.is_kept_at(log, segment.start)
 }
 
-// Each byte of the log is in exactly one row, and no row breaks its layout's hard limits.
-pub proof fn rows_are_sound(runs: [Run], layouts: [Layout], log: [u8]) {
+// Each byte of the log is in exactly one segment, and no segment breaks its layout's hard limits.
+pub proof fn segments_are_sound(runs: [Run], layouts: [Layout], log: [u8]) {
   require is_exact_cover(runs, log.size), every run in runs { keeps_limits(run, layouts, log) }
-  claim is_exact_cover(rows(runs, layouts), log.size)
-  claim every row in rows(runs, layouts) { is_gap_or_record(row, layouts, log) }
+  claim is_exact_cover(segments(runs, layouts), log.size)
+  claim every segment in segments(runs, layouts) { is_gap_or_record(segment, layouts, log) }
 
-  rows_fit(runs, layouts, log)
-  rows_cover(runs, layouts, log.size, 0)
+  segments_fit(runs, layouts, log)
+  segments_cover(runs, layouts, log.size, 0)
   prove every byte in 0..log.size {
-    rows(runs, layouts).count(row => row.start <= byte < row.end) == 1
+    segments(runs, layouts).count(segment => segment.start <= byte < segment.end) == 1
   } by {
-    rows_cover(runs, layouts, log.size, byte)
+    segments_cover(runs, layouts, log.size, byte)
   }
 }
 

@@ -30,27 +30,27 @@ pub spec fn total_charge(catalog: Catalog, log: [u8], findings: Findings) -> Int
 // What the rows are charged adds up to the cost of the way that they make.
 pub proof fn charges_add_up(catalog: Catalog, log: [u8], runs: [Run], stretches: [Stretch]) {
   spec way = timeline.pieces(runs, catalog.layouts)
-  spec parts = timeline.rows(runs, catalog.layouts)
+  spec segments = timeline.segments(runs, catalog.layouts)
 
   require ways.begins_way(catalog, log, way), timeline.are_joined(runs)
   require every run in runs { run.start < run.end }
 
-  claim rows.rows_of(parts, stretches).sum(row => charge(catalog, log, row))
+  claim rows.rows_of(segments, stretches).sum(row => charge(catalog, log, row))
     == ways.cost(catalog, log, way)
 
-  parts_cost_the_same(catalog, log, runs)
-  sum_of_charges(catalog, log, parts, stretches, parts.size)
+  segments_cost_the_same(catalog, log, runs)
+  sum_of_charges(catalog, log, segments, stretches, segments.size)
 }
 
 pub proof fn charges_ignore_stretches(catalog: Catalog, log: [u8], a: Findings, b: Findings) {
-  spec parts = timeline.rows(a.runs, catalog.layouts)
+  spec segments = timeline.segments(a.runs, catalog.layouts)
 
   require a.runs == b.runs
 
   claim total_charge(catalog, log, a) == total_charge(catalog, log, b)
 
-  sum_of_charges(catalog, log, parts, a.ambiguous, parts.size)
-  sum_of_charges(catalog, log, parts, b.ambiguous, parts.size)
+  sum_of_charges(catalog, log, segments, a.ambiguous, segments.size)
+  sum_of_charges(catalog, log, segments, b.ambiguous, segments.size)
 }
 
 pub spec fn breaks(catalog: Catalog, log: [u8], row: Row, reading: Int, rule: Rule) -> Bool {

@@ -13,14 +13,14 @@ proof fn cuts_cover(run: Run, size: Int, byte: Int) {
   }
 }
 
-proof fn rows_cover(runs: [Run], layouts: [Layout], size: Int, byte: Int) {
+proof fn segments_cover(runs: [Run], layouts: [Layout], size: Int, byte: Int) {
   require every run in runs { run.start < run.end <= size }
-  claim rows(runs, layouts).count(row => row.start <= byte < row.end)
+  claim segments(runs, layouts).count(segment => segment.start <= byte < segment.end)
     == runs.count(run => run.start <= byte < run.end)
-  claim every row in rows(runs, layouts) { row.start < row.end <= size }
+  claim every segment in segments(runs, layouts) { segment.start < segment.end <= size }
 
   if runs.last() is some(last) {
-    rows_cover(runs[..runs.size - 1], layouts, size, byte)
+    segments_cover(runs[..runs.size - 1], layouts, size, byte)
     cuts_cover(last, piece_size(last, layouts), byte)
   }
 }
@@ -42,12 +42,12 @@ proof fn cuts_fit(run: Run, layout: Layout, log: [u8], count: Int) {
   }
 }
 
-proof fn rows_fit(runs: [Run], layouts: [Layout], log: [u8]) {
+proof fn segments_fit(runs: [Run], layouts: [Layout], log: [u8]) {
   require every run in runs { run.start < run.end and keeps_limits(run, layouts, log) }
-  claim every row in rows(runs, layouts) { is_gap_or_record(row, layouts, log) }
+  claim every segment in segments(runs, layouts) { is_gap_or_record(segment, layouts, log) }
 
   if runs.last() is some(last) {
-    rows_fit(runs[..runs.size - 1], layouts, log)
+    segments_fit(runs[..runs.size - 1], layouts, log)
     if last.layout is some(index) {
       cuts_fit(last, layouts[index], log, (last.end - last.start) / layouts[index].size)
     }
