@@ -31,8 +31,9 @@ pub fn breaks(catalog: Catalog, log: [u8], row: Row, reading: Size, rule: Rule) 
   scoring.breaks_step(rule, before, source, log, row.start - earlier.size, row.start)
 }
 
-// How a reading gets from one row to the next. It's missing unless both are records that have it.
-pub type Step = missing | passed | failed
+// A step is a reading's change from one row to the next. It's missing unless both are records that
+// have the reading.
+pub type StepVerdict = missing | passed | failed
 
 fn judge_step(
   catalog: Catalog,
@@ -41,7 +42,7 @@ fn judge_step(
   earlier: Size?,
   later: Size?,
   boundary: Size,
-) -> Step {
+) -> StepVerdict {
   layout = catalog.layouts[earlier else return :missing]
   before = layout.sources[reading] else return :missing
   after = catalog.source(later, reading) else return :missing
@@ -53,7 +54,7 @@ fn judge_step(
   }
 }
 
-pub fn step_into(catalog: Catalog, log: [u8], row: Row, reading: Size) -> Step {
+pub fn step_into(catalog: Catalog, log: [u8], row: Row, reading: Size) -> StepVerdict {
   judge_step(catalog, log, reading, row.layout_before(), row.layout, row.start)
 }
 

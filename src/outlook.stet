@@ -20,7 +20,11 @@ import ./ways { Place }
 pub data Move { to: Place, cost: Int, total: Int }
 
 pub fn Move.piece(self, from: Place) -> Run {
-  Run { start: from.at, end: @to.at, layout: if @to.is_in_gap { none } else { @to.latest_layout } }
+  Run {
+    start: from.at,
+    end: @to.at,
+    layout: if @to.follows_gap { none } else { @to.latest_layout },
+  }
 }
 
 pub spec fn Move.is_right(self, catalog: Catalog, log: [u8], from: Place) -> Bool {
@@ -209,7 +213,7 @@ fn Outlook.consider(edit self, scoring: Scoring, log: [u8], fit: Fit, value_cost
   Fit { start, layout } = fit
   @reach(start, proof_only(catalog), proof_only(log))
   end = start + scoring.catalog.layouts[layout].size
-  rest = @least_cost(scoring, log, Place { at: end, latest_layout: layout, is_in_gap: false })
+  rest = @least_cost(scoring, log, Place { at: end, latest_layout: layout, follows_gap: false })
   @add(scoring, Candidate { start, layout, value_cost, total: value_cost + rest }, proof_only(log))
 }
 
@@ -252,18 +256,19 @@ pub inline fn Outlook.least_cost(self, scoring: Scoring, log: [u8], from: Place)
   claim result == cheapest.from(catalog, log, from)
 
   if from.at == log.size { return 0 }
-  proof cheapest.is_least_choice(catalog, log, from.at, from.latest_layout, from.is_in_gap)
+  proof cheapest.is_least_choice(catalog, log, from.at, from.latest_layout, from.follows_gap)
   var least = @gap_move(scoring, from, proof_only(log)).total
   here = @candidates_at(from.at, proof_only(catalog), proof_only(log))
   prove every each in here {
-    each.total_from(catalog, log, from)
-      == cheapest.by_record(catalog, log, from.at, from.latest_layout, from.is_in_gap, each.layout)
+    each.total_from(catalog, log, from) == cheapest.by_record(
+      catalog, log, from.at, from.latest_layout, from.follows_gap, each.layout,
+    )
   }
 
   for at, candidate in here {
     invariant cheapest.from(catalog, log, from)
       <= least
-      <= cheapest.by_gap(catalog, log, from.at, from.latest_layout, from.is_in_gap)
+      <= cheapest.by_gap(catalog, log, from.at, from.latest_layout, from.follows_gap)
     invariant every i in 0..at { least <= here[i].total_from(catalog, log, from) }
 
     if record_move(scoring, log, from, candidate, least) is some(move) { least = move.total }
@@ -321,15 +326,16 @@ inline fn Outlook.gap_move(self, scoring: Scoring, from: Place, log: ProofOnly<L
   spec catalog = scoring.catalog
   claim if @can_answer(catalog, log, from) and from.at < log.size {
     result.is_right(catalog, log, from)
-      and result.to.is_in_gap
-      and result.total == cheapest.by_gap(catalog, log, from.at, from.latest_layout, from.is_in_gap)
+      and result.to.follows_gap
+      and result.total
+        == cheapest.by_gap(catalog, log, from.at, from.latest_layout, from.follows_gap)
   }
 
   per_byte = scoring.catalog.gap_byte_cost
-  opening = if from.is_in_gap { 0 } else { scoring.catalog.gap_cost }
+  opening = if from.follows_gap { 0 } else { scoring.catalog.gap_cost }
   exit = @exits[@groups_after(from.at) * @columns + (from.latest_layout else @columns - 1)]
   Move {
-    to: Place { at: from.at + 1, latest_layout: from.latest_layout, is_in_gap: true },
+    to: Place { at: from.at + 1, latest_layout: from.latest_layout, follows_gap: true },
     cost: opening + per_byte,
     total: opening + exit - from.at * per_byte,
   }
@@ -359,14 +365,14 @@ inline fn record_move(
 
   var entry: Int = scoring.switch_cost(from.latest_layout, next.layout)
   if entry + next.total > budget { return none }
-  if not from.is_in_gap and from.latest_layout is some(earlier) {
+  if not from.follows_gap and from.latest_layout is some(earlier) {
     entry += scoring.step_cost(log, earlier, next.layout, from.at)
     if entry + next.total > budget { return none }
   }
 
   end = from.at + scoring.catalog.layouts[next.layout].size
   Move {
-    to: Place { at: end, latest_layout: next.layout, is_in_gap: false },
+    to: Place { at: end, latest_layout: next.layout, follows_gap: false },
     cost: entry + next.value_cost,
     total: entry + next.total,
   }

@@ -6,10 +6,10 @@ import ./plain { Piece }
 import ./search { Findings }
 
 // What the next piece's cost depends on.
-data State { at: Int, latest_layout: Size?, is_in_gap: Bool }
+data State { at: Int, latest_layout: Size?, follows_gap: Bool }
 data Edge { from: State, to: State, piece: Piece, cost: Int }
 
-const start = State { at: 0, latest_layout: none, is_in_gap: false }
+const start = State { at: 0, latest_layout: none, follows_gap: false }
 
 pub fn findings(catalog: Catalog, log: [u8], margin: Int) -> Findings {
   (edges, spent) = reach_forward(catalog, log)
@@ -52,8 +52,8 @@ fn reach_forward(catalog: Catalog, log: [u8]) -> (List<Edge>, Map<State, Int>) {
   for at in 0..log.size {
     pieces = plain.pieces_at(catalog, log, at)
     for latest_layout in plain.labels(catalog) {
-      for is_in_gap in [false, true] {
-        from = State { at, latest_layout, is_in_gap }
+      for follows_gap in [false, true] {
+        from = State { at, latest_layout, follows_gap }
         so_far = spent.get(from) else continue
         for piece in pieces.sorted_by(piece => plain.preference(catalog, latest_layout, piece)) {
           edge = edge_from(catalog, log, from, piece)
@@ -72,16 +72,16 @@ fn edge_from(catalog: Catalog, log: [u8], from: State, piece: Piece) -> Edge {
   var before = List<Piece>()
   if from.latest_layout is some(layout) {
     size = catalog.layouts[layout].size
-    end = if from.is_in_gap { size } else { from.at }
+    end = if from.follows_gap { size } else { from.at }
     before.push(Piece { start: end - size, end, layout })
   }
 
-  if from.is_in_gap {
+  if from.follows_gap {
     before.push(Piece { start: from.at - 1, end: from.at, layout: none })
   }
 
   latest_layout = piece.layout else from.latest_layout
-  to = State { at: piece.end, latest_layout, is_in_gap: piece.layout is none }
+  to = State { at: piece.end, latest_layout, follows_gap: piece.layout is none }
   cost = plain.cost(catalog, log, before + [piece]) - plain.cost(catalog, log, before)
   Edge { from, to, piece, cost }
 }

@@ -15,8 +15,8 @@ pub data Row {
   layout: Size?,
   is_ambiguous: Bool,
   latest_layout: Size?,  // of the latest record before it, even if a gap lies between
-  follows_gap: Bool,
-  layout_after: Size?,  // of the record that begins where it ends
+  follows_gap: Bool,     // as for the `ways.Place` where it begins
+  layout_after: Size?,   // of the record that begins where it ends
 }
 
 // The layout of the record that ends where this row begins.
@@ -39,7 +39,7 @@ pub type Rows {
   claim is_position(@runs, @layouts, @next_run, @offset)
   claim @given == segments_before(@runs, @layouts, @next_run, @offset)
   claim @latest_layout == ways.place_after(@given).latest_layout
-  claim @follows_gap == ways.place_after(@given).is_in_gap
+  claim @follows_gap == ways.place_after(@given).follows_gap
   claim @next_stretch <= @stretches.size
   claim if @runs.get(@next_run) is some(run) {
     every i in 0..@next_stretch { @stretches[i].end <= run.start + @offset }
@@ -74,7 +74,7 @@ pub spec fn row_at(segments: [Run], stretches: [Stretch], at: Int) -> Row {
       stretch.start < segment.end and segment.start < stretch.end
     },
     latest_layout: from.latest_layout,
-    follows_gap: from.is_in_gap,
+    follows_gap: from.follows_gap,
     layout_after: segments.get(at + 1)?.layout,
   }
 }

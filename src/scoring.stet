@@ -131,7 +131,7 @@ pub fn Scoring.value_cost(self, log: [u8], layout: Size, start: Size) -> Int {
   total
 }
 
-// The cost of the jumps from the record that ends at `boundary` to the one that begins there.
+// The cost of the steps from the record that ends at `boundary` to the one that begins there.
 pub fn Scoring.step_cost(self, log: [u8], earlier: Size, later: Size, boundary: Size) -> Int {
   spec layouts = @catalog.layouts
   claim earlier < layouts.size

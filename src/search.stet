@@ -38,7 +38,7 @@ type Walk {
   runs: List<Run> = [],
   ambiguous: List<Stretch> = [],
   moved_on: ProofOnly<List<Trail>> = proof_only([]),  // the trails whose moves have been listed
-  steps: ProofOnly<List<Step>> = proof_only([]),      // the moves that have been made
+  made_moves: ProofOnly<List<MadeMove>> = proof_only([]),
 }
 
 // The runs cover the log exactly once and keep their hard limits, and both lists are in order.
@@ -228,11 +228,11 @@ fn Walk.advance_chosen(edit self, ahead: Outlook, scoring: Scoring, log: [u8]) {
   @last_piece = chosen_piece
   @last_place = from.place
   @moved_on = proof_only(@moved_on + [from])
-  @steps = proof_only(@steps + [Step { piece: chosen_piece, to: @chosen }])
+  @made_moves = proof_only(@made_moves + [MadeMove { piece: chosen_piece, to: @chosen }])
   prove @is_cheapest(catalog, log)
-  prove @notes_steps(catalog, log)
-  prove @tracks_steps(catalog, log)
-  prove has_step(@steps, catalog, log, from, chosen_piece)
+  prove @notes_moves(catalog, log)
+  prove @tracks_moves(catalog, log)
+  prove has_taken(@made_moves, catalog, log, from, chosen_piece)
   @follow_all(from, proof_only(catalog), proof_only(log))
 }
 
@@ -262,9 +262,9 @@ fn Walk.advance_rival(edit self, ahead: Outlook, scoring: Scoring, log: [u8]) {
   prove @is_in_order(catalog, log, at)
   if from.place == @last_place { return }
   @moved_on = proof_only(@moved_on + [from])
-  prove @tracks_steps(catalog, log)
+  prove @tracks_moves(catalog, log)
   ahead.list_moves(scoring, log, from.place, @budget - from.spent, edit @moves)
-  prove is_done(@steps, @moves, catalog, log, from, @budget)
+  prove is_done(@made_moves, @moves, catalog, log, from, @budget)
   @follow_all(from, proof_only(catalog), proof_only(log))
 }
 
@@ -290,8 +290,8 @@ fn Walk.follow(
 ) {
   proved require @is_consistent(catalog, log, from.place.at), @can_make(catalog, log, from, move)
   claim @is_consistent(catalog, log, from.place.at)
-  claim (old @steps).is_prefix_of(@steps)
-    and has_step(@steps, catalog, log, from, move.piece(from.place))
+  claim (old @made_moves).is_prefix_of(@made_moves)
+    and has_taken(@made_moves, catalog, log, from, move.piece(from.place))
 
   rival_piece = move.piece(from.place)
   if rival_piece != @last_piece {
@@ -300,13 +300,13 @@ fn Walk.follow(
 
   to = Trail { place: move.to, spent: from.spent + move.cost }
   @rivals.push(to, is_before)
-  @steps = proof_only(@steps + [Step { piece: rival_piece, to }])
+  @made_moves = proof_only(@made_moves + [MadeMove { piece: rival_piece, to }])
 }
 
 // Trails come in order of position. Those at one place come together, with the cheapest first.
 fn is_before(a: Trail, b: Trail) -> Bool {
-  (a.place.at, a.place.latest_layout else -1, a.place.is_in_gap, a.spent)
-    < (b.place.at, b.place.latest_layout else -1, b.place.is_in_gap, b.spent)
+  (a.place.at, a.place.latest_layout else -1, a.place.follows_gap, a.spent)
+    < (b.place.at, b.place.latest_layout else -1, b.place.follows_gap, b.spent)
 }
 
 // Orders the moves from a place: the cheapest, then the same layout again, then the other layouts

@@ -4,10 +4,11 @@ import ./catalog { Catalog }
 import ./costs
 import ./timeline { Run }
 
-// All that the cost of the rest of the log depends on. Outside a gap, the latest record ends here.
-pub data Place { at: Size, latest_layout: Size?, is_in_gap: Bool }
+// All that the cost of the rest of the log depends on. It follows a gap if the byte before it is in
+// one. Otherwise the latest record, if there has been one, ends here.
+pub data Place { at: Size, latest_layout: Size?, follows_gap: Bool }
 
-pub const beginning = Place { at: 0, latest_layout: none, is_in_gap: false }
+pub const beginning = Place { at: 0, latest_layout: none, follows_gap: false }
 
 pub spec fn is_way(catalog: Catalog, log: [u8], pieces: [Run]) -> Bool {
   begins_way(catalog, log, pieces) and place_after(pieces).at == log.size
@@ -40,7 +41,7 @@ pub spec fn Place.after(self, piece: Run) -> Place {
   Place {
     at: piece.end,
     latest_layout: piece.layout else @latest_layout,
-    is_in_gap: piece.layout is none,
+    follows_gap: piece.layout is none,
   }
 }
 
@@ -53,6 +54,6 @@ pub spec fn cost(catalog: Catalog, log: [u8], pieces: [Run]) -> Int {
 pub spec fn piece_cost(catalog: Catalog, log: [u8], from: Place, piece: Run) -> Int {
   opaque
 
-  layout = piece.layout else return costs.of_gap_byte(catalog, from.is_in_gap)
-  costs.of_record(catalog, log, from.at, layout, from.latest_layout, from.is_in_gap)
+  layout = piece.layout else return costs.of_gap_byte(catalog, from.follows_gap)
+  costs.of_record(catalog, log, from.at, layout, from.latest_layout, from.follows_gap)
 }

@@ -258,7 +258,7 @@ pub spec fn is_known(catalog: Catalog, place: Place) -> Bool {
 }
 
 spec fn Candidate.total_from(self, catalog: Catalog, log: [u8], from: Place) -> Int {
-  costs.of_record(catalog, log, from.at, @layout, from.latest_layout, from.is_in_gap)
+  costs.of_record(catalog, log, from.at, @layout, from.latest_layout, from.follows_gap)
     + @total
     - @value_cost
 }
@@ -343,21 +343,22 @@ proof fn no_move_is_missed(
   require has_records(moves, here, catalog, log, from, budget),
     has_all(here, catalog, log, from.at, from.at)
   require every each in here { each.start == from.at and each.is_right(catalog, log) }
-  require gap.is_right(catalog, log, from), gap.to.is_in_gap, gap.total > budget or moves.has(gap)
+  require gap.is_right(catalog, log, from), gap.to.follows_gap, gap.total > budget or moves.has(gap)
   claim lists_moves(moves, catalog, log, from, budget)
 
-  cheapest.is_least_choice(catalog, log, from.at, from.latest_layout, from.is_in_gap)
+  cheapest.is_least_choice(catalog, log, from.at, from.latest_layout, from.follows_gap)
   cheapest.through_is_a_choice(catalog, log, from, gap.piece(from))
   prove every each in here {
-    each.total_from(catalog, log, from)
-      == cheapest.by_record(catalog, log, from.at, from.latest_layout, from.is_in_gap, each.layout)
+    each.total_from(catalog, log, from) == cheapest.by_record(
+      catalog, log, from.at, from.latest_layout, from.follows_gap, each.layout,
+    )
   }
 
   prove every move in moves {
     move.total >= cheapest.from(catalog, log, from)
       and if move.piece(from).layout is some(index) {
         move.total
-          == cheapest.by_record(catalog, log, from.at, from.latest_layout, from.is_in_gap, index)
+          == cheapest.by_record(catalog, log, from.at, from.latest_layout, from.follows_gap, index)
       } else {
         true
       }

@@ -95,23 +95,23 @@ spec fn Walk.is_in_order(self, catalog: Catalog, log: [u8], at: Int) -> Bool {
     }
 }
 
-// The steps
+// The moves that have been made
 
 // A piece that a trail has taken, and where that left it.
-spec data Step { piece: Run, to: Trail }
+spec data MadeMove { piece: Run, to: Trail }
 
 spec fn Walk.has_noted(self, catalog: Catalog, piece: Run, extra_cost: Int) -> Bool {
   timeline.pieces(@runs, catalog.layouts).has(piece)
     or ambiguity.discloses(@ambiguous, piece, extra_cost)
 }
 
-spec fn Walk.notes(self, catalog: Catalog, log: [u8], step: Step) -> Bool {
-  @has_noted(catalog, step.piece, step.to.total(catalog, log) - @least_cost)
+spec fn Walk.notes(self, catalog: Catalog, log: [u8], made: MadeMove) -> Bool {
+  @has_noted(catalog, made.piece, made.to.total(catalog, log) - @least_cost)
 }
 
-// Each step's piece is chosen or disclosed.
-spec fn Walk.notes_steps(self, catalog: Catalog, log: [u8]) -> Bool {
-  (every step in @steps { @notes(catalog, log, step) })
+// The piece of each move that has been made is chosen or disclosed.
+spec fn Walk.notes_moves(self, catalog: Catalog, log: [u8]) -> Bool {
+  (every made in @made_moves { @notes(catalog, log, made) })
     and if @last_piece is some(piece) {
       timeline.pieces(@runs, catalog.layouts).has(piece)
     } else {
@@ -127,26 +127,32 @@ spec fn Walk.tracks(self, trail: Trail) -> Bool {
 }
 
 // No trail has been lost.
-spec fn Walk.tracks_steps(self, catalog: Catalog, log: [u8]) -> Bool {
+spec fn Walk.tracks_moves(self, catalog: Catalog, log: [u8]) -> Bool {
   @tracks(Trail { place: ways.beginning, spent: 0 })
-    and (every step in @steps { @tracks(step.to) })
+    and (every made in @made_moves { @tracks(made.to) })
     and (@last_place is none or any other in @moved_on {
       other.place == @last_place and other.total(catalog, log) == @least_cost
     })
 }
 
-spec fn has_step(steps: [Step], catalog: Catalog, log: [u8], from: Trail, piece: Run) -> Bool {
-  any step in steps {
-    step.piece == piece
-      and step.to.place == from.place.after(piece)
-      and step.to.spent == from.spent + ways.piece_cost(catalog, log, from.place, piece)
+spec fn has_taken(
+  made_moves: [MadeMove],
+  catalog: Catalog,
+  log: [u8],
+  from: Trail,
+  piece: Run,
+) -> Bool {
+  any made in made_moves {
+    made.piece == piece
+      and made.to.place == from.place.after(piece)
+      and made.to.spent == from.spent + ways.piece_cost(catalog, log, from.place, piece)
   }
 }
 
 // The trail has taken each piece that's within the budget, apart from those that are left in
 // `moves`.
 spec fn is_done(
-  steps: [Step],
+  made_moves: [MadeMove],
   moves: [Move],
   catalog: Catalog,
   log: [u8],
@@ -156,16 +162,22 @@ spec fn is_done(
   every piece: Run {
     if ways.can_follow(catalog, log, from.place, piece)
         and from.spent + cheapest.through(catalog, log, from.place, piece) <= budget {
-      has_step(steps, catalog, log, from, piece)
+      has_taken(made_moves, catalog, log, from, piece)
         or any move in moves { move.piece(from.place) == piece }
     }
   }
 }
 
-spec fn are_done(trails: [Trail], steps: [Step], catalog: Catalog, log: [u8], budget: Int) -> Bool {
+spec fn are_done(
+  trails: [Trail],
+  made_moves: [MadeMove],
+  catalog: Catalog,
+  log: [u8],
+  budget: Int,
+) -> Bool {
   opaque
 
-  every trail in trails { is_done(steps, [], catalog, log, trail, budget) }
+  every trail in trails { is_done(made_moves, [], catalog, log, trail, budget) }
 }
 
 // The whole walk
@@ -173,13 +185,13 @@ spec fn are_done(trails: [Trail], steps: [Step], catalog: Catalog, log: [u8], bu
 spec fn Walk.is_consistent(self, catalog: Catalog, log: [u8], at: Int) -> Bool {
   @is_cheapest(catalog, log)
     and @is_in_order(catalog, log, at)
-    and @notes_steps(catalog, log)
-    and @tracks_steps(catalog, log)
+    and @notes_moves(catalog, log)
+    and @tracks_moves(catalog, log)
 }
 
 // Every trail that stood before `at` has moved on.
 spec fn Walk.has_reached(self, catalog: Catalog, log: [u8], at: Int) -> Bool {
-  @is_consistent(catalog, log, at) and are_done(@moved_on, @steps, catalog, log, @budget)
+  @is_consistent(catalog, log, at) and are_done(@moved_on, @made_moves, catalog, log, @budget)
 }
 
 spec fn Walk.can_make(self, catalog: Catalog, log: [u8], from: Trail, move: Move) -> Bool {
@@ -190,8 +202,8 @@ spec fn Walk.can_make(self, catalog: Catalog, log: [u8], from: Trail, move: Move
 spec fn Walk.is_leaving(self, catalog: Catalog, log: [u8], from: Trail) -> Bool {
   @is_consistent(catalog, log, from.place.at)
     and @moved_on.last() == from
-    and are_done(@moved_on[..@moved_on.size - 1], @steps, catalog, log, @budget)
-    and is_done(@steps, @moves, catalog, log, from, @budget)
+    and are_done(@moved_on[..@moved_on.size - 1], @made_moves, catalog, log, @budget)
+    and is_done(@made_moves, @moves, catalog, log, from, @budget)
     and every move in @moves { @can_make(catalog, log, from, move) }
 }
 
@@ -214,8 +226,8 @@ proof fn has_followed(walk: Walk, catalog: Catalog, log: [u8], pieces: [Run]) {
     spec before = ways.place_after(others)
     cheapest.through_is_a_choice(catalog, log, before, last)
     has_followed(walk, catalog, log, others)
-    prove any step in walk.steps {
-      step.piece == last and step.to.place == place and step.to.spent <= spent
+    prove any made in walk.made_moves {
+      made.piece == last and made.to.place == place and made.to.spent <= spent
     }
 
     prove walk.has_noted(catalog, last, total - walk.least_cost)

@@ -11,7 +11,7 @@ spec fn cost_of_segments(catalog: Catalog, log: [u8], segments: [Run]) -> Int {
 spec fn cost_of_segment(catalog: Catalog, log: [u8], from: ways.Place, segment: Run) -> Int {
   layout = segment.layout
     else return catalog.gap_cost + catalog.gap_byte_cost * (segment.end - segment.start)
-  costs.of_record(catalog, log, segment.start, layout, from.latest_layout, from.is_in_gap)
+  costs.of_record(catalog, log, segment.start, layout, from.latest_layout, from.follows_gap)
 }
 
 proof fn sum_of_charges(
@@ -57,7 +57,7 @@ proof fn records_agree(
   decreases run.end
 
   claim agree(catalog, log, pieces + records, segments + records)
-  claim not ways.place_after(pieces + records).is_in_gap
+  claim not ways.place_after(pieces + records).follows_gap
 
   if size > 0 and run.end - size > run.start {
     records_agree(catalog, log, pieces, segments, Run { ..run, end: run.end - size }, size)
@@ -68,7 +68,7 @@ proof fn gap_pays_once(catalog: Catalog, log: [u8], pieces: [Run], gap: Run) {
   spec from = ways.place_after(pieces)
   spec longer = pieces + timeline.pieces_of(gap, 1)
 
-  require gap.layout is none, gap.start < gap.end, not from.is_in_gap
+  require gap.layout is none, gap.start < gap.end, not from.follows_gap
   decreases gap.end
 
   claim ways.place_after(longer) == from.after(gap)
@@ -88,7 +88,7 @@ proof fn segments_cost_the_same(catalog: Catalog, log: [u8], runs: [Run]) {
   decreases runs.size
 
   claim agree(catalog, log, way, timeline.segments(runs, catalog.layouts))
-  claim ways.place_after(way).is_in_gap == (runs.last() is some(last) and last.layout is none)
+  claim ways.place_after(way).follows_gap == (runs.last() is some(last) and last.layout is none)
 
   if runs.last() is some(last) {
     others = runs[..runs.size - 1]
