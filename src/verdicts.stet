@@ -5,6 +5,7 @@ part proofs/verdicts
 import ./catalog { Catalog, Layout, Rule, Source }
 import ./costs
 import ./ambiguity { Stretch }
+import ./jumps { Between, Jump }
 import ./rows { Row }
 import ./search { Findings }
 import ./timeline { Run }
@@ -91,10 +92,97 @@ pub spec fn is_stray(catalog: Catalog, log: [u8], row: Row, reading: Int) -> Boo
   (inward == false or outward == false) and inward != true and outward != true
 }
 
+// Jumps. Where a function takes a list called `earlier`, that's all the rows before `row`.
+
+// `found` has every jump into the row, and nothing else.
+pub spec fn lists_just_the_jumps(
+  catalog: Catalog,
+  log: [u8],
+  earlier: [Row],
+  row: Row,
+  found: [Jump],
+) -> Bool {
+  every jump: Jump {
+    found.has(jump)
+      == (jump.reading < catalog.readings.size and is_jump(catalog, log, earlier, row, jump))
+  }
+}
+
+// Each failed step into the row is in `found`, unless its reading is stray at one end.
+pub spec fn misses_no_failed_step(
+  catalog: Catalog,
+  log: [u8],
+  earlier: [Row],
+  row: Row,
+  found: [Jump],
+) -> Bool {
+  every reading in 0..catalog.readings.size {
+    if earlier.last() is some(from) and step_into(catalog, log, row, reading) == false {
+      is_stray(catalog, log, from, reading)
+        or is_stray(catalog, log, row, reading)
+        or found.has(Jump { reading, from, across: :nothing })
+    }
+  }
+}
+
+// If the clock falls into this row from the dated one before it, that's in `found`, whatever lies
+// between them, unless they touch and the step passes.
+pub spec fn misses_no_fall(
+  catalog: Catalog,
+  log: [u8],
+  earlier: [Row],
+  row: Row,
+  found: [Jump],
+) -> Bool {
+  if catalog.date_reading is some(reading)
+      and reading < catalog.readings.size
+      and touching_layout(row) == earlier.last()?.layout {
+    every at, from in earlier {
+      if are_successive_dates(catalog, log, from, earlier[at + 1..], row)
+          and falls(catalog, log, from, row, reading) {
+        (any jump in found { jump.reading == reading and jump.from == from })
+          or (at == earlier.size - 1 and step_into(catalog, log, row, reading) == true)
+      }
+    }
+  } else {
+    true
+  }
+}
+
+pub spec fn is_jump(catalog: Catalog, log: [u8], earlier: [Row], row: Row, jump: Jump) -> Bool {
+  if jump.across is :nothing {
+    earlier.last() == jump.from and is_step_jump(catalog, log, jump.from, row, jump.reading)
+  } else {
+    is_date_jump(catalog, log, earlier, row, jump)
+  }
+}
+
 // The step fails, and the reading is stray at neither end.
-pub spec fn is_jump(catalog: Catalog, log: [u8], previous: Row, row: Row, reading: Int) -> Bool {
+pub spec fn is_step_jump(
+  catalog: Catalog,
+  log: [u8],
+  previous: Row,
+  row: Row,
+  reading: Int,
+) -> Bool {
   step_into(catalog, log, row, reading) == false
     and not (is_stray(catalog, log, previous, reading) or is_stray(catalog, log, row, reading))
+}
+
+// The row is dated, and its date is below that of the latest dated row before it.
+spec fn is_date_jump(catalog: Catalog, log: [u8], earlier: [Row], row: Row, jump: Jump) -> Bool {
+  at = find_last_dated(catalog, log, earlier) else return false
+  catalog.date_reading == jump.reading
+    and earlier[at] == jump.from
+    and is_dated(catalog, log, row)
+    and jump.across == between(earlier[at + 1..])
+    and falls(catalog, log, jump.from, row, jump.reading)
+}
+
+// What a jump is across, if these rows lie between its ends.
+pub spec fn between(inner: [Row]) -> Between {
+  if inner.size == 0 { return :nothing }
+  if any row in inner { row.layout is none } { :gap } else { :records }
 }
 
 spec fn source_in(catalog: Catalog, row: Row, reading: Int) -> Source? {
@@ -108,29 +196,32 @@ pub spec fn is_dated(catalog: Catalog, log: [u8], row: Row) -> Bool {
 }
 
 // Both are dated, and no row between them is.
-pub spec fn are_successive_dates(
+spec fn are_successive_dates(
   catalog: Catalog,
   log: [u8],
-  earlier: Row,
-  between: [Row],
-  later: Row,
+  from: Row,
+  inner: [Row],
+  to: Row,
 ) -> Bool {
-  is_dated(catalog, log, earlier)
-    and is_dated(catalog, log, later)
-    and every row in between { not is_dated(catalog, log, row) }
+  is_dated(catalog, log, from)
+    and is_dated(catalog, log, to)
+    and every row in inner { not is_dated(catalog, log, row) }
 }
 
-pub spec fn find_last_dated(catalog: Catalog, log: [u8], seen: [Row]) -> Int? {
-  claim if result is some(at) { 0 <= at < seen.size and is_dated(catalog, log, seen[at]) }
-  claim every at, row in seen {
+pub spec fn find_last_dated(catalog: Catalog, log: [u8], earlier: [Row]) -> Int? {
+  claim if result is some(at) {
+    0 <= at < earlier.size and is_dated(catalog, log, earlier[at])
+  }
+
+  claim every at, row in earlier {
     if is_dated(catalog, log, row) { result is some(latest) and at <= latest }
   }
 
-  last = try seen.last()
+  last = try earlier.last()
   if is_dated(catalog, log, last) {
-    seen.size - 1
+    earlier.size - 1
   } else {
-    find_last_dated(catalog, log, seen[..seen.size - 1])
+    find_last_dated(catalog, log, earlier[..earlier.size - 1])
   }
 }
 
