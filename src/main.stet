@@ -7,7 +7,7 @@ import system
 import ./ambiguity { MinStretch }
 import ./audit_summary
 import ./layouts_file
-import ./records
+import ./csv_writer
 import ./scoring { Scoring }
 import ./search { Findings, Margin }
 import ./summary
@@ -86,7 +86,7 @@ fn run(options: Options) {
 
     if options.show is :all { add("\nRecords:\n") }
     if options.show is :all | :records {
-      _ = records.write_csv(scoring, log, findings, options.audit, add)
+      _ = csv_writer.write(scoring, log, findings, options.audit, add)
     }
   }) catch e {
     fail Failure.write_failed("the output is incomplete: {e.text()}")

@@ -1,4 +1,5 @@
-// Writes the converted records as CSV, with a row for each record and each gap.
+// Writes the converted records as CSV, with a row for each record and each gap. csv_spec.stet says
+// what it has to be.
 import decimal { Places }
 import ./audit
 import ./catalog { Catalog, Layout, Reading, Rule }
@@ -7,11 +8,12 @@ import ./rows { Row, Rows }
 import ./scoring { Scoring }
 import ./search { Findings }
 import ./verdicts
+import ./csv_spec
 
 const flush_size = 1 << 16
 
 // The result is all that was passed to `add`.
-pub fn write_csv<E>(
+pub fn write<E>(
   scoring: Scoring,
   log: [u8],
   findings: Findings,
@@ -20,13 +22,15 @@ pub fn write_csv<E>(
 ) -> ProofOnly<List<u8>> {
   spec all_rows = rows.listed(findings, scoring.catalog.layouts)
   proved require findings.are_sound(scoring.catalog, log)
-  claim if succeeds { result == csv(scoring.catalog, log, all_rows, is_audited) }
+  claim if succeeds {
+    result == csv_spec.text(scoring.catalog, log, all_rows, is_audited)
+  }
 
   catalog = scoring.catalog
   var out = List<u8>(), sent: ProofOnly<List<u8>> = proof_only([])
   out.extend("start,bytes,layout,ambiguous")
   for at, reading in catalog.readings {
-    invariant out == header(catalog.readings[..at])
+    invariant out == csv_spec.header(catalog.readings[..at])
 
     out.extend(",{reading.name}")
   }
@@ -37,7 +41,7 @@ pub fn write_csv<E>(
   spec var done = 0
   for row in Rows(findings, catalog.layouts) {
     invariant 0 <= done <= all_rows.size and _rest.remaining() == all_rows[done..]
-    invariant sent + out == csv(catalog, log, all_rows[..done], is_audited)
+    invariant sent + out == csv_spec.text(catalog, log, all_rows[..done], is_audited)
 
     prove row == all_rows[done]
     spec done += 1
@@ -58,52 +62,8 @@ fn flush<E>(edit out: List<u8>, edit sent: ProofOnly<List<u8>>, add: fn([u8]) fa
   out.clear()
 }
 
-spec fn csv(catalog: Catalog, log: [u8], all_rows: [Row], is_audited: Bool) -> [u8] {
-  header(catalog.readings)
-    + (if is_audited { ",audit:cost,audit:broke,audit:stray".bytes } else { [] })
-    + ['\n']
-    + all_rows.flat_map(row => line_text(catalog, log, row, is_audited))
-}
-
-spec fn line_text(catalog: Catalog, log: [u8], row: Row, is_audited: Bool) -> [u8] {
-  row_text(catalog, log, row)
-    + (if is_audited { audit_text(catalog, log, row) } else { [] })
-    + ['\n']
-}
-
-spec fn header(readings: [Reading]) -> [u8] {
-  "start,bytes,layout,ambiguous".bytes + readings.flat_map(reading => [','] + reading.name.bytes)
-}
-
-spec fn row_text(catalog: Catalog, log: [u8], row: Row) -> [u8] {
-  opaque
-
-  name = if layout_of(catalog, row) is some(layout) { layout.name.bytes } else { "gap".bytes }
-  flag = if row.is_ambiguous { ",yes".bytes } else { ",no".bytes }
-  signed_decimal(row.start)
-    + [',']
-    + signed_decimal(row.end - row.start)
-    + [',']
-    + name
-    + flag
-    + cells(catalog.readings, layout_of(catalog, row), log, row.start)
-}
-
-// A comma for each reading, and then its exact value if the layout has it.
-spec fn cells(readings: [Reading], layout: Layout?, log: [u8], start: Int) -> [u8] {
-  reading = readings.last() else return []
-  blank = cells(readings[..readings.size - 1], layout, log, start) + [',']
-  known = layout else return blank
-  source = costs.source_of(known, readings.size - 1) else return blank
-  blank + fixed_point_text(source.converted(log, start), reading.decimals)
-}
-
-spec fn layout_of(catalog: Catalog, row: Row) -> Layout? {
-  if row.layout is some(index) { catalog.layouts.get(index) } else { none }
-}
-
 fn add_row(edit out: List<u8>, catalog: Catalog, log: [u8], row: Row) {
-  claim out == old out + row_text(catalog, log, row)
+  claim out == old out + csv_spec.row_text(catalog, log, row)
 
   out.extend_number(row.start, 10)
   out.push(',')
@@ -114,7 +74,12 @@ fn add_row(edit out: List<u8>, catalog: Catalog, log: [u8], row: Row) {
   spec before = out
   for column, reading in catalog.readings {
     invariant out
-      == before + cells(catalog.readings[..column], layout_of(catalog, row), log, row.start)
+      == before + csv_spec.cells(
+        catalog.readings[..column],
+        csv_spec.layout_of(catalog, row),
+        log,
+        row.start,
+      )
 
     out.push(',')
     if row.layout is some(index) and catalog.layouts[index].sources[column] is some(source) {
@@ -123,46 +88,8 @@ fn add_row(edit out: List<u8>, catalog: Catalog, log: [u8], row: Row) {
   }
 }
 
-spec fn audit_text(catalog: Catalog, log: [u8], row: Row) -> [u8] {
-  opaque
-
-  [',']
-    + signed_decimal(verdicts.charge(catalog, log, row))
-    + [',']
-    + spaced(broken_rules(catalog, catalog.readings, log, row))
-    + [',']
-    + spaced(stray_names(catalog, catalog.readings, log, row))
-}
-
-spec fn broken_rules(catalog: Catalog, readings: [Reading], log: [u8], row: Row) -> [[u8]] {
-  reading = readings.last() else return []
-  broken_rules(catalog, readings[..readings.size - 1], log, row)
-    + reading.rules
-      .filter(rule => verdicts.breaks(catalog, log, row, readings.size - 1, rule))
-      .map(rule => rule_name(reading, rule))
-}
-
-spec fn rule_name(reading: Reading, rule: Rule) -> [u8] {
-  reading.name.bytes + [':'] + rule.kind.name.bytes
-}
-
-spec fn stray_names(catalog: Catalog, readings: [Reading], log: [u8], row: Row) -> [[u8]] {
-  reading = readings.last() else return []
-  others = stray_names(catalog, readings[..readings.size - 1], log, row)
-  if verdicts.is_stray(catalog, log, row, readings.size - 1) {
-    others + [reading.name.bytes]
-  } else {
-    others
-  }
-}
-
-spec fn spaced(words: [[u8]]) -> [u8] {
-  last = words.last() else return []
-  if words.size == 1 { last } else { spaced(words[..words.size - 1]) + [' '] + last }
-}
-
 fn add_audit(edit out: List<u8>, scoring: Scoring, log: [u8], row: Row) {
-  claim out == old out + audit_text(scoring.catalog, log, row)
+  claim out == old out + csv_spec.audit_text(scoring.catalog, log, row)
 
   out.push(',')
   out.extend_number(audit.cost(scoring, log, row), 10)
@@ -173,12 +100,12 @@ fn add_audit(edit out: List<u8>, scoring: Scoring, log: [u8], row: Row) {
 }
 
 fn add_broken_rules(edit out: List<u8>, catalog: Catalog, log: [u8], row: Row) {
-  claim out == old out + spaced(broken_rules(catalog, catalog.readings, log, row))
+  claim out == old out + csv_spec.spaced(csv_spec.broken_rules(catalog, catalog.readings, log, row))
 
   var is_first = true
   spec var words: [[u8]] = []
   for index, reading in catalog.readings {
-    invariant words == broken_rules(catalog, catalog.readings[..index], log, row)
+    invariant words == csv_spec.broken_rules(catalog, catalog.readings[..index], log, row)
 
     spec earlier = words
     for at, rule in reading.rules {
@@ -186,8 +113,8 @@ fn add_broken_rules(edit out: List<u8>, catalog: Catalog, log: [u8], row: Row) {
         == earlier
           + reading.rules[..at]
             .filter(each => verdicts.breaks(catalog, log, row, index, each))
-            .map(each => rule_name(reading, each))
-      invariant out == old out + spaced(words) and is_first == words.is_empty()
+            .map(each => csv_spec.rule_name(reading, each))
+      invariant out == old out + csv_spec.spaced(words) and is_first == words.is_empty()
 
       if not audit.breaks(catalog, log, row, index, rule) { continue }
       if not is_first { out.push(' ') }
@@ -195,19 +122,19 @@ fn add_broken_rules(edit out: List<u8>, catalog: Catalog, log: [u8], row: Row) {
       out.extend(reading.name)
       out.push(':')
       out.extend(rule.kind.name)
-      spec words = words + [rule_name(reading, rule)]
+      spec words = words + [csv_spec.rule_name(reading, rule)]
     }
   }
 }
 
 fn add_stray_names(edit out: List<u8>, catalog: Catalog, log: [u8], row: Row) {
-  claim out == old out + spaced(stray_names(catalog, catalog.readings, log, row))
+  claim out == old out + csv_spec.spaced(csv_spec.stray_names(catalog, catalog.readings, log, row))
 
   var is_first = true
   for index, reading in catalog.readings {
-    spec names = stray_names(catalog, catalog.readings[..index], log, row)
+    spec names = csv_spec.stray_names(catalog, catalog.readings[..index], log, row)
 
-    invariant out == old out + spaced(names) and is_first == names.is_empty()
+    invariant out == old out + csv_spec.spaced(names) and is_first == names.is_empty()
 
     if not audit.is_stray(catalog, log, row, index) { continue }
     if not is_first { out.push(' ') }
