@@ -1,27 +1,33 @@
 // Writes the sections that `--audit` adds to the summary, for a person to read.
-import decimal
 import ./audit
 import ./catalog { Catalog }
 import ./jumps { Between, Jump }
 import ./rows { Row, Rows }
 import ./search { Findings }
-import ./summary
+import ./sections { span, value_text }
 import ./tally { Total }
 
 pub fn write<E>(catalog: Catalog, log: [u8], findings: Findings, add: fn([u8]) fails E) {
   proved require findings.are_sound(catalog, log)
 
   totals = tally.totals(catalog, log, findings)
-  add(summary.heading("Costs", totals.is_empty()))
-  for total in totals {
-    add("  {describe_count(catalog, total)}, at a cost of {total.cost}\n")
-  }
+  sections.write("Costs", add, add_line => {
+    for total in totals {
+      add_line("{describe_count(catalog, total)}, at a cost of {total.cost}")
+    }
+  })
 
   all_rows = Rows(findings, catalog.layouts)
-  write_section("Stray readings", all_rows, row => stray_line(catalog, log, row), add)
+  sections.write("Stray readings", add, add_line => {
+    for row in copy all_rows { add_line(stray_line(catalog, log, row) else continue) }
+  })
 
-  var finder = jumps.Finder(catalog, log)
-  write_section("Jumps", all_rows, row => jump_line(catalog, log, row, finder.advance(row)), add)
+  sections.write("Jumps", add, add_line => {
+    var finder = jumps.Finder(catalog, log)
+    for row in copy all_rows {
+      add_line(jump_line(catalog, log, row, finder.advance(row)) else continue)
+    }
+  })
 }
 
 fn describe_count(catalog: Catalog, total: Total) -> Text {
@@ -35,24 +41,11 @@ fn describe_count(catalog: Catalog, total: Total) -> Text {
   }
 }
 
-// A damaged log may have a line for every record, so each is written as soon as it's found.
-fn write_section<E>(title: Str, all_rows: Rows, line_for: fn(Row) -> Text?, add: fn([u8]) fails E) {
-  var is_empty = true
-  for row in copy all_rows {
-    line = line_for(row) else continue
-    if is_empty { add(summary.heading(title, is_empty: false)) }
-    is_empty = false
-    add(line)
-  }
-
-  if is_empty { add(summary.heading(title, is_empty: true)) }
-}
-
 fn stray_line(catalog: Catalog, log: [u8], row: Row) -> Text? {
   var items = List<Text>()
   for index, reading in catalog.readings {
     if audit.is_stray(catalog, log, row, index) {
-      items.push("{reading.name} {value_text(catalog, log, row, index)}")
+      items.push("{reading.name} {value_text(catalog, log, row.layout, row.start, index)}")
     }
   }
 
@@ -61,8 +54,8 @@ fn stray_line(catalog: Catalog, log: [u8], row: Row) -> Text? {
 
 fn jump_line(catalog: Catalog, log: [u8], row: Row, found: [Jump]) -> Text? {
   items = found.map(jump => {
-    from = value_text(catalog, log, jump.from, jump.reading)
-    to = value_text(catalog, log, row, jump.reading)
+    from = value_text(catalog, log, jump.from.layout, jump.from.start, jump.reading)
+    to = value_text(catalog, log, row.layout, row.start, jump.reading)
     "{catalog.readings[jump.reading].name} {from} to {to}{remark(jump.across)}"
   })
 
@@ -75,14 +68,9 @@ table remark(across: Between) -> Str {
   :gap     => " across a gap"
 }
 
-fn value_text(catalog: Catalog, log: [u8], row: Row, reading: Size) -> Text {
-  source = catalog.source(row.layout, reading) else panic("a listed record has the reading")
-  decimal.text(source.value(log, row.start), catalog.readings[reading].decimals)
-}
-
 // A record with nothing to list has no line.
 fn record_line(row: Row, items: [Text], is_ambiguous: Bool) -> Text? {
   if items.is_empty() { return none }
   mark = if is_ambiguous { " (ambiguous)" } else { "" }
-  "{summary.span(row.start, row.end)}: {items.join(", ")}{mark}\n"
+  "{span(row.start, row.end)}: {items.join(", ")}{mark}"
 }

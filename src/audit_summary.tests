@@ -5,6 +5,7 @@ import ./plain
 import ./plain_report
 import ./scoring { Scoring }
 import ./small_worlds
+import ./summary
 import ./toy_clock { clock, timed, untimed, wrapping_digit }
 
 // A record is a letter and then one digit, its time, except that a C has no time. A dot is a gap.
@@ -119,7 +120,7 @@ test "the audit's sections are the plain version's, for every way to read a smal
       findings = Findings { cost: plain.cost(catalog, log, way), runs: plain.runs(way), ambiguous }
       (expected, _) =
         plain_report.text(catalog, log, findings, is_audited: true).cut_text("\nRecords:")
-      expect summary.describe(catalog, log, findings) + written(catalog, log, findings) == expected
+      expect summary.written(catalog, log, findings) + written(catalog, log, findings) == expected
     }
   }
 }

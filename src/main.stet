@@ -80,7 +80,7 @@ fn run(options: Options) {
   findings = findings_to_print(scoring, log, options.margin, options.min_stretch)
   io.with_stdout(add => {
     if options.show is :all | :summary {
-      add(summary.describe(scoring.catalog, log, findings))
+      summary.write(scoring.catalog, log, findings, add)
       if options.audit { audit_summary.write(scoring.catalog, log, findings, add) }
     }
 

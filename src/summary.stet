@@ -1,45 +1,38 @@
-// Describes the periods, the gaps and the ambiguous stretches, for a person to read.
-import decimal
-import ./ambiguity { Rival }
+// Writes the periods, the gaps and the ambiguous stretches, for a person to read.
+import ./ambiguity { Rival, Stretch }
 import ./catalog { Catalog }
 import ./scoring
 import ./search { Findings }
+import ./sections { span, value_text }
 import ./timeline { Period }
 
-pub fn describe(catalog: Catalog, log: [u8], findings: Findings) -> Text {
+pub fn write<E>(catalog: Catalog, log: [u8], findings: Findings, add: fn([u8]) fails E) {
   proved require findings.are_sound(catalog, log)
 
   periods = timeline.periods(findings.runs, catalog.layouts)
   gaps = findings.runs.filter(run => run.layout is none)
   records = periods.sum(period => period.records).with_noun("record", "records")
   in_gaps = gaps.sum(gap => gap.end - gap.start).with_noun("byte", "bytes")
-  var text = "{records} and {in_gaps} of gaps, at a cost of {findings.cost}\n"
+  add("{records} and {in_gaps} of gaps, at a cost of {findings.cost}\n")
 
-  text.add(heading("Periods", periods.is_empty()))
-  for period in periods {
-    name = catalog.layouts[period.layout].name
-    count = period.records.with_noun("record", "records")
-    text.add("{span(period.start, period.end)}: {name}, {count}{dates(catalog, log, period)}\n")
-  }
+  sections.write("Periods", add, add_line => {
+    for period in periods { add_line(period_line(catalog, log, period)) }
+  })
 
-  text.add(heading("Gaps", gaps.is_empty()))
-  for gap in gaps { text.add("{span(gap.start, gap.end)}\n") }
+  sections.write("Gaps", add, add_line => {
+    for gap in gaps { add_line(span(gap.start, gap.end)) }
+  })
 
-  text.add(heading("Ambiguous stretches", findings.ambiguous.is_empty()))
-  for stretch in findings.ambiguous {
-    rivals = stretch.rivals.map(rival => describe_rival(catalog, rival)).join(" or ")
-    text.add("{span(stretch.start, stretch.end)}: could be {rivals}\n")
-  }
-
-  text
+  sections.write("Ambiguous stretches", add, add_line => {
+    for stretch in findings.ambiguous { add_line(stretch_line(catalog, stretch)) }
+  })
 }
 
-pub fn heading(title: Str, is_empty: Bool) -> Text {
-  if is_empty { "\n{title}: none\n" } else { "\n{title}:\n" }
+fn period_line(catalog: Catalog, log: [u8], period: Period) -> Text {
+  name = catalog.layouts[period.layout].name
+  count = period.records.with_noun("record", "records")
+  "{span(period.start, period.end)}: {name}, {count}{dates(catalog, log, period)}"
 }
-
-// People see the first byte and the last, as in a layouts file's ranges.
-pub fn span(start: Size, end: Size) -> Text { "  bytes {start}..{end - 1}" }
 
 // This is empty unless the period's layout has the reading that dates it.
 fn dates(catalog: Catalog, log: [u8], period: Period) -> Text {
@@ -52,13 +45,18 @@ fn dates(catalog: Catalog, log: [u8], period: Period) -> Text {
     and scoring.is_steady(reading, source, source, log, first, first + layout.size)
   is_last_confirmed = period.last_two_touch
     and scoring.is_steady(reading, source, source, log, last - layout.size, last)
-  from = decimal.text(source.value(log, first), reading.decimals)
-  to = decimal.text(source.value(log, last), reading.decimals)
+  from = value_text(catalog, log, period.layout, first, index)
+  to = value_text(catalog, log, period.layout, last, index)
   ", {reading.name} {from}{mark(is_first_confirmed)} to {to}{mark(is_last_confirmed)}"
 }
 
 fn mark(is_confirmed: Bool) -> Str {
   if is_confirmed { "" } else { " (unconfirmed)" }
+}
+
+fn stretch_line(catalog: Catalog, stretch: Stretch) -> Text {
+  rivals = stretch.rivals.map(rival => describe_rival(catalog, rival)).join(" or ")
+  "{span(stretch.start, stretch.end)}: could be {rivals}"
 }
 
 fn describe_rival(catalog: Catalog, rival: Rival) -> Text {

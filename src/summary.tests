@@ -8,9 +8,15 @@ import ./scoring { Scoring }
 import ./search
 import ./small_worlds
 
+pub fn written(catalog: Catalog, log: [u8], findings: Findings) -> Text {
+  var bytes = List<u8>()
+  write(catalog, log, findings, part => bytes.extend(part))
+  bytes.into_text() else panic("the summary isn't text")
+}
+
 fn summary_of(log: [u8]) -> Text {
   catalog = layouts_file.parse(example_station.layouts)
-  describe(catalog, log, search.search(Scoring(catalog), log, 0))
+  written(catalog, log, search.search(Scoring(catalog), log, 0))
 }
 
 // Twenty records, a minute apart.
@@ -49,7 +55,7 @@ test "the marks on dates are the plain version's, for every way to read a small 
     for way in plain.all_ways(catalog, log) {
       findings = Findings { cost: 0, runs: plain.runs(way), ambiguous: [] }
       (expected, _) = plain_report.text(catalog, log, findings).cut_text("\nRecords:")
-      expect describe(catalog, log, findings) == expected
+      expect written(catalog, log, findings) == expected
     }
   }
 }
