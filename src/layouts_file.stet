@@ -8,16 +8,21 @@ import ./line { Line, Mistake }
 // The report uses these words beside the names of readings and layouts.
 const reserved_names: List<Text> = ["start", "bytes", "layout", "ambiguous", "gap"]
 
+const part_keywords = "`field`, `check` or `skip`"
+
 type Count = Amount where it >= 0
 
-// The lines that begin with `switch`, `gap` and `date` stand alone. Each other one begins a reading
-// or a layout, or adds to the latest.
+data FieldType { width: Width, is_signed: Bool }
+
+// The file so far. A `switch`, `gap` or `date` line sets something for the whole file. A `reading`
+// or `layout` line begins one, and the rules or parts below it add to that. But a `date` line also
+// names a reading, which can leave a rule below it in doubt.
 type Draft {
   switch_cost: Cost? = none,
   gap_costs: (Cost, Cost)? = none,
   date_reading: Size? = none,
   readings: List<Reading> = [],
-  other_reading: Text? = none,  // one that `date by` has named below the latest `reading` line
+  latest_named: Size? = none,  // the reading on the latest `reading` or `date` line
   layouts: List<LayoutDraft> = [],
 }
 
@@ -78,23 +83,27 @@ fn Draft.add(edit self, edit line: Line) {
     @add_reading(edit line)
   } else if line.accept("layout") {
     @add_layout(edit line)
-  } else if @other_reading is some(name) and is_rule(line) {
-    fail line.mistake("rules go under their reading, but this one follows `date by {name}`")
+  } else if rule_kind(line) is some(kind) {
+    @add_rule(edit line, kind)
   } else if edit @layouts.last() is some(layout) {
     layout.add_part(edit line, @readings)
-  } else if edit @readings.last() is some(reading) {
-    add_rule(edit reading, edit line)
   } else {
-    fail line.expected("`switch`, `gap`, `reading` or `layout`")
+    fail @out_of_place(line)
   }
+}
+
+// Says what a line could have begun with at this point in the file.
+fn Draft.out_of_place(self, line: Line) -> Mistake {
+  if not @layouts.is_empty() { return line.expected(part_keywords) }
+  if not @readings.is_empty() { return line.expected("`usually`, `rises` or `drifts`") }
+  line.expected("`switch`, `gap`, `reading` or `layout`")
 }
 
 fn Draft.add_date(edit self, edit line: Line) {
   if @date_reading is not none { fail line.mistake("there's already a `date` line") }
   line.demand("by")
-  index = known_reading(edit line, @readings)
-  @date_reading = index
-  if index != @readings.size - 1 { @other_reading = @readings[index].name }
+  @date_reading = known_reading(edit line, @readings)
+  @latest_named = @date_reading
 }
 
 fn Draft.add_reading(edit self, edit line: Line) {
@@ -105,8 +114,8 @@ fn Draft.add_reading(edit self, edit line: Line) {
     decimals = line.next("a count from 0 to 18", word => Places.of(try amount.parse(word, 0)))
   }
 
+  @latest_named = @readings.size
   @readings.push(Reading { name, decimals })
-  @other_reading = none
 }
 
 fn Draft.add_layout(edit self, edit line: Line) {
@@ -131,10 +140,19 @@ fn known_reading(edit line: Line, readings: [Reading]) -> Size {
   })
 }
 
-fn is_rule(line: Line) -> Bool { RuleKind.all.any(kind => line.is_at(kind.name)) }
+fn rule_kind(line: Line) -> RuleKind? { RuleKind.all.first_where(kind => line.is_at(kind.name)) }
 
-fn add_rule(edit reading: Reading, edit line: Line) {
-  kind = line.next("`usually`, `rises` or `drifts`", word => RuleKind.from_name(word))
+// A rule is for the latest reading, so long as no other has been named since, and no layout begun.
+fn Draft.add_rule(edit self, edit line: Line, kind: RuleKind) {
+  index = @latest_named else fail @out_of_place(line)
+  if index != @readings.size - 1 {
+    name = @readings[index].name
+    fail line.mistake("rules go under their reading, but this one follows `date by {name}`")
+  }
+
+  if not @layouts.is_empty() { fail @out_of_place(line) }
+  line.demand(kind.name)
+  edit reading = @readings[index]
   limits = read_rule_limits(edit line, kind, reading.decimals)
   reading.rules.push(Rule { kind, limits, cost: line.cost("cost"), line: line.number })
 }
@@ -164,16 +182,19 @@ fn LayoutDraft.add_part(edit self, edit line: Line, readings: [Reading]) {
       fail line.mistake("this layout already has `{readings[index].name}`")
     }
 
-    stored = @add_field(edit line, needs_hard: false)
+    field_type = @read_type(edit line)
+    stored = @add_field(edit line, field_type)
     @sources[index] = read_conversion(edit line, stored, readings[index].decimals)
   } else if line.accept("check") {
-    _ = @add_field(edit line, needs_hard: true)
+    field_type = @read_type(edit line)
+    if not line.is_at("hard") { fail line.expected("`hard`") }
+    _ = @add_field(edit line, field_type)
   } else if line.accept("skip") {
     count = line.next("a count", word => Count.of(try amount.parse(word, 0)))
     unit = line.next("`bits` or `bytes`", word => bits_in(word))
     @advance(line, count * unit)
   } else {
-    fail line.expected("`field`, `check` or `skip`")
+    fail line.expected(part_keywords)
   }
 }
 
@@ -183,8 +204,22 @@ table bits_in(unit: Str) -> Int? {
   else              => none
 }
 
-// Reads a type and its hard limits.
-fn LayoutDraft.add_field(edit self, edit line: Line, needs_hard: Bool) -> Field {
+// Reads the type of the field that comes next in the record.
+fn LayoutDraft.read_type(self, edit line: Line) -> FieldType {
+  (is_signed, width) = line.next("a type from u1 to u64 or i1 to i64", word => {
+    digits = try (word.strip_prefix("u") else word.strip_prefix("i"))
+    (word.starts_with("i"), try Width.of(try digits.parse_digits(10)))
+  })
+
+  if @bits % 8 + width > 64 {
+    fail line.mistake("a field can't spread over more than 8 bytes")
+  }
+
+  FieldType { width, is_signed }
+}
+
+// Reads any hard limits, and adds a field that has them.
+fn LayoutDraft.add_field(edit self, edit line: Line, field_type: FieldType) -> Field {
   claim if succeeds { @fields == old @fields + [result] }
   claim if succeeds {
     result.first_bit == old @bits and @bits == old @bits + result.width
@@ -196,19 +231,9 @@ fn LayoutDraft.add_field(edit self, edit line: Line, needs_hard: Bool) -> Field 
 
   claim @sources == old @sources
 
-  (is_signed, width) = line.next("a type from u1 to u64 or i1 to i64", word => {
-    digits = try (word.strip_prefix("u") else word.strip_prefix("i"))
-    (word.starts_with("i"), try Width.of(try digits.parse_digits(10)))
-  })
-
-  if @bits % 8 + width > 64 {
-    fail line.mistake("a field can't spread over more than 8 bytes")
-  }
-
+  FieldType { width, is_signed } = field_type
   possible = field.full_range(width, is_signed)
-  has_hard = line.accept("hard")
-  if needs_hard and not has_hard { fail line.expected("`hard`") }
-  hard = if has_hard { line.limits(0) } else { possible }
+  hard = if line.accept("hard") { line.limits(0) } else { possible }
   if not possible.has(hard.low) or not possible.has(hard.high) {
     fail line.mistake("this type only holds {possible.low}..{possible.high}")
   }

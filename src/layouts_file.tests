@@ -88,6 +88,13 @@ test "a rule below another reading's `date by` is told where rules go, whatever 
     == "6: expected `usually`, `rises` or `drifts`, but found `falls`"
 }
 
+test "a rule above every reading, or below a layout, is told what could stand there" {
+  expect mistake_in(["rises 1 cost 1"])
+    == "3: expected `switch`, `gap`, `reading` or `layout`, but found `rises`"
+  expect mistake_in_part("rises 1 cost 1")
+    == "5: expected `field`, `check` or `skip`, but found `rises`"
+}
+
 test "mistakes in a layout" {
   expect mistake_in_part("field t u8") == "none"
   expect mistake_in_part("") == "4: `a` has 0 bits, but needs 1 or more whole bytes"
@@ -239,7 +246,7 @@ test "no line is lost to any other kind of line break, wherever it is" {
   }
 }
 
-// Three readings and a layout, with rules and the lines that stand alone put anywhere among them.
+// Three readings and a layout, with rules and every other kind of line put anywhere among them.
 fn scattered_lines(edit rng: Rng) -> List<Text> {
   var lines: List<Text> = [
     "reading r0",
