@@ -98,8 +98,9 @@ fn report_error(exit_code: u8, message: Str) -> u8 {
   io.report(exit_code, "unmarked: {system.unquoted_line(message)}")
 }
 
-// cli's own message leaves out the range if the number is too long for an Int.
-fn with_range(take error: cli.Error) -> cli.Error {
+// cli's own message leaves out the range if the number is too long for an Int. Only `--min-stretch`
+// promises its range for every number outside it, so `--margin` keeps cli's "is out of range".
+fn with_min_stretch_range(take error: cli.Error) -> cli.Error {
   if error.reason is :invalid and error.name == "--min-stretch" {
     cli.invalid("unmarked", "--min-stretch must be 0 to {ambiguity.min_stretch_limit}")
   } else {
@@ -108,7 +109,7 @@ fn with_range(take error: cli.Error) -> cli.Error {
 }
 
 fn main() -> u8 {
-  options = cli.read<Options>("unmarked") catch e { return cli.report(with_range(e)) }
+  options = cli.read<Options>("unmarked") catch e { return cli.report(with_min_stretch_range(e)) }
   run(options) catch failure {
     return match failure {
       :bad_input(message) => report_error(2, message)
