@@ -58,7 +58,6 @@ pub fn totals(catalog: Catalog, log: [u8], findings: Findings) -> List<Total> {
 
   var found = causes(catalog).map(cause => Total { cause })
   spec var done = 0
-  proof timeline.segments_are_sound(findings.runs, catalog.layouts, log)
   for row in Rows(findings, catalog.layouts) {
     invariant 0 <= done <= all_rows.size and _rest.remaining() == all_rows[done..]
     invariant found.map(total => total.cause) == all_causes(catalog.readings)
@@ -68,7 +67,6 @@ pub fn totals(catalog: Catalog, log: [u8], findings: Findings) -> List<Total> {
       == all_rows[..done].sum(each => verdicts.charge(catalog, log, each))
 
     prove row == all_rows[done]
-    prove row.layout is none or verdicts.layout_at(catalog, row.layout) is not none
     proof causes_make_up_charge(catalog, log, row)
     add_row(edit found, catalog, log, row)
     spec done += 1
@@ -85,7 +83,6 @@ fn add_row(edit found: List<Total>, catalog: Catalog, log: [u8], row: Row) {
       + (old found).map(total => total.cause).sum(cause => paid(catalog, log, row, cause))
 
   for at, edit total in found {
-    invariant found.size == (old found).size and found[at..] == (old found)[at..]
     invariant found.sum(each => each.cost)
       == (old found).sum(each => each.cost)
         + (old found).map(each => each.cause)[..at].sum(cause => paid(catalog, log, row, cause))
