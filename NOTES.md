@@ -25,17 +25,11 @@
 12. Time grows in proportion to my log, and the CSV is never held in memory whole.
 
 ## Other rules
-- The layouts file states every cost, and the program has none of its own.
 - On a line of Jumps, `across a gap` or `across other records` follows the `date by` reading's own
   jump, and says nothing about the other readings on that line.
 - Any layout may follow any other, so a station can go back to an older one.
-- A field is an integer, and all the records of a layout have one size.
 - If both of two neighboring records wrap a reading, the shorter cycle is used. If one does, its
   cycle is used.
-- A period runs from a layout's first record to its last before the next switch, and includes any
-  gaps between them. A period whose layout lacks the `date by` reading shows no dates.
-- A reading that a layout lacks is left blank in the CSV, and a counter that wrapped is printed as it
-  was stored.
 - Names are made of letters, digits, `_`, `-` and `.`. The names `start`, `bytes`, `layout`,
   `ambiguous` and `gap` are taken.
 - A number with more decimals than its reading has is refused. Counting those decimals, a number has

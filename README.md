@@ -1,10 +1,22 @@
 # unmarked
 
-Works out which layout each record in an unlabeled log uses, and so where a station's firmware
-changed. It finds the cheapest way to read the log as records and gaps, and prints the periods, the
-gaps, the stretches that remain ambiguous and the converted records.
+A cosmic ray observatory's stations changed the format of their records over the years, and never
+wrote a version number. `unmarked` works out which format each record in a station's log has, and so
+where its firmware changed. It also converts the records to CSV.
 
-Build it with `stet release -o out/unmarked`, and then:
+You give it the raw log, and a *layouts file*. A *layout* is one format that the station may have
+used: a record of a fixed size, whose integer fields store *readings* such as the time or the
+temperature. The file also sets a *cost* for each unlikely thing, such as a reading that's out of its
+usual range or a *switch* from one layout to another. You state every cost, and the program has none
+of its own.
+
+The program divides the whole log into records and *gaps*, which are the bytes that it leaves
+unread. It picks the division with the lowest total cost, and tells you wherever another costs the
+same.
+
+## Running it
+Build the program with `stet release -o out/unmarked`. Then run it on the example station, whose
+firmware had three versions:
 
     $ out/unmarked examples/station.layouts examples/station.log --show summary
     72 records and 7 bytes of gaps, at a cost of 174
@@ -20,78 +32,82 @@ Build it with `stet release -o out/unmarked`, and then:
     Ambiguous stretches:
       bytes 264..323: could be v2 (tie)
 
+This is the *summary*. Its first line gives the totals, and a section with nothing in it says `none`.
+- A *period* is the time that the station spent on one layout. It runs from that layout's first record
+  to its last before the next switch, and includes any gaps between them. Its line ends with its first
+  and last [dates](#dates).
+- The gap here is seven bytes between the v2 records and the v3 records.
+- An *ambiguous stretch* is a range of bytes that could be read another way. Here the last five v1
+  records cost the same as v2 records, which is a [tie](#ties). So the firmware may have changed as
+  early as byte 264.
+
+Positions count bytes from 0, and a range includes both its ends. The summary's counts have thousands
+separators, as in `1,200 records`, while its costs, positions and readings have none.
+
+The converted records are CSV, with a row for each record and each gap:
+
     $ out/unmarked examples/station.layouts examples/station.log --show records | head -3
     start,bytes,layout,ambiguous,time,event,temperature,battery,signal
     0,12,v1,no,1000000055,65520,1.00,25.60,343
     12,12,v1,no,1000000129,65521,2.00,25.60,106
 
-Without `--show` it prints both, and [`--audit`](#the-audit) adds what each record paid and what to
-distrust. The log may be `-`, for standard input. The exit code is 2 if an argument or a file can't
-be used, 3 if output was lost, and 141 if the reader of a pipe went away, as `head` does. A run that
-finishes exits with 0, even with gaps or ties.
+A row gives its first byte, its length, its layout or the word `gap`, and whether any of its bytes is
+in an ambiguous stretch. Then it has a column for each reading, which is blank in a gap or if the
+layout lacks that reading. A counter that wrapped is printed as it was stored.
+
+The cheapest answer isn't always what the station wrote, so read
+[what the costs can hide](#what-the-costs-can-hide) before you rely on one.
+
+### Options
+The command is `unmarked LAYOUTS LOG`, with any of these options. LOG may be `-`, for standard input.
+
+| Option | What it does |
+|-|-|
+| `--show WHAT` | It prints the `summary`, the `records` or `all`. The default is `all`, which prints the summary, a line `Records:` and the CSV. |
+| `--margin COST` | Bytes are also ambiguous if another way to read them costs up to COST more. See [Ties](#ties). |
+| `--min-stretch BYTES` | It leaves out the ambiguous stretches that are shorter than BYTES and have no tie. See [Short stretches](#short-stretches). |
+| `--audit` | It adds what each record paid, and which readings to distrust. See [The audit](#the-audit). |
+| `--help` | It lists these options. |
+
+COST and BYTES are whole numbers from 0, the default, to 1,000,000,000,000.
+
+A run that finishes exits with 0, even with gaps or ties. The exit code is 2 if an argument or a file
+can't be used, 3 if output was lost, and 141 if the reader of a pipe went away, as `head` does.
+
+A log that's edited in place while it's read can be read half old and half new.
 
 ## The layouts file
-[examples/station.layouts](examples/station.layouts) is a whole one. `#` begins a comment, and
-indentation means nothing. A range is `LOW..HIGH`, with both ends included, or a single number.
-Numbers are exact decimals or `0x` hex, and a cost is a whole number from 0 to 1,000,000.
+[examples/station.layouts](examples/station.layouts) is a complete layouts file. `#` begins a
+comment, and indentation means nothing. A range is `LOW..HIGH`, with both ends included, or a single
+number. Numbers are exact decimals or `0x` hex, and a cost is a whole number from 0 to 1,000,000.
 
 | Line | Meaning |
 |-|-|
-| `switch cost C` | A record pays C if the latest record before it has another layout. Required. |
-| `gap cost C per-byte B` | A gap pays C, plus B for each of its bytes. Required. |
-| `reading NAME [decimals N]` | A quantity that layouts may store. Readings go before layouts, and each is followed by its rules. |
+| `switch cost C` | A record pays C if the latest record before it has another layout, even across a gap. This line is required. |
+| `gap cost C per-byte B` | A gap pays C, plus B for each of its bytes. This line is required. |
+| `reading NAME [decimals N]` | This declares a quantity that layouts may store. Readings go before layouts, and each is followed by its rules. |
 | `usually RANGE cost C` | A record pays C if the reading is outside the range. |
 | `rises RANGE cost C` | A record pays C unless the reading has risen by that much since the previous record. |
 | `drifts D cost C` | A record pays C if the reading has moved by more than D since the previous record. |
 | `date by NAME` | Each period shows this reading from its first and last records. See [Dates](#dates). |
-| `layout NAME big-endian` | Or `little-endian`. It's followed by its parts in order, which add up to whole bytes. |
-| `field NAME TYPE [hard RANGE] [scale S] [offset O] [wraps]` | Stores a reading, which is the stored number × S + O. |
-| `check TYPE hard RANGE` | A number that isn't a reading, such as a sync byte. It's refused without `hard`. |
-| `skip N bits` | Or `bytes`. |
+| `layout NAME big-endian` | This begins a layout, which may be `little-endian` instead. It's followed by its parts in order, which add up to whole bytes. |
+| `field NAME TYPE [hard RANGE] [scale S] [offset O] [wraps]` | This part stores a reading, which is the stored number × S + O. |
+| `check TYPE hard RANGE` | This part is a number that isn't a reading, such as a *sync byte* that begins every record. It's refused without `hard`. |
+| `skip N bits` | This part is ignored. Its size may be in `bytes` instead. |
 
-- A rule is for the latest `reading` above it. It's refused if a `date by` line that names another
-  reading lies anywhere between them. That reading's own `date by` may, and so may `switch` or `gap`.
+- A `usually`, `rises` or `drifts` line is a *rule* for the latest `reading` above it. It's refused if
+  a `date by` line that names another reading lies anywhere between them. That reading's own `date by`
+  may lie there, and so may `switch` or `gap`.
 - A TYPE is `u1` to `u64`, or `i1` to `i64` in two's complement. Big-endian layouts fill each byte
   from its top bit, and little-endian ones from its bottom bit.
 - `hard` limits the **stored** number, before it's scaled. A record that breaks one can't have that
-  layout. The other rules judge the converted reading.
+  layout. The rules judge the converted reading.
+- `rises` and `drifts` apply when the previous record ends just where this one begins and both have
+  the reading, whatever their layouts. Such records *touch*, and the reading's change is a *step*.
 - `wraps` says that the stored number goes from the top of its hard range, or of its type, back to
   the bottom. A step then passes if it would after some number of whole cycles.
-- `rises` and `drifts` apply when the previous record ends just where this one begins and both have
-  the reading, whatever their layouts.
 
-The cost of a log is the sum of all these. A layout pays nothing for a reading that it lacks, so one
-with few rules and no hard limits will win too easily.
-
-## What the costs can hide
-The answer is the cheapest under your costs, which isn't always what the station wrote.
-
-### A missed change of firmware
-**A change is missed when misreading the records costs less than switching.** Take the example
-station, with 100 v1 records that warm from 0 to 16 degrees and then 1,000 v2 records at 16 degrees,
-all at 25.6 V. Read as v1, those 1,000 say 24.00 degrees and 22.40 V, which are usual and steady. So
-the misreading pays 12, once, where a switch costs 60. You get one v1 period, and no ambiguous
-stretch even at `--margin 40`. The log can't settle which is right, so look for such a change:
-- **Use a margin of the switch's cost,** which is `--margin 60` here. The stretch then says
-  `could be v2 (+48)`.
-- **Use twice that for a period inside another,** as when v1 gives way to v2 and then comes back,
-  since that takes two switches. Either margin is enough unless the true records pay more for their
-  rules than the misread ones do.
-- **Look at [the audit's](#the-audit) jumps.** Readings that jump together may be where the layout
-  changed. Here it lists `temperature 16.00 to 24.00, battery 25.60 to 22.40` at the first v2 record.
-
-### Good records between gaps
-**Good records become part of a gap when that costs less than keeping them,** however many there are.
-With the example's `gap cost 40 per-byte 2`, 1,000 good v3 records with one `FF` byte on each side of
-every one become a single gap, with no rows of their own and no ambiguous stretch. Keeping one would
-open another gap, for 40, and save only 14 bytes at 2 each. `--margin 12` shows each as
-`could be v3 (+12)`, unless `--min-stretch` leaves it out.
-
-To keep such records, **make `gap cost` less than `per-byte` times the size of your shortest record.**
-Leave room for any `usually` rules that a good record may break, and for the switch if its layout
-isn't that of the records around it. The example's shortest has 12 bytes, so `gap cost 20 per-byte 2`
-or `gap cost 40 per-byte 4` keeps all 1,000. But noise that happens to fit a layout is then kept too,
-and a lone record has no neighbor to be checked against.
+The cost of a log is the sum of what its records and gaps pay.
 
 ## Dates
 A period's dates are the `date by` reading of its first and last records. One damaged record can make
@@ -105,7 +121,7 @@ is judged likewise, by the last two records.
 - Wrapping counts as it does in the scoring, and a rule counts even if it costs 0. `usually` rules and
   other readings don't count. If the reading has no `rises` or `drifts` rule, touching is enough.
 - Records of another period confirm nothing, so a period of one record has both dates unconfirmed.
-- A period that shows no dates shows no mark.
+- A period whose layout lacks the `date by` reading shows no dates, and so no mark.
 
 An unmarked date can still be wrong. Two wrong records that agree confirm each other, and an error
 that's small enough to pass the rules goes unseen. A clock that jumps in the middle of a period isn't
@@ -122,8 +138,7 @@ takes the first layout in the file, and then a gap.
 
 ### Short stretches
 A margin can list hundreds of short stretches around damage. `--min-stretch BYTES` leaves out those
-that are shorter than BYTES, with any `--show`, `--margin` and `--audit`. BYTES is a whole number from
-0, the default, to 1,000,000,000,000.
+that are shorter than BYTES, with any `--show`, `--margin` and `--audit`.
 - A stretch's length includes both ends, so `bytes 4..5` is 2 bytes long. One of exactly BYTES stays.
 - **A stretch with a `(tie)` always stays,** whole, since ties are always disclosed. So the option
   does nothing without a margin.
@@ -197,7 +212,46 @@ is blank if it's empty, as a gap's are.
 - Across a gap, a stray reading or a record that lacks the reading, only a fall of the `date by`
   reading is seen. A leap forward isn't listed there, and nor is a change in any other reading.
 
-## Speed
+## What the costs can hide
+The answer is the cheapest under your costs, which isn't always what the station wrote.
+
+### A missed change of firmware
+**A change is missed when misreading the records costs less than switching.** Take the example
+station, with 100 v1 records that warm from 0 to 16 degrees and then 1,000 v2 records at 16 degrees,
+all at 25.6 V. Read as v1, those 1,000 say 24.00 degrees and 22.40 V, which are usual and steady. So
+the misreading pays 12, once, where a switch costs 60. You get one v1 period, and no ambiguous
+stretch even at `--margin 40`. The log can't settle which is right, so look for such a change:
+- **Use a margin of the switch's cost,** which is `--margin 60` here. The stretch then says
+  `could be v2 (+48)`.
+- **Use twice that for a period inside another,** as when v1 gives way to v2 and then comes back,
+  since that takes two switches. Either margin is enough unless the true records pay more for their
+  rules than the misread ones do.
+- **Look at [the audit's](#the-audit) jumps.** Readings that jump together may be where the layout
+  changed. Here it lists `temperature 16.00 to 24.00, battery 25.60 to 22.40` at the first v2 record.
+
+### Good records between gaps
+**Good records become part of a gap when that costs less than keeping them,** however many there are.
+With the example's `gap cost 40 per-byte 2`, 1,000 good v3 records with one `FF` byte on each side of
+every one become a single gap, with no rows of their own and no ambiguous stretch. Keeping one would
+open another gap, for 40, and save only 14 bytes at 2 each. `--margin 12` shows each as
+`could be v3 (+12)`, unless `--min-stretch` leaves it out.
+
+To keep such records, **make `gap cost` less than `per-byte` times the size of your shortest record.**
+Leave room for any `usually` rules that a good record may break, and for the switch if its layout
+isn't that of the records around it. The example's shortest has 12 bytes, so `gap cost 20 per-byte 2`
+or `gap cost 40 per-byte 4` keeps all 1,000. But noise that happens to fit a layout is then kept too,
+and a lone record has no neighbor to be checked against.
+
+### A layout that lacks a reading
+A layout pays nothing for a reading that it lacks, so one with few rules and no hard limits will win
+too easily. **Even a layout that lacks just one reading can win the whole log,** since it never pays
+when that reading breaks a rule, as a clock does when it's set back.
+
+### A record that's cut short
+**A record that's cut short can be completed from the filler after it,** and its row may then have
+a wrong reading with no mark.
+
+## Speed and memory
 On four cores, a simulated log of 101 MB with the example's layouts takes 1.6 s, or 2.4 s with its 8
 million rows of CSV, and 140 MB of memory. The log is held in memory, and time grows in proportion
 to it. Without their hard limits those layouts fit at every byte, and it takes 8 to 20 times as long.
@@ -224,7 +278,10 @@ written as they're found. A contrived log of 100 MB, in which all 50 million rec
 takes 40 s.
 
 ## What's proved and what's tested
-**Proved,** for any layouts, log and margin:
+A *claim* is a statement in the source that `stet prove` proves for every input. The tests, which
+`stet test --scripts` runs, try only some inputs.
+
+**These are proved,** for any layouts, log and margin:
 - The chosen records and gaps cover the log exactly once, and no gap is shown in two parts.
 - Every record is whole, and keeps all its layout's hard limits.
 - The total cost is the cost of those records and gaps, and no other way to read the log costs less.
@@ -235,8 +292,8 @@ takes 40 s.
   every tie is still disclosed. The other stretches, the records, the gaps and the cost are unchanged.
 - A field's number is what its bits say, and a reading is exactly that number × scale + offset.
 
-**Checked on every run:** the cover and the hard limits, once more, before anything is printed. A
-failure would stop the program. Given that check, it's proved that:
+**Every run checks** the cover and the hard limits once more, before anything is printed. A failure
+would stop the program. Given that check, it's proved that:
 - The CSV has one row for each record and each gap, in order, with every reading written exactly. A
   row is marked ambiguous just when one of its bytes is in a stretch that remains.
 - Each record is in one period, which has its layout. A period begins and ends with a record and
@@ -245,7 +302,7 @@ failure would stop the program. Given that check, it's proved that:
   charges it, the rules that it broke and its stray readings, and the rows add up to the total cost.
 - The figures for Costs are exact, none is missing, and they add up to the total cost too.
 
-**Partly proved:**
+**These are partly proved:**
 - A period's date is unmarked just when the record next to it confirms it. Whether those two records
   touch, and whether a step passes a reading's rules, are proved to be judged rightly. That the
   summary shows the right dates, with the right marks, is only tested.
@@ -254,27 +311,38 @@ failure would stop the program. Given that check, it's proved that:
   lies between them, unless either record wraps it or they touch and the step passes. That's proved
   as long as each record and gap is looked at once, in order. That they are is only tested.
 
-**Only tested:**
-- Reading the command line and the two files. The proofs begin at the layouts as they were read, whose
-  fields are proved to lie inside their records. They don't show that those are the fields, limits
-  and costs that you wrote, or that your mistakes are refused.
-- Writing the summary, with its counts of records and bytes on the first line, its order, its list of
-  stray readings, the wording of its jumps and its `(ambiguous)` marks. So is sending the CSV to
-  standard output.
-- That nothing is called ambiguous without cause, and that a stretch doesn't understate what another
-  way would add, as by calling it a tie.
-- Which of the ways that tie is shown.
-- That the program doesn't crash or hang. The proofs are about runs that finish.
+**These are only tested:**
+- The command line and the two files are read rightly. The proofs begin at the layouts as they were
+  read, whose fields are proved to lie inside their records. They don't show that those are the
+  fields, limits and costs that you wrote, or that your mistakes are refused.
+- The summary is written rightly, with its counts of records and bytes on the first line, its order,
+  its list of stray readings, the wording of its jumps and its `(ambiguous)` marks.
+- The CSV reaches standard output.
+- Nothing is called ambiguous without cause, and a stretch doesn't understate what another way would
+  add, as by calling it a tie.
+- Of the ways that tie, the one that's shown is the one that [Ties](#ties) describes.
+- The program doesn't crash or hang. The proofs are about runs that finish.
 
-To judge the proofs, read their claims. Those about the search are on `search` in
-[src/search.stet](src/search.stet), and those about `--min-stretch` are on `findings_to_print` in
-[src/main.stet](src/main.stet). The rest are in field.stet, catalog.stet, timeline.stet, scoring.stet,
-rows.stet, records.stet, tally.stet and jumps.stet, in src/. The rules that they refer to are in
-[src/ways.stet](src/ways.stet), [src/costs.stet](src/costs.stet) and
-[src/verdicts.stet](src/verdicts.stet), which restate the scoring and the audit apart from the code
-that works them out.
+### Where the claims are
+To judge the proofs, read their claims, which are at the top of these functions. The claims are worded
+with spec functions, which never run, and restate the rules apart from the code that follows them. The
+top of [timeline.stet](src/timeline.stet) explains the words run, segment, piece and row.
 
-**How it's tested:**
+| Subject | The claims are on | Their spec functions are in |
+|-|-|-|
+| The cover, the hard limits, the lowest cost and ties | `search` in [search.stet](src/search.stet) | That file, [ways.stet](src/ways.stet), [timeline.stet](src/timeline.stet) and [ambiguity.stet](src/ambiguity.stet) |
+| `--min-stretch` | `findings_to_print` in [main.stet](src/main.stet) | [ambiguity.stet](src/ambiguity.stet) |
+| Fields and readings | `Field.read` in [field.stet](src/field.stet), and `Source.value` in [catalog.stet](src/catalog.stet) | The same files |
+| What a record pays, and whether a step passes | The functions in [scoring.stet](src/scoring.stet) | [costs.stet](src/costs.stet) |
+| Periods | `periods` in [timeline.stet](src/timeline.stet) | The same file |
+| The CSV | `write` in [csv_writer.stet](src/csv_writer.stet), and `Rows` in [rows.stet](src/rows.stet) | [csv_spec.stet](src/csv_spec.stet) and [rows.stet](src/rows.stet) |
+| The audit's costs and stray readings | `totals` in [tally.stet](src/tally.stet), and the functions in [audit.stet](src/audit.stet) | [verdicts.stet](src/verdicts.stet) and [tally.stet](src/tally.stet) |
+| Jumps | `Finder.advance` in [jumps.stet](src/jumps.stet) | [verdicts.stet](src/verdicts.stet) |
+
+### How it's tested
+A module's tests are in it or beside it. Those that run the whole command are in
+[src/main.tests](src/main.tests) and, by topic, in [src/end_to_end/](src/end_to_end/). The scripts in
+[test/](test/) run the built program. A *plain* version is a slow and obvious one, written for tests.
 - The search is compared with trying every way to read 1,000 random logs of up to nine bytes, and
   with a plain table on 400 logs of up to 400 bytes. Those have long records, fields of any width,
   several rules for a reading, blocks of many sizes and margins up to the largest.
@@ -287,5 +355,6 @@ that works them out.
   and without `--audit`, and on up to 100 more with `--min-stretch`.
 - The marks on dates are compared with that version's for every way to read 300 logs of seven bytes,
   and the audit's sections for 150.
+- The examples that this page shows as commands are run, and must print what it shows.
 - Two million simulated records go through the built program, and must all come back. So do a
   million whose clocks have flipped bits or are set back, and the audit must list just those.

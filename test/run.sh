@@ -41,6 +41,12 @@ expect_exit 0 "$PROGRAM" layouts log --show summary
 diff expected out
 cat log | "$PROGRAM" layouts - --show summary | diff expected -
 
+# The README's examples of the summary and the records.
+sed -n '/^    72 records/,/(tie)$/{s/^    //;p;}' "$examples/../README.md" | diff - out
+expect_exit 0 "$PROGRAM" layouts log --show records
+sed -n '/^    start,.*,signal$/,/^    12,12,/{s/^    //;p;}' "$examples/../README.md" > expected
+head -3 out | diff expected -
+
 # The README's example of the audit.
 printf 'A5A6A!.A0A1A7A8' > clock.log
 expect_exit 0 "$PROGRAM" "$examples/clock.layouts" clock.log --audit
