@@ -15,8 +15,13 @@ pub fn write<E>(catalog: Catalog, log: [u8], findings: Findings, add: fn([u8]) f
   in_gaps = gaps.sum(gap => gap.end - gap.start).with_noun("byte", "bytes")
   add("{records} and {in_gaps} of gaps, at a cost of {findings.cost}\n")
 
+  var line = ""  // This is reused, since a damaged log may have millions of lines.
   sections.write("Periods", add, add_line => {
-    for period in periods { add_line(period_line(catalog, log, period)) }
+    for period in periods {
+      line.clear()
+      add_period(edit line, catalog, log, period)
+      add_line(line)
+    }
   })
 
   sections.write("Gaps", add, add_line => {
@@ -24,21 +29,26 @@ pub fn write<E>(catalog: Catalog, log: [u8], findings: Findings, add: fn([u8]) f
   })
 
   sections.write("Ambiguous stretches", add, add_line => {
-    for stretch in findings.ambiguous { add_line(stretch_line(catalog, stretch)) }
+    for stretch in findings.ambiguous {
+      line.clear()
+      add_stretch(edit line, catalog, stretch)
+      add_line(line)
+    }
   })
 }
 
-fn period_line(catalog: Catalog, log: [u8], period: Period) -> Text {
+fn add_period(edit line: Text, catalog: Catalog, log: [u8], period: Period) {
   name = catalog.layouts[period.layout].name
   count = period.records.with_noun("record", "records")
-  "{span(period.start, period.end)}: {name}, {count}{dates(catalog, log, period)}"
+  line.add("{span(period.start, period.end)}: {name}, {count}")
+  add_dates(edit line, catalog, log, period)
 }
 
-// This is empty unless the period's layout has the reading that dates it.
-fn dates(catalog: Catalog, log: [u8], period: Period) -> Text {
-  index = catalog.date_reading else return ""
+// This adds nothing unless the period's layout has the reading that dates it.
+fn add_dates(edit line: Text, catalog: Catalog, log: [u8], period: Period) {
+  index = catalog.date_reading else return
   layout = catalog.layouts[period.layout]
-  source = layout.sources[index] else return ""
+  source = layout.sources[index] else return
   reading = catalog.readings[index]
   (first, last) = (period.start, period.end - layout.size)
   is_first_confirmed = period.first_two_touch
@@ -47,16 +57,19 @@ fn dates(catalog: Catalog, log: [u8], period: Period) -> Text {
     and scoring.is_steady(reading, source, source, log, last - layout.size, last)
   from = value_text(catalog, log, period.layout, first, index)
   to = value_text(catalog, log, period.layout, last, index)
-  ", {reading.name} {from}{mark(is_first_confirmed)} to {to}{mark(is_last_confirmed)}"
+  line.add(", {reading.name} {from}{mark(is_first_confirmed)} to {to}{mark(is_last_confirmed)}")
 }
 
 fn mark(is_confirmed: Bool) -> Str {
   if is_confirmed { "" } else { " (unconfirmed)" }
 }
 
-fn stretch_line(catalog: Catalog, stretch: Stretch) -> Text {
-  rivals = stretch.rivals.map(rival => describe_rival(catalog, rival)).join(" or ")
-  "{span(stretch.start, stretch.end)}: could be {rivals}"
+fn add_stretch(edit line: Text, catalog: Catalog, stretch: Stretch) {
+  line.add("{span(stretch.start, stretch.end)}: could be ")
+  for at, rival in stretch.rivals {
+    if at > 0 { line.add(" or ") }
+    line.add(describe_rival(catalog, rival))
+  }
 }
 
 fn describe_rival(catalog: Catalog, rival: Rival) -> Text {
